@@ -1,6 +1,7 @@
 import cli
 import io
 import ./blocks { Survey }
+import ./demo
 import ./meter
 import ./passages
 import ./pcm
@@ -13,6 +14,7 @@ data Leveler { command: Command }
 
 type Command =
   | check(recording: cli.File, Listing)  // list the silences and clipped passages
+  | demo(output: cli.File, Demo)         // make up a lecture with fades, pauses and overloads
 
 type Threshold = F64 where -96.0 <= it <= 0.0, "must be from -96 to 0"
 type MinSilence = Duration where it >= 0s, "can't be negative"
@@ -22,6 +24,16 @@ data Listing {
   clipping: Threshold = -0.01,   // samples from this many dBFS are clipped
   min_silence: MinSilence = 2s,  // the shortest silence to list
 } where silence < clipping, "--silence must be below --clipping"
+
+const demo_rate = 44_100
+
+// A WAV file has room for a little over 13 hours.
+type DemoLength = Duration where 1s <= it <= 13h, "must be from 1s to 13h"
+
+data Demo {
+  length: DemoLength = 1m,  // how long it lasts
+  seed: Int = 1,            // each seed gives different speech
+}
 
 Leveler is cli.Cli { command as "COMMAND" }
 Listing is cli.Cli { silence as "--silence DB", clipping as "--clipping DB" }
@@ -42,9 +54,15 @@ fn check(path: Path, listing: Listing) {
   io.write_stdout(listing.timeline(survey))
 }
 
+fn write_demo(path: Path, options: Demo) {
+  frames = options.length.ms() * demo_rate / 1000
+  io.save_with(path, add => demo.generate(demo_rate, frames, options.seed, add))
+}
+
 fn run(command: Command) {
   match command {
     :check(input, listing) => check(input.path(), listing)
+    :demo(output, options) => write_demo(output.path(), options)
   }
 }
 

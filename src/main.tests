@@ -1,5 +1,5 @@
 // These tests run the real main on a simulated machine.
-import server/scenarios { CommandResult, run_command, write_file }
+import server/scenarios { CommandResult, read_file_bytes, run_command, write_file }
 
 fn with_tool(scene: fn()) { scenarios.run(main, autostart: false, scene) }
 
@@ -61,5 +61,20 @@ test "an option that's out of range is refused" with scenarios {
     for option in ["--silence 1", "--silence nan", "--clipping -50", "--min-silence -1s"] {
       expect run_command("check in.wav {option}").exit_code == 2
     }
+  })
+}
+
+fn saved(path: Str) -> List<u8> { read_file_bytes(path) else panic("{path} wasn't saved") }
+
+test "a demo has the length that's asked for, and depends only on its seed" with scenarios {
+  with_tool(() => {
+    for arguments in ["a.wav", "b.wav", "c.wav --seed 2"] {
+      expect run_command("demo {arguments} --length 1s") == CommandResult {}
+    }
+
+    expect run_command("check a.wav").stdout == "0 silences and 0 clipped passages in 0:00:01.00\n"
+    expect saved("a.wav") == saved("b.wav")
+    expect saved("a.wav") != saved("c.wav")
+    expect run_command("demo d.wav --length 14h").exit_code == 2
   })
 }
