@@ -1,0 +1,41 @@
+// Blocks of a steady sound, which is audible if it's above 100.
+fn steady(count: Size, rms: pcm.Magnitude) -> List<Measurement> {
+  audible = if rms > 100 { 20 } else { 0 }
+  List.filled(count, Measurement { samples: 20, energy: 20 * rms * rms, peak: rms, audible })
+}
+
+// Each word is ten blocks, of which the last two are a gap.
+fn words(count: Size, rms: pcm.Magnitude, noise: pcm.Magnitude) -> List<Measurement> {
+  List.filled(count, steady(8, rms) + steady(2, noise)).flat_map(word => copy word)
+}
+
+fn is_all_pause(measured: [Measurement]) -> Bool { loudness(measured).all(each => each is none) }
+
+test "nearby sums are those of each window" (items: List<i32>, reach: u8) {
+  wide = items.map(item => Int(item))
+  expect nearby_sums(wide, reach) == List.filled_by(wide.size, at => {
+    wide[max(at - reach, 0)..min(at + reach + 1, wide.size)].sum()
+  })
+}
+
+test "the gaps between words don't lower the loudness of speech" {
+  expect loudness(words(20, 500, each(0, 20, 150)))[100] == 250_000.0
+}
+
+test "loudness follows a change within two seconds" {
+  levels = loudness(words(20, 300, 0) + words(20, 3000, 0))
+  expect levels[100] == 90_000.0
+  expect levels[300] == 9_000_000.0
+}
+
+test "hiss is a pause, even above the silence threshold or next to a muted stretch" {
+  expect is_all_pause(steady(200, each(0, 50, 500)))
+  expect is_all_pause(steady(200, 0) + steady(200, 500) + steady(200, 0))
+}
+
+test "a click or a murmur below the silence threshold doesn't interrupt a pause" {
+  expect is_all_pause(steady(100, 20) + steady(4, 9000) + steady(100, 20))
+  expect is_all_pause(words(20, 90, 1))
+}
+
+test "loud steady sound is leveled" { expect loudness(steady(200, 2000))[100] == 4_000_000.0 }
