@@ -1,0 +1,54 @@
+// Plans the gain for a whole recording, and applies it to a block at a time.
+import ./gain { Gain, unity }
+import ./meter { Measurement }
+import ./pcm { Magnitude }
+
+// The samples that were passed to `apply` are louder than those that were measured.
+pub data Unexpected {}
+
+// Block i ramps from `gains[i]` to `gains[i + 1]`, so there's no step between two blocks.
+pub type Curve { pub readonly peaks: List<Magnitude>, pub readonly gains: List<Gain> }
+  claim @gains.size == @peaks.size + 1
+
+// The gain changes by at most an eighth in a block, which is about 1 dB.
+fn highest_beside(neighbor: Gain) -> Int { neighbor + neighbor / 8 }
+
+// Lowers each gain as little as it takes to make the curve smooth. So the gain is already down
+// when a loud block begins.
+fn smooth(limits: [Gain]) -> List<Gain> {
+  var gains = copy limits
+  for at in 1..gains.size { gains[at] = min(gains[at], highest_beside(gains[at - 1])) }
+  for at in reverse 1..gains.size {
+    gains[at - 1] = min(gains[at - 1], highest_beside(gains[at]))
+  }
+
+  gains
+}
+
+// The gain that brings speech of this power to the target RMS. A pause is left as it is.
+fn wanted_gain(loudness: F64?, target: Magnitude) -> Gain {
+  power = loudness else return unity
+  (F64(unity) * F64(target) / power.sqrt()).round().to_int_clamped(1, gain.max_gain)
+}
+
+// `loudness` has the power of the speech around each block, or none in a pause.
+pub fn plan(measured: [Measurement], loudness: [F64?], target: Magnitude) -> Curve {
+  require loudness.size == measured.size
+
+  var limits: List<Gain> = List.filled(measured.size + 1, gain.max_gain)
+  for at, block in measured {
+    limit = min(wanted_gain(loudness[at], target), gain.highest_safe(block.peak))
+    limits[at] = min(limits[at], limit)
+    limits[at + 1] = limit
+  }
+
+  Curve { peaks: measured.map(block => block.peak), gains: smooth(limits) }
+}
+
+pub fn Curve.apply(self, index: Size, edit block: [u8]) {
+  require index < @peaks.size, 2 <= block.size <= pcm.max_bytes
+
+  // The block has been read a second time, and someone may have changed the file in between.
+  if gain.peak_of(block) > @peaks[index] { fail Unexpected {} }
+  gain.ramp(edit block, @gains[index], @gains[index + 1])
+}

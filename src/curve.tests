@@ -1,0 +1,48 @@
+fn with_peaks(peaks: [Magnitude]) -> List<Measurement> { peaks.map(peak => Measurement { peak }) }
+
+// Plans for a target of 2,000, and blocks that all have the same peak and loudness.
+fn steady_gains(peak: Magnitude, loudness: F64?) -> List<Gain> {
+  plan(with_peaks([peak, peak]), [loudness, loudness], 2000).gains
+}
+
+test "speech is brought to the target, as far as the largest boost and its peaks allow" {
+  expect steady_gains(1500, 500.0 * 500.0) == List.filled(3, 4 * unity)
+  expect steady_gains(9000, 4000.0 * 4000.0) == List.filled(3, unity / 2)
+  expect steady_gains(30, 10.0 * 10.0) == List.filled(3, 16 * unity)
+  expect steady_gains(14_602, 500.0 * 500.0) == List.filled(3, 2 * unity)
+}
+
+test "a pause is left as it is" { expect steady_gains(30, none) == List.filled(3, unity) }
+
+test "the gain eases down before a bang, and back up after it" {
+  loudness: List<F64?> = List.filled(5, 500.0 * 500.0)
+  curve = plan(with_peaks([900, 900, 29_204, 900, 900]), loudness, 2000)
+  expect curve.gains == [5184, 4608, 4096, 4096, 4608, 5184]
+}
+
+test "smoothing agrees with lowering one gain at a time until none is too high" (
+  limits: List<Gain>,
+) {
+  var expected = copy limits, is_settled = false
+  while not is_settled {
+    is_settled = true
+    for at in 0..expected.size {
+      for neighbor in [at - 1, at + 1] {
+        if expected.get(neighbor) is some(other) and expected[at] > other * 9 / 8 {
+          expected[at] = other * 9 / 8
+          is_settled = false
+        }
+      }
+    }
+  }
+
+  expect smooth(limits) == expected
+}
+
+test "a block that's louder than it was measured to be is refused" {
+  curve = plan(with_peaks([1000]), [500.0 * 500.0], 2000)
+  var same = pcm.encode([1000, -10]), louder = pcm.encode([1001, -10])
+  curve.apply(0, edit same)
+  expect same == pcm.encode([4000, -40])
+  expect curve.apply(0, edit louder) fails Unexpected {}
+}
