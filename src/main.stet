@@ -1,20 +1,23 @@
 import cli
 import io
 import ./blocks { Survey }
+import ./curve
 import ./demo
 import ./meter
 import ./passages
 import ./pcm
 import ./recording
 import ./report
+import ./speech
 import ./wav
 
 // Evens out the volume of a recorded lecture, and lists where it goes silent or clips.
 data Leveler { command: Command }
 
 type Command =
+  | level(recording: cli.File, output: cli.File, Leveling)  // write a leveled copy, and list too
   | check(recording: cli.File, Listing)  // list the silences and clipped passages
-  | demo(output: cli.File, Demo)         // make up a lecture with fades, pauses and overloads
+  | demo(output: cli.File, Demo)  // make up a lecture with fades, pauses and overloads
 
 type Threshold = F64 where -96.0 <= it <= 0.0, "must be from -96 to 0"
 type MinSilence = Duration where it >= 0s, "can't be negative"
@@ -24,6 +27,16 @@ data Listing {
   clipping: Threshold = -0.01,   // samples from this many dBFS are clipped
   min_silence: MinSilence = 2s,  // the shortest silence to list
 } where silence < clipping, "--silence must be below --clipping"
+
+type Target = F64 where -40.0 <= it <= -6.0, "must be from -40 to -6"
+
+data Leveling {
+  target: Target = -20.0,  // the RMS to bring speech to, in dBFS
+  listing: Listing,
+}
+
+// Saving the copy would replace the original.
+data SameFile {}
 
 const demo_rate = 44_100
 
@@ -36,6 +49,7 @@ data Demo {
 }
 
 Leveler is cli.Cli { command as "COMMAND" }
+Leveling is cli.Cli { target as "--target DB" }
 Listing is cli.Cli { silence as "--silence DB", clipping as "--clipping DB" }
 
 fn Listing.thresholds(self) -> meter.Thresholds {
@@ -54,6 +68,23 @@ fn check(path: Path, listing: Listing) {
   io.write_stdout(listing.timeline(survey))
 }
 
+fn level(input: Path, output: Path, options: Leveling) {
+  if io.is_same_file(input, output) { fail SameFile {} }
+  file = io.open(input)
+  var timeline = ""
+
+  // Both passes are inside the save, so it's abandoned if the recording changes during either.
+  io.save_with(output, add => file.fail_if_changed(() => {
+    survey = recording.survey(file, options.listing.thresholds())
+    loudness = speech.loudness(survey.blocks)
+    gains = curve.plan(survey.blocks, loudness, pcm.magnitude_at(options.target))
+    recording.copy_leveled(file, survey.layout, gains, add)
+    timeline = options.listing.timeline(survey)
+  }))
+
+  io.write_stdout(timeline)
+}
+
 fn write_demo(path: Path, options: Demo) {
   frames = options.length.ms() * demo_rate / 1000
   io.save_with(path, add => demo.generate(demo_rate, frames, options.seed, add))
@@ -61,6 +92,7 @@ fn write_demo(path: Path, options: Demo) {
 
 fn run(command: Command) {
   match command {
+    :level(input, output, options) => level(input.path(), output.path(), options)
     :check(input, listing) => check(input.path(), listing)
     :demo(output, options) => write_demo(output.path(), options)
   }
@@ -71,6 +103,7 @@ fn main() -> u8 {
   run(leveler.command) catch e {
     return match e {
       wav.Problem(problem) => io.report(1, "leveler: can't use the recording: {problem.message}")
+      SameFile(_) => io.report(2, "leveler: the output is the recording itself")
       io.Error(error) => io.report(1, "leveler: {error}")
     }
   }

@@ -1,5 +1,7 @@
 // These tests run the real main on a simulated machine.
-import server/scenarios { CommandResult, read_file_bytes, run_command, write_file }
+import server/scenarios {
+  CommandResult, check_all_or_nothing, check_concurrent, read_file_bytes, run_command, write_file,
+}
 
 fn with_tool(scene: fn()) { scenarios.run(main, autostart: false, scene) }
 
@@ -76,5 +78,67 @@ test "a demo has the length that's asked for, and depends only on its seed" with
     expect saved("a.wav") == saved("b.wav")
     expect saved("a.wav") != saved("c.wav")
     expect run_command("demo d.wav --length 14h").exit_code == 2
+  })
+}
+
+fn samples_in(file: [u8]) -> List<i16> { file[44..].load_le16s(bits => i16.wrap(bits)) }
+
+test "level brings sound to the target, leaves a pause alone and prints the list" with scenarios {
+  with_tool(() => {
+    original = wav_file(1000, 1, short_talk())
+    write_file("in.wav", original)
+    expect run_command("level in.wav out.wav --target -26")
+      == CommandResult { stdout: short_talk_timeline }
+    expect saved("in.wav") == original
+
+    samples = samples_in(saved("out.wav"))
+    expect samples.size == 4010
+    expect samples[..4] == [1642, -1642, 1642, -1642]
+    expect samples[2200..2204] == [50, -50, 50, -50]
+  })
+}
+
+test "only the samples differ, whatever surrounds them" (
+  samples: List<i16>,
+  is_stereo: Bool,
+  trailer: List<u8>,
+) with scenarios {
+  channels: u8 = if is_stereo { 2 } else { 1 }
+  file = wav_file(1000, channels, samples + [1, 1])
+  head = concat([file[..36], "LIST", u32(2).le_bytes(), "hi", file[36..44]])
+  original = concat([head, file[44..], trailer])
+  with_tool(() => {
+    write_file("in.wav", original)
+    expect run_command("level in.wav out.wav").exit_code == 0
+    leveled = saved("out.wav")
+    expect leveled.size == original.size
+    expect leveled.starts_with(head) and leveled.ends_with(trailer)
+  })
+}
+
+test "level won't replace the recording, or write a copy of one that it can't use" with scenarios {
+  with_tool(() => {
+    write_file("in.wav", "not sound")
+    expect run_command("level in.wav ./in.wav")
+      == CommandResult { exit_code: 2, stderr: "leveler: the output is the recording itself\n" }
+    expect run_command("level in.wav out.wav")
+      == failure("can't use the recording: it isn't a WAV file")
+    expect read_file_bytes("out.wav") is none
+    expect run_command("level in.wav out.wav --target 0").exit_code == 2
+  })
+}
+
+test "whatever fails, the output is the old file or the whole copy" with scenarios {
+  with_tool(() => {
+    write_file("in.wav", wav_file(1000, 1, square_wave(200, 3000)))
+    write_file("out.wav", "an earlier copy")
+    check_all_or_nothing("level in.wav out.wav")
+  })
+}
+
+test "two runs that write one file act as if one ran after the other" with scenarios {
+  with_tool(() => {
+    write_file("in.wav", wav_file(1000, 1, square_wave(200, 3000)))
+    check_concurrent("level in.wav out.wav", "level in.wav out.wav --target -30")
   })
 }
