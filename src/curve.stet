@@ -25,19 +25,35 @@ fn smooth(limits: [Gain]) -> List<Gain> {
   gains
 }
 
-// The gain that brings speech of this power to the target RMS. A pause is left as it is.
-fn wanted_gain(loudness: F64?, target: Magnitude) -> Gain {
-  power = loudness else return unity
+// The gain that brings speech of this power to the target RMS.
+fn speech_gain(power: F64, target: Magnitude) -> Gain {
   (F64(unity) * F64(target) / power.sqrt()).round().to_int_clamped(1, gain.max_gain)
+}
+
+// A pause is never boosted. It's also turned down as far as the speech on either side of it is, or
+// its hiss would rise whenever a loud speaker stopped.
+fn wanted_gains(loudness: [F64?], target: Magnitude) -> List<Gain> {
+  var wanted = List<Gain>(), before: Gain = unity, after: Gain = unity
+  for each in loudness {
+    if each is some(power) { before = speech_gain(power, target) }
+    wanted.push(if each is none { min(before, unity) } else { before })
+  }
+
+  for at, each in reverse loudness {
+    if each is none { wanted[at] = min(wanted[at], after) } else { after = wanted[at] }
+  }
+
+  wanted
 }
 
 // `loudness` has the power of the speech around each block, or none in a pause.
 pub fn plan(measured: [Measurement], loudness: [F64?], target: Magnitude) -> Curve {
   require loudness.size == measured.size
 
+  wanted = wanted_gains(loudness, target)
   var limits: List<Gain> = List.filled(measured.size + 1, gain.max_gain)
   for at, block in measured {
-    limit = min(wanted_gain(loudness[at], target), gain.highest_safe(block.peak))
+    limit = min(wanted[at], gain.highest_safe(block.peak))
     limits[at] = min(limits[at], limit)
     limits[at + 1] = limit
   }

@@ -12,7 +12,15 @@ test "speech is brought to the target, as far as the largest boost and its peaks
   expect steady_gains(14_602, 500.0 * 500.0) == List.filled(3, 2 * unity)
 }
 
-test "a pause is left as it is" { expect steady_gains(30, none) == List.filled(3, unity) }
+test "a recording with no speech is left as it is" {
+  expect steady_gains(30, none) == List.filled(3, unity)
+}
+
+test "a pause is never boosted, and is turned down with the speech on either side" {
+  (quiet, loud) = (500.0 * 500.0, 4000.0 * 4000.0)
+  expect wanted_gains([none, quiet, none, quiet, none, loud, none, none, quiet, none], 2000)
+    == [4096, 16_384, 4096, 16_384, 2048, 2048, 2048, 2048, 16_384, 4096]
+}
 
 test "the gain eases down before a bang, and back up after it" {
   loudness: List<F64?> = List.filled(5, 500.0 * 500.0)

@@ -83,7 +83,7 @@ test "a demo has the length that's asked for, and depends only on its seed" with
 
 fn samples_in(file: [u8]) -> List<i16> { file[44..].load_le16s(bits => i16.wrap(bits)) }
 
-test "level brings sound to the target, leaves a pause alone and prints the list" with scenarios {
+test "level brings sound to the target, keeps a pause down and prints the list" with scenarios {
   with_tool(() => {
     original = wav_file(1000, 1, short_talk())
     write_file("in.wav", original)
@@ -94,7 +94,9 @@ test "level brings sound to the target, leaves a pause alone and prints the list
     samples = samples_in(saved("out.wav"))
     expect samples.size == 4010
     expect samples[..4] == [1642, -1642, 1642, -1642]
-    expect samples[2200..2204] == [50, -50, 50, -50]
+
+    // The clipping after the pause comes down by 26 dB, and the hiss of 50 goes with it.
+    expect samples[2200..2204] == [3, -3, 3, -3]
   })
 }
 
