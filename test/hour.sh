@@ -1,0 +1,14 @@
+#!/bin/sh
+# Levels an hour of sound with the built program, $PROGRAM. That should take seconds.
+set -eu
+trap 'rm -f in.wav out.wav' EXIT
+
+"$PROGRAM" demo in.wav --length 1h
+
+# This limits processor time, which a busy disk doesn't add to.
+(ulimit -t 10 && "$PROGRAM" level in.wav out.wav > listing)
+
+test "$(wc -c < in.wav)" -eq 317520044
+test "$(wc -c < out.wav)" -eq 317520044
+test "$(grep -c ' silence ' listing)" -eq 120
+tail -n 1 listing | grep -q ' in 1:00:00.00$'
