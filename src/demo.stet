@@ -1,5 +1,6 @@
 // A made-up lecture, whose speaker wanders off, pauses and overloads the microphone once a minute.
 import random
+import ./dbfs
 import ./pcm
 import ./voice
 import ./wav
@@ -22,7 +23,7 @@ table Scene    | seconds: Int | speaks: Bool | from: F64 | to: F64 {
 
 const cycle_seconds = Scene.all.sum(scene => scene.seconds)
 
-fn amplitude(dbfs: F64) -> F64 { F64(pcm.magnitude_at(dbfs)) }
+fn amplitude(level: F64) -> F64 { F64(dbfs.magnitude(level)) }
 
 // The RMS of the speech at a time, in the units of a sample.
 fn speech_amplitude(seconds: F64) -> F64 {
@@ -30,8 +31,8 @@ fn speech_amplitude(seconds: F64) -> F64 {
   for scene in Scene.all {
     progress = into_scene / F64(scene.seconds)
     if progress < 1.0 {
-      dbfs = scene.from + (scene.to - scene.from) * progress
-      return if scene.speaks { amplitude(dbfs) } else { 0.0 }
+      level = scene.from + (scene.to - scene.from) * progress
+      return if scene.speaks { amplitude(level) } else { 0.0 }
     }
 
     into_scene -= F64(scene.seconds)

@@ -14,6 +14,23 @@ pub const ceiling = 29_204
 
 pub spec fn is_safe(peak: Int, gain: Int) -> Bool { peak * gain <= ceiling * unity }
 
+pub spec fn value(bytes: [u8], at: Int) -> Int {
+  require 0 <= at < bytes.size / 2
+
+  bytes[2 * at] + 256 * bytes[2 * at + 1] - if bytes[2 * at + 1] >= 128 { 65_536 } else { 0 }
+}
+
+pub spec fn magnitude(bytes: [u8], at: Int) -> Int {
+  require 0 <= at < bytes.size / 2
+
+  value(bytes, at).abs()
+}
+
+// Whether `after` is `before` times some gain from `a` to `b`, rounded to the nearest integer.
+pub spec fn is_scaled(before: Int, after: Int, a: Int, b: Int) -> Bool {
+  min(before * a, before * b) - unity / 2 < after * unity <= max(before * a, before * b) + unity / 2
+}
+
 // The highest gain that keeps a block with this peak under the ceiling.
 pub fn highest_safe(peak: Magnitude) -> Gain {
   claim is_safe(peak, result)
@@ -23,14 +40,37 @@ pub fn highest_safe(peak: Magnitude) -> Gain {
 }
 
 pub simd fn peak_of(bytes: [u8]) -> Magnitude {
+  claim every at in 0..bytes.size / 2 { magnitude(bytes, at) <= result }
+  claim result == 0 or any at in 0..bytes.size / 2 { magnitude(bytes, at) == result }
+
   var peak: u16 = 0
-  for index in 0..bytes.size / 2 { peak = max(peak, u16(i32(pcm.sample(bytes, index)).abs())) }
+  for index in 0..bytes.size / 2 {
+    invariant every at in 0..index { magnitude(bytes, at) <= peak }
+    invariant peak == 0 or any at in 0..index { magnitude(bytes, at) == peak }
+
+    peak = max(peak, u16(i32(pcm.sample(bytes, index)).abs()))
+  }
+
   peak
+}
+
+// Nothing here wraps, as the claims show. Guards would slow down the loop that this is part of.
+inline fn scale(sample: i16, gain: i32) -> i16 {
+  proved require 1 <= gain <= max_gain and is_safe(Int(sample).abs(), gain)
+  claim Int(result).abs() <= ceiling
+  claim is_scaled(sample, result, gain, gain)
+
+  i16.wrap((i32(sample) *% gain +% unity / 2) >> fraction_bits)
 }
 
 // Multiplies the first sample by `from`, and moves toward `to`, where the next block begins.
 pub simd fn ramp(edit bytes: [u8], from: Gain, to: Gain) {
   require 2 <= bytes.size <= pcm.max_bytes
+  proved require every at in 0..bytes.size / 2 { is_safe(magnitude(bytes, at), max(from, to)) }
+  claim every at in 0..bytes.size / 2 { magnitude(bytes, at) <= ceiling }
+  claim every at in 0..bytes.size / 2 {
+    is_scaled(value(old bytes, at), value(bytes, at), from, to)
+  }
 
   // These have twice a gain's fraction bits. The step is rounded toward zero, so it can't
   // overshoot.
@@ -38,10 +78,14 @@ pub simd fn ramp(edit bytes: [u8], from: Gain, to: Gain) {
   start = i32(from * unity)
   step = i32((to - from) * unity / count)
 
-  // Nothing here wraps if both gains are safe for the block's peak.
   for index in 0..count {
+    invariant every at in 2 * index..bytes.size { bytes[at] == (old bytes)[at] }
+    invariant every at in 0..index { magnitude(bytes, at) <= ceiling }
+    invariant every at in 0..index { is_scaled(value(old bytes, at), value(bytes, at), from, to) }
+
+    prove min(from, to) * unity <= start + step * index <= max(from, to) * unity
     gain = (start +% step *% i32(index)) >> fraction_bits
-    scaled = (i32(pcm.sample(bytes, index)) *% gain +% unity / 2) >> fraction_bits
-    bytes.store_le16(2 * index, u16.wrap(scaled))
+    prove min(from, to) <= gain <= max(from, to)
+    bytes.store_le16(2 * index, u16.wrap(scale(pcm.sample(bytes, index), gain)))
   }
 }

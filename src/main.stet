@@ -2,6 +2,7 @@ import cli
 import io
 import ./blocks { Survey }
 import ./curve
+import ./dbfs
 import ./demo
 import ./meter
 import ./passages
@@ -54,8 +55,8 @@ Listing is cli.Cli { silence as "--silence DB", clipping as "--clipping DB" }
 
 fn Listing.thresholds(self) -> meter.Thresholds {
   // The highest sample is one short of full scale, and has to count as clipped even at 0 dBFS.
-  clipping = min(pcm.magnitude_at(@clipping), pcm.full_scale - 1)
-  meter.Thresholds { silence: pcm.magnitude_at(@silence), clipping }
+  clipping = min(dbfs.magnitude(@clipping), pcm.full_scale - 1)
+  meter.Thresholds { silence: dbfs.magnitude(@silence), clipping }
 }
 
 fn Listing.timeline(self, survey: Survey) -> Text {
@@ -77,7 +78,7 @@ fn level(input: Path, output: Path, options: Leveling) {
   io.save_with(output, add => file.fail_if_changed(() => {
     survey = recording.survey(file, options.listing.thresholds())
     loudness = speech.loudness(survey.blocks)
-    gains = curve.plan(survey.blocks, loudness, pcm.magnitude_at(options.target))
+    gains = curve.plan(survey.blocks, loudness, dbfs.magnitude(options.target))
     recording.copy_leveled(file, survey.layout, gains, add)
     timeline = options.listing.timeline(survey)
   }))

@@ -24,14 +24,3 @@ pub fn encode(samples: [i16]) -> List<u8> {
 
 expect encode([1, -2]) == [0x01, 0x00, 0xfe, 0xff]
 expect sample([0x01, 0x00, 0x00, 0x80], 1) == -32_768
-
-// The magnitude of a level in dBFS.
-pub fn magnitude_at(decibels: F64) -> Magnitude {
-  require decibels <= 0.0
-
-  amplitude = F64(full_scale) * F64(10).pow(decibels / 20.0)
-  amplitude.round().to_int(0, full_scale) else panic("a level can't be above full scale")
-}
-
-expect magnitude_at(0.0) == 32_768
-expect magnitude_at(-20.0) == 3277
