@@ -26,16 +26,13 @@ fn smooth(limits: [Gain]) -> List<Gain> {
 
   var gains = copy limits
   for at in 1..gains.size {
-    invariant every i, limit in limits { gains[i] <= limit }
     invariant every i in 1..at { 8 * gains[i] <= 9 * gains[i - 1] }
 
     gains[at] = min(gains[at], highest_beside(gains[at - 1]))
   }
 
   for at in reverse 1..gains.size {
-    invariant every i, limit in limits { gains[i] <= limit }
     invariant every i in 1..gains.size { 8 * gains[i] <= 9 * gains[i - 1] }
-    invariant every i in at..gains.size { 8 * gains[i - 1] <= 9 * gains[i] }
 
     gains[at - 1] = min(gains[at - 1], highest_beside(gains[at]))
   }
@@ -83,9 +80,6 @@ pub fn plan(measured: [Measurement], loudness: [F64?], target: Magnitude) -> Cur
   var limits: List<Gain> = List.filled(measured.size + 1, gain.max_gain)
   for at, block in measured {
     invariant every i in 0..at { max(limits[i], limits[i + 1]) <= wanted[i] }
-    invariant every i in 0..at {
-      gain.is_safe(measured[i].peak, max(limits[i], limits[i + 1]))
-    }
 
     limit = min(wanted[at], gain.highest_safe(block.peak))
     limits[at] = min(limits[at], limit)

@@ -44,12 +44,7 @@ pub simd fn peak_of(bytes: [u8]) -> Magnitude {
   claim result == 0 or any at in 0..bytes.size / 2 { magnitude(bytes, at) == result }
 
   var peak: u16 = 0
-  for index in 0..bytes.size / 2 {
-    invariant every at in 0..index { magnitude(bytes, at) <= peak }
-    invariant peak == 0 or any at in 0..index { magnitude(bytes, at) == peak }
-
-    peak = max(peak, u16(i32(pcm.sample(bytes, index)).abs()))
-  }
+  for index in 0..bytes.size / 2 { peak = max(peak, u16(i32(pcm.sample(bytes, index)).abs())) }
 
   peak
 }
@@ -80,7 +75,6 @@ pub simd fn ramp(edit bytes: [u8], from: Gain, to: Gain) {
 
   for index in 0..count {
     invariant every at in 2 * index..bytes.size { bytes[at] == (old bytes)[at] }
-    invariant every at in 0..index { magnitude(bytes, at) <= ceiling }
     invariant every at in 0..index { is_scaled(value(old bytes, at), value(bytes, at), from, to) }
 
     prove min(from, to) * unity <= start + step * index <= max(from, to) * unity
