@@ -1,7 +1,8 @@
 # Notes
 
 ## Open questions about the spec
-None so far.
+- The spec doesn't say how much clipping is worth listing. One clipped sample is enough here, and
+  the list gives the count, so a recording that was normalized to full scale lists its highest peak.
 
 ## Rules that must always hold
 1. Leveling never makes my recording clip: no sample is pushed past full scale.
@@ -11,3 +12,20 @@ None so far.
 5. Pauses don't swell into hiss.
 6. Every long silence and every clipped passage is listed, at the right time.
 7. My original is never changed, and I never get half a copy.
+
+## Other rules that a user would notice
+- A block is silent if at most 1 in 50 of its samples is above the silence threshold. One block that
+  isn't silent, such as a click, splits a silence in two.
+- Clipping that comes back within half a second is one passage. Leveling doesn't repair it.
+- The list describes the original. Its times are those of block edges.
+- A pause is wherever less than 0.1 s of speech lies within 0.6 s. A shorter gap between words keeps
+  the speech's gain, so its hiss is boosted with the speech.
+- A pause is turned down as far as the louder speech on either side of it.
+- Steady sound below -30 dBFS, such as hum or a quiet test tone, counts as a pause. Louder steady
+  sound is leveled like speech.
+- Loudness is plain RMS about zero, with no frequency weighting, so a DC offset counts as sound.
+- All channels are measured together, and follow one gain curve.
+- A file is refused if it's cut short, has no samples, or has a rate under 1,000 Hz. If its header
+  says that the size is unknown, its samples run to the end of the file.
+- The recording and the copy have to be ordinary files, and not pipes. An existing output is
+  replaced, unless it's the recording. If the recording changes during a run, nothing is saved.
