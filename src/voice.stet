@@ -1,6 +1,5 @@
 // Makes up speechlike sound, a syllable at a time: a buzz that's shaped by the resonances of a
 // vowel, sometimes after a hiss for a consonant.
-import arrays
 import math { pi, tau }
 import random { Rng }
 
@@ -48,7 +47,7 @@ fn shape(edit sound: [F64], rms: F64) {
 
 fn vowel_sound(edit rng: Rng, rate: u16, size: Size) -> List<F64> {
   vowel = Vowel.all[rng.below(Vowel.all.size)]
-  var mouth = arrays.map(vowel.formants, hertz => Resonator(hertz, F64(rate)))
+  var mouth = vowel.formants.map(hertz => Resonator(hertz, F64(rate)))
   var pitch = between(edit rng, 105.0, 150.0) / F64(rate), phase = 0.0
   glide = pitch * between(edit rng, -0.2, 0.1) / F64(size)
   var sound = List<F64>()
