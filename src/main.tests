@@ -100,6 +100,38 @@ test "level brings sound to the target, keeps a pause down and prints the list" 
   })
 }
 
+// The RMS of each block of some talk whose echo fills the gaps between its syllables.
+const echoing_talk: List<i16> = [
+  340, 445, 584, 537, 507, 468, 437, 402, 369, 355, 324, 301, 277, 266, 325, 413, 517, 479, 437,
+  403, 366, 337, 309, 279, 266, 346, 463, 617, 583, 538, 517, 483, 453, 424, 403, 377, 355, 333,
+  313, 296, 278, 256, 329, 413, 517, 483, 445, 413, 378, 358, 328, 303, 278, 266, 339, 445, 584,
+  539, 515, 476, 445, 414, 389, 367, 341, 318, 298, 281, 256, 323, 392, 495, 448, 413, 365, 346,
+  312, 288, 256, 348, 463, 617, 584, 550, 516, 493, 463, 437, 413, 389, 368, 347, 328, 309, 296,
+  268, 266, 333, 425, 550, 514, 474, 443, 403, 377, 354, 326, 302, 277, 266,
+]
+
+// Levels 2 s of faint hiss and then 4 s of a sound, and lists where the copy is still faint.
+fn faint_after_leveling(pattern: [i16]) -> Text {
+  heights = List.filled_by(200, block => pattern[block % pattern.size])
+  sound = heights.flat_map(height => square_wave(20, height))
+  write_file("in.wav", wav_file(1000, 1, square_wave(2000, 26) + sound))
+  expect run_command("level in.wav out.wav") == CommandResult {
+    stdout: "0:00:00.00 - 0:00:02.00  silence   2.00 s\n"
+      + "1 silence and 0 clipped passages in 0:00:06.00\n",
+  }
+
+  run_command("check out.wav --silence -26 --min-silence 3s").stdout
+}
+
+test "talk that echoes is boosted, and a fan that's as loud isn't" with scenarios {
+  with_tool(() => {
+    expect faint_after_leveling(echoing_talk) == "0 silences and 0 clipped passages in 0:00:06.00\n"
+    expect faint_after_leveling(List.filled(15, i16(413)) + [403])
+      == "0:00:00.00 - 0:00:06.00  silence   6.00 s\n"
+        + "1 silence and 0 clipped passages in 0:00:06.00\n"
+  })
+}
+
 test "only the samples differ, whatever surrounds them" (
   samples: List<i16>,
   is_stereo: Bool,

@@ -32,7 +32,15 @@ def seconds(clock):
 
 run("demo", "in.wav")
 listing = run("level", "in.wav", "out.wav")
-assert listing == run("check", "in.wav")
+assert listing == run("check", "in.wav") == """\
+0:00:26.04 - 0:00:31.12  silence   5.08 s
+0:00:42.04 - 0:00:44.44  clipping  7,288 samples
+0:00:50.22 - 0:00:53.04  silence   2.82 s
+2 silences and 1 clipped passage in 0:01:00.00
+"""
+assert run("check", "out.wav", "--clipping", "-0.99", "--min-silence", "6s") == (
+    "0 silences and 0 clipped passages in 0:01:00.00\n"
+)
 before, after = read("in.wav"), read("out.wav")
 assert len(before) == len(after) == 60 * RATE
 
