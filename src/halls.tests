@@ -91,9 +91,9 @@ fn boosts(sound: [F64], rate: u16) -> List<F64> {
   plan.gains.map(each => 20.0 * (F64(each) / F64(gain.unity)).log10())
 }
 
-// The lowest and the highest boost from one second to another.
-fn range(boosts: [F64], from: Int, to: Int) -> (F64, F64) {
-  part = boosts[from * blocks.per_second..to * blocks.per_second]
+// The lowest and the highest boost from one time to another.
+fn range(boosts: [F64], from: Duration, to: Duration) -> (F64, F64) {
+  part = boosts[from.ms() * blocks.per_second / 1000..to.ms() * blocks.per_second / 1000]
   (part.min() else panic("it's empty"), part.max() else panic("it's empty"))
 }
 
@@ -115,8 +115,129 @@ test "the demo's talk keeps its boost from across a hall" {
     mix_in(edit sound, 10 * rate, at_level(convolve(talk, response), -38))
 
     gains = boosts(sound, u16(rate))
-    (lowest, highest) = range(gains, 11, 49)
+    (lowest, highest) = range(gains, 11s, 49s)
     expect lowest > 10.0 and highest < 20.0
-    expect range(gains, 0, 9).1 <= 0.0 and range(gains, 52, 60).1 <= 0.0
+    expect range(gains, 0s, 9s).1 <= 0.0 and range(gains, 52s, 60s).1 <= 0.0
   }
+}
+
+// The drawn recordings have the lowest rate that the voice allows, to keep them quick.
+const second = 8000
+
+type EchoMs = Int where 1 <= it <= 1500
+type TalkDbfs = Int where -42 <= it <= -32
+type Headroom = Int where 12 <= it <= 30  // How many dB the talk is above the noise.
+
+// A deeper rumble can peak 9 dB above its floor and pass for speech, as README.md says.
+type RumbleHertz = Int where 250 <= it <= 500
+type Noise = hiss | hum(is_60_hertz: Bool) | rumble(RumbleHertz)
+
+// Passes white noise through a Butterworth low-pass filter with two poles.
+fn rumble(edit rng: Rng, size: Size, hertz: Int) -> List<F64> {
+  step = 2.0 * pi * F64(hertz) / F64(second)
+  var sound = hiss(edit rng, size), position = 0.0, speed = 0.0
+  for edit value in sound {
+    speed += step * (value - position - F64(2).sqrt() * speed)
+    position += step * speed
+    value = position
+  }
+
+  sound
+}
+
+fn Noise.sound(self, edit rng: Rng, size: Size, level: Int) -> List<F64> {
+  sound = match self {
+    :hiss => hiss(edit rng, size)
+    :hum(is_60_hertz) => {
+      step = 2.0 * pi * (if is_60_hertz { 60.0 } else { 50.0 }) / F64(second)
+      List.filled_by(size, at => (step * F64(at)).sin())
+    }
+    :rumble(hertz) => rumble(edit rng, size, hertz)
+  }
+
+  at_level(sound, level)
+}
+
+fn dry_talk(edit rng: Rng, size: Size) -> List<F64> {
+  var talk = List<F64>()
+  while talk.size < size { talk.append(voice.syllable(edit rng, second)) }
+  talk.truncate(size)
+  talk
+}
+
+// Its echo goes on after `size` samples.
+fn hall_talk(edit rng: Rng, size: Size, echo_ms: EchoMs, level: Int) -> List<F64> {
+  response = hall_response(edit rng, echo_ms * second / 1000, 10)
+  at_level(convolve(dry_talk(edit rng, size), response), level)
+}
+
+test "steady talk keeps its boost, whatever the echo and the noise" (
+  seed: u32,
+  echo_ms: EchoMs,
+  level: TalkDbfs,
+  noise: Noise,
+  headroom: Headroom,
+) {
+  var rng = random.new(seed)
+  var sound = noise.sound(edit rng, 20 * second, level - headroom)
+  mix_in(edit sound, 3 * second, hall_talk(edit rng, 14 * second, echo_ms, level))
+
+  needed = F64(-20 - level)
+  (lowest, highest) = range(boosts(sound, second), 4s, 16s)
+  expect needed - 8.0 < lowest and highest < needed + 2.0
+}
+
+type PauseSeconds = Int where 3 <= it <= 6
+
+test "a pause in the talk gets no boost, whatever the echo and the noise" (
+  seed: u32,
+  echo_ms: EchoMs,
+  noise: Noise,
+  headroom: Headroom,
+  seconds: PauseSeconds,
+) {
+  var rng = random.new(seed)
+  talk = hall_talk(edit rng, 4 * second, echo_ms, -32)
+
+  var sound = noise.sound(edit rng, (10 + seconds) * second, -32 - headroom)
+  for start in [0, 4 + seconds] { mix_in(edit sound, start * second, talk) }
+
+  // The echo takes half its time to sink into the quietest noise. The boost outlasts speech by
+  // 0.6 s, and begins that long before it.
+  (from, to) = (4700ms + echo_ms * 1ms / 2, 3300ms + seconds * 1s)
+  expect range(boosts(sound, second), from, to).1 <= 0.0
+}
+
+// What may happen to the noise of an empty room.
+type Event = nothing | click | muted | comes_on | fades_in | runs_briefly
+
+// The factor by which the event scales the noise, this many samples after it begins.
+fn Event.factor(self, since: Int) -> F64 {
+  match self {
+    :nothing => 1.0
+    :click => if 0 <= since < second / 25 { 10.0 } else { 1.0 }
+    :muted => if 0 <= since < second { 0.0 } else { 1.0 }
+    :comes_on => F64(Int(since >= 0))
+    :fades_in => (F64(since) / F64(2 * second)).clamp(0.0, 1.0)
+    :runs_briefly => F64(Int(0 <= since < 3 * second))
+  }
+}
+
+type NoiseDbfs = Int where -50 <= it <= -38
+
+test "an empty room gets no boost, whatever its noise does" (
+  seed: u32,
+  noise: Noise,
+  level: NoiseDbfs,
+  event: Event,
+) {
+  var rng = random.new(seed)
+  var sound = noise.sound(edit rng, 12 * second, level)
+  start = rng.between(3 * second, 5 * second)
+  for at in 0..sound.size { sound[at] *= event.factor(at - start) }
+  if event is not :muted {
+    mix_in(edit sound, 0, Noise.hiss.sound(edit rng, 12 * second, -62))
+  }
+
+  expect range(boosts(sound, second), 0s, 12s).1 <= 0.0
 }
