@@ -30,8 +30,9 @@ The exit code is 1 if a file can't be used, and 2 for a wrong command line.
 
 1. **Measure** (src/meter.stet). Vector code takes 16 samples at a time, and finds each 20 ms
    block's sum of squares, its peak, and how many of its samples cross each threshold.
-2. **Find the speech** (src/speech.stet). That's what stands out from the room's noise. Its power is
-   averaged over about three seconds.
+2. **Find the speech** (src/speech.stet). That's what stands out from the quietest sound within a
+   second: by 9 dB, or by 3 dB where the sound rises and falls in syllables, as talk still does when
+   an echo fills its gaps. Its power is averaged over about three seconds.
 3. **Plan** (src/curve.stet). The gain brings speech to the target, with a boost of at most 24 dB.
    It eases down ahead of any peak that would pass -1 dBFS, and a pause gets no boost.
 4. **Apply** (src/gain.stet). A second pass over the file ramps the gain across each block.
@@ -39,6 +40,16 @@ The exit code is 1 if a file can't be used, and 2 for a wrong command line.
 On one core of a Xeon, with the file in the page cache, an hour of 44.1 kHz mono takes 0.2 s to
 check and 0.8 s to level, in 15 MB of memory. Thirteen hours, about the most that a WAV file holds,
 take 12 s and 185 MB to level.
+
+## Telling talk from noise
+
+Talk is leveled if it's at least 12 dB above the room's noise, with an echo of up to 1.5 s. The rule
+goes only by how the volume moves, so it has limits:
+
+- Noise that throbs by 3 dB or more, up to several times a second, can be boosted like talk. So can
+  a rumble that's all below about 300 Hz, or one that's as loud as the talk in a short pause.
+- Talk that echoes may take a second to get its boost. With more echo or more noise it may lose it.
+  Right at both limits, about one made-up passage in 1,000, each of 14 s, still loses it briefly.
 
 ## What's proved
 
@@ -55,6 +66,8 @@ take 12 s and 185 MB to level.
 - Every block goes through the leveling. The copy has the original's length, and the same bytes
   around its samples.
 - Speech ends up near the target. In the demo, a range of over 30 dB shrinks to under 5 dB.
+- Steady talk keeps its boost in drawn halls and noises. Hiss, hum, rumble, a click, a fan that comes
+  on and noise beside a muted stretch get none.
 - The silences and clipped passages are listed at the right times.
 - The original is left alone, and a kill, a power cut or a failing disk never leaves half a copy.
 

@@ -129,7 +129,7 @@ type TalkDbfs = Int where -42 <= it <= -32
 type Headroom = Int where 12 <= it <= 30  // How many dB the talk is above the noise.
 
 // A deeper rumble can peak 9 dB above its floor and pass for speech, as README.md says.
-type RumbleHertz = Int where 250 <= it <= 500
+type RumbleHertz = Int where 300 <= it <= 500
 type Noise = hiss | hum(is_60_hertz: Bool) | rumble(RumbleHertz)
 
 // Passes white noise through a Butterworth low-pass filter with two poles.
@@ -171,6 +171,17 @@ fn hall_talk(edit rng: Rng, size: Size, echo_ms: EchoMs, level: Int) -> List<F64
   at_level(convolve(dry_talk(edit rng, size), response), level)
 }
 
+fn expect_boost(seed: u32, echo_ms: EchoMs, level: TalkDbfs, noise: Noise, headroom: Headroom) {
+  var rng = random.new(seed)
+  var sound = noise.sound(edit rng, 20 * second, level - headroom)
+  mix_in(edit sound, 3 * second, hall_talk(edit rng, 14 * second, echo_ms, level))
+
+  // That's what the talk needs on average. Its weaker stretches rightly get a few dB more.
+  needed = F64(-20 - level)
+  (lowest, highest) = range(boosts(sound, second), 4s, 16s)
+  expect needed - 8.0 < lowest and highest < needed + 5.0
+}
+
 test "steady talk keeps its boost, whatever the echo and the noise" (
   seed: u32,
   echo_ms: EchoMs,
@@ -178,18 +189,25 @@ test "steady talk keeps its boost, whatever the echo and the noise" (
   noise: Noise,
   headroom: Headroom,
 ) {
-  var rng = random.new(seed)
-  var sound = noise.sound(edit rng, 20 * second, level - headroom)
-  mix_in(edit sound, 3 * second, hall_talk(edit rng, 14 * second, echo_ms, level))
+  expect_boost(seed, echo_ms, level, noise, headroom)
+}
 
-  needed = F64(-20 - level)
-  (lowest, highest) = range(boosts(sound, second), 4s, 16s)
-  expect needed - 8.0 < lowest and highest < needed + 2.0
+test "talk keeps its boost at the longest echo and the loudest noise" {
+  expect_boost(each(1, 2, 3), 1500, -38, each(Noise.hiss, :hum(true), :rumble(300)), 12)
+}
+
+test "talk that's barely above a hum or a rumble keeps its boost" {
+  expect_boost(4, 1498, -37, :rumble(300), 12)
+  expect_boost(24_000, 1186, -34, :hum(true), 12)
+}
+
+test "a run of weak syllables among strong ones keeps its boost" {
+  expect_boost(8, 6, -32, :hiss, 12)
 }
 
 type PauseSeconds = Int where 3 <= it <= 6
 
-test "a pause in the talk gets no boost, whatever the echo and the noise" (
+fn expect_no_boost_in_pause(
   seed: u32,
   echo_ms: EchoMs,
   noise: Noise,
@@ -206,6 +224,20 @@ test "a pause in the talk gets no boost, whatever the echo and the noise" (
   // 0.6 s, and begins that long before it.
   (from, to) = (4700ms + echo_ms * 1ms / 2, 3300ms + seconds * 1s)
   expect range(boosts(sound, second), from, to).1 <= 0.0
+}
+
+test "a pause in the talk gets no boost, whatever the echo and the noise" (
+  seed: u32,
+  echo_ms: EchoMs,
+  noise: Noise,
+  headroom: Headroom,
+  seconds: PauseSeconds,
+) {
+  expect_no_boost_in_pause(seed, echo_ms, noise, headroom, seconds)
+}
+
+test "a short pause that rumbles gets no boost" {
+  expect_no_boost_in_pause(3, 3, :rumble(300), 12, 3)
 }
 
 // What may happen to the noise of an empty room.

@@ -3,11 +3,22 @@ import ./blocks
 import ./meter { Measurement }
 import ./pcm
 
-// The noise floor is the quietest block within this reach, since speech always has short gaps.
+// The noise floor is the quietest block within this reach, since speech dips between its words.
 const floor_reach = blocks.per_second
 
 // Speech has at least this many times the power of the noise floor, which is 9 dB.
 const floor_margin = 8
+
+// An echo fills in those dips. So 3 dB is enough where the sound moves in syllables, which take
+// about a tenth of a second to rise or fall.
+const echo_margin = 2
+const syllable_slope = blocks.per_second / 10
+
+// Syllables add up to this much swing in two seconds, and to some in any one of them. No change
+// counts for more than one of about 5 dB, so a single step, as when a fan comes on, falls short.
+const syllable_reach = 2 * blocks.per_second
+const min_swing = 1.4
+const max_change = 0.3
 
 // Sound of -30 dBFS or more is leveled even if it's steady, as applause or music may be.
 const loud_power = pcm.full_scale * pcm.full_scale / 1000
@@ -46,13 +57,50 @@ fn noise_floor(powers: [Int], at: Size) -> Int {
   max(before, after)
 }
 
+// How far the power is from that of `lag` blocks earlier: the square of their relative difference.
+fn change(powers: [Int], at: Size, lag: Size) -> F64 {
+  (now, earlier) = (powers[at], powers[max(at - lag, 0)])
+  if now == earlier { return 0.0 }
+  difference = F64(now - earlier) / F64(now + earlier)
+  min(difference * difference, max_change)
+}
+
+// For each block, how much more the power has changed over a syllable's slope than in one block.
+// Noise changes as much in one block as in several, even a rumble that varies as widely as talk.
+// So its swings cancel out, and the extra quarter keeps chance from adding them up.
+fn swings(powers: [Int]) -> List<F64> {
+  List.filled_by(powers.size, at => {
+    change(powers, at, syllable_slope) - 1.25 * change(powers, at, 1)
+  })
+}
+
+// Takes the lower of the totals before and after the block, so that noise beside talk has none.
+fn total_swing(swing: [F64], at: Size, reach: Size) -> F64 {
+  min(swing[..at].last_items(reach).sum(), swing[at..].first_items(reach).sum())
+}
+
+// A short pause has syllables on both sides too, but it's far quieter than they are.
+fn is_among_syllables(powers: [Int], swing: [F64], at: Size) -> Bool {
+  around = powers[max(at - syllable_reach, 0)..min(at + syllable_reach, powers.size)]
+  3 * powers[at] > around.sum() / around.size
+    and total_swing(swing, at, syllable_reach) > min_swing
+    and total_swing(swing, at, syllable_reach / 2) > 0.0
+}
+
+fn stands_out(powers: [Int], swing: [F64], at: Size) -> Bool {
+  if powers[at] >= loud_power { return true }
+  floor = noise_floor(powers, at)
+  powers[at] > floor_margin * floor
+    or (powers[at] > echo_margin * floor and is_among_syllables(powers, swing, at))
+}
+
 // For each block, the mean power of the speech around it, or none if it's in a pause.
 pub fn loudness(measured: [Measurement]) -> List<F64?> {
   powers = measured.map(power)
+  swing = swings(powers)
   var speech_blocks = List<Int>(), speech_powers = List<Int>()
   for at, block in measured {
-    stands_out = powers[at] >= loud_power or powers[at] > floor_margin * noise_floor(powers, at)
-    is_speech = stands_out and not blocks.is_silent(block)
+    is_speech = not blocks.is_silent(block) and stands_out(powers, swing, at)
     speech_blocks.push(Int(is_speech))
     speech_powers.push(if is_speech { powers[at] } else { 0 })
   }
