@@ -1,8 +1,7 @@
 # Notes
 
 ## Open questions about the spec
-- The spec doesn't say how much clipping is worth listing. One clipped sample is enough here, and
-  the list gives the count, so a recording that was normalized to full scale lists its highest peak.
+None.
 
 ## Rules that must always hold
 1. Leveling never makes my recording clip: no sample is pushed past full scale.
@@ -17,6 +16,8 @@
 ## Other rules that a user would notice
 - A block is silent if at most 1 in 50 of its samples is above the silence threshold. One block that
   isn't silent, such as a click, splits a silence in two.
+- One clipped sample is enough to be listed, so a recording that was normalized to full scale lists
+  its highest peak.
 - Clipping that comes back within half a second is one passage. Leveling doesn't repair it.
 - The list describes the original. Its times are those of block edges.
 - A pause is wherever less than 0.1 s of speech lies within 0.6 s. A shorter gap between words keeps

@@ -48,6 +48,17 @@ test "stereo is timed by its frames, and one channel is enough to clip" with sce
   })
 }
 
+test "one clipped sample is enough to be listed" with scenarios {
+  with_tool(() => {
+    var samples = square_wave(1000, 3000)
+    samples[510] = 32_767
+    write_file("in.wav", wav_file(1000, 1, samples))
+    expect run_command("check in.wav").stdout
+      == "0:00:00.50 - 0:00:00.52  clipping  1 sample\n"
+        + "0 silences and 1 clipped passage in 0:00:01.00\n"
+  })
+}
+
 test "a file that can't be used is named as the cause" with scenarios {
   with_tool(() => {
     write_file("notes.txt", "Today we'll look at waves.")
