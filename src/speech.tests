@@ -39,3 +39,22 @@ test "a click or a murmur below the silence threshold doesn't interrupt a pause"
 }
 
 test "loud steady sound is leveled" { expect loudness(steady(200, 2000))[100] == 4_000_000.0 }
+
+// Sound that moves between two levels five times a second.
+fn throbbing(count: Size, high: pcm.Magnitude, low: pcm.Magnitude) -> List<Measurement> {
+  List.filled(count, steady(5, high) + steady(5, low)).flat_map(beat => copy beat)
+}
+
+test "sound that rises and falls like syllables is speech, if that's by more than 3 dB" {
+  expect loudness(throbbing(40, 430, 300))[200] == 430.0 * 430.0
+  expect is_all_pause(throbbing(40, 420, 300))
+}
+
+test "a short pause isn't speech, even if its noise throbs as the talk around it does" {
+  talk = words(20, 900, 200)
+  expect loudness(talk + throbbing(8, 250, 150) + talk)[240] is none
+}
+
+test "one step in the noise has less swing than syllables" (before: u32, after: u32) {
+  expect swings(List.filled(10, Int(before)) + List.filled(10, Int(after))).sum() < min_swing
+}
