@@ -2,6 +2,8 @@
 import server/scenarios {
   CommandResult, check_all_or_nothing, check_concurrent, read_file_bytes, run_command, write_file,
 }
+import ./drawn
+import ./plain { Sound }
 
 fn with_tool(scene: fn()) { scenarios.run(main, autostart: false, scene) }
 
@@ -159,6 +161,47 @@ test "only the samples differ, whatever surrounds them" (
     expect leveled.size == original.size
     expect leveled.starts_with(head) and leveled.ends_with(trailer)
   })
+}
+
+fn Sound.file(self, samples: [i16]) -> List<u8> {
+  wav_file(u16(@format.rate), u8(@format.channels), samples)
+}
+
+fn expect_plain_answers(sound: Sound) {
+  thresholds = Listing {}.thresholds()
+  layout = wav.Layout {
+    format: sound.format,
+    start: 44,
+    frames: sound.samples.size / sound.format.channels,
+  }
+
+  survey = Survey { layout, blocks: sound.measured(thresholds) }
+  listed = CommandResult { stdout: report.timeline(survey, sound.passages(thresholds, 2s)) }
+  with_tool(() => {
+    write_file("in.wav", sound.file(sound.samples))
+    expect run_command("check in.wav") == listed
+    expect run_command("level in.wav out.wav") == listed
+    expect saved("out.wav") == sound.file(sound.leveled(thresholds, 3277))
+    expect run_command("level in.wav /dev/null") == listed
+  })
+}
+
+type DrawnRate = Int where 1000 <= it <= 1200
+type DrawnChannels = Int where 1 <= it <= 3
+type DrawnBlocks = Int where 1 <= it <= 1500
+
+test "the list and the copy are those of the plain leveler" (
+  seed: u32,
+  rate: DrawnRate,
+  channels: DrawnChannels,
+  blocks: DrawnBlocks,
+) with scenarios {
+  expect_plain_answers(drawn.lecture(seed, wav.Format { rate, channels }, blocks))
+}
+
+test "so are those of a recording that's read in many pieces" with scenarios {
+  set_time_limit(120s)
+  expect_plain_answers(drawn.lecture(1, wav.Format { rate: 11_025, channels: 2 }, 3000))
 }
 
 test "level won't replace the recording, or write a copy of one that it can't use" with scenarios {

@@ -1,4 +1,4 @@
-// Measures a block of samples with vector instructions. meter.tests has the plain version.
+// Measures a block of samples with vector instructions. plain.tests has the plain version.
 import ./pcm { Magnitude }
 
 // A row of this many samples fills an AVX2 vector.

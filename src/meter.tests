@@ -1,22 +1,8 @@
 import random
-
-// The plain version, which takes one sample at a time.
-fn plain_measure(samples: [i16], thresholds: Thresholds) -> Measurement {
-  var result = Measurement {}
-  for sample in samples {
-    value = Int(sample)
-    result.samples += 1
-    result.energy += value * value
-    result.peak = max(result.peak, value.abs())
-    if value.abs() > thresholds.silence { result.audible += 1 }
-    if value.abs() >= thresholds.clipping { result.clipped += 1 }
-  }
-
-  result
-}
+import ./plain
 
 fn expect_agreement(samples: [i16], thresholds: Thresholds) {
-  expect measure(pcm.encode(samples), thresholds) == plain_measure(samples, thresholds)
+  expect measure(pcm.encode(samples), thresholds) == plain.measure(samples, thresholds)
 }
 
 const usual = Thresholds { silence: 100, clipping: 32_000 }

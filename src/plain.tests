@@ -1,0 +1,163 @@
+// A plain leveler, which holds a whole recording and takes one sample or block at a time. It's
+// what the fast code is compared with, so it shares no code or constant with it.
+import ./meter { Measurement, Thresholds }
+import ./passages { Passage }
+import ./wav
+
+pub fn measure(samples: [i16], thresholds: Thresholds) -> Measurement {
+  var result = Measurement {}
+  for sample in samples {
+    value = Int(sample)
+    result.samples += 1
+    result.energy += value * value
+    result.peak = max(result.peak, value.abs())
+    if value.abs() > thresholds.silence { result.audible += 1 }
+    if value.abs() >= thresholds.clipping { result.clipped += 1 }
+  }
+
+  result
+}
+
+fn is_silent(block: Measurement) -> Bool { 50 * block.audible <= block.samples }
+
+fn nearby_sums(items: [Int], reach: Size) -> List<Int> {
+  List.filled_by(items.size, at => items[max(at - reach, 0)..min(at + reach + 1, items.size)].sum())
+}
+
+fn least(items: [Int]) -> Int { items.min() else panic("a window includes its own block") }
+
+fn change(powers: [Int], at: Size, lag: Size) -> F64 {
+  (now, earlier) = (powers[at], powers[max(at - lag, 0)])
+  if now == earlier { return 0.0 }
+  difference = F64(now - earlier) / F64(now + earlier)
+  min(difference * difference, 0.3)
+}
+
+fn total_swing(swing: [F64], at: Size, reach: Size) -> F64 {
+  min(swing[..at].last_items(reach).sum(), swing[at..].first_items(reach).sum())
+}
+
+fn is_among_syllables(powers: [Int], swing: [F64], at: Size) -> Bool {
+  around = powers[max(at - 100, 0)..min(at + 100, powers.size)]
+  3 * powers[at] > around.sum() / around.size
+    and total_swing(swing, at, 100) > 1.4
+    and total_swing(swing, at, 50) > 0.0
+}
+
+fn stands_out(powers: [Int], swing: [F64], at: Size) -> Bool {
+  if powers[at] >= 32_768 * 32_768 / 1000 { return true }
+  floor = max(least(powers[..at + 1].last_items(50)), least(powers[at..].first_items(50)))
+  powers[at] > 8 * floor or (powers[at] > 2 * floor and is_among_syllables(powers, swing, at))
+}
+
+// For each block, the mean power of the speech around it, or none if it's in a pause.
+pub fn loudness(measured: [Measurement]) -> List<F64?> {
+  powers = measured.map(block => block.energy / block.samples)
+  swing = List.filled_by(powers.size, at => change(powers, at, 5) - 1.25 * change(powers, at, 1))
+  var speech_blocks = List<Int>(), speech_powers = List<Int>()
+  for at, block in measured {
+    is_speech = not is_silent(block) and stands_out(powers, swing, at)
+    speech_blocks.push(Int(is_speech))
+    speech_powers.push(if is_speech { powers[at] } else { 0 })
+  }
+
+  nearby = nearby_sums(speech_blocks, 30)
+  weights = nearby_sums(nearby_sums(speech_blocks, 40), 40)
+  totals = nearby_sums(nearby_sums(speech_powers, 40), 40)
+  List.filled_by(measured.size, at => {
+    if nearby[at] < 5 { none } else { F64(totals[at]) / F64(weights[at]) }
+  })
+}
+
+fn wanted_gains(levels: [F64?], target: Int) -> List<Int> {
+  var wanted = List<Int>(), before = 4096, after = 4096
+  for each in levels {
+    if each is some(power) {
+      before = (4096.0 * F64(target) / power.sqrt()).round().to_int_clamped(1, 65_536)
+    }
+
+    wanted.push(if each is none { min(before, 4096) } else { before })
+  }
+
+  for at, each in reverse levels {
+    if each is none { wanted[at] = min(wanted[at], after) } else { after = wanted[at] }
+  }
+
+  wanted
+}
+
+// The gain at each edge of a block, in 4,096ths.
+pub fn gains(peaks: [Int], levels: [F64?], target: Int) -> List<Int> {
+  var edges = List.filled(peaks.size + 1, 65_536)
+  for at, wanted in wanted_gains(levels, target) {
+    limit = if peaks[at] == 0 { wanted } else { min(wanted, 29_204 * 4096 / peaks[at]) }
+    edges[at] = min(edges[at], limit)
+    edges[at + 1] = limit
+  }
+
+  for at in 1..edges.size { edges[at] = min(edges[at], edges[at - 1] * 9 / 8) }
+  for at in reverse 1..edges.size { edges[at - 1] = min(edges[at - 1], edges[at] * 9 / 8) }
+  edges
+}
+
+pub fn ramp(samples: [i16], from: Int, to: Int) -> List<i16> {
+  step = (to - from) * 4096 / samples.size
+  List.filled_by(samples.size, index => {
+    gain = (from * 4096 + step * index) / 4096
+    i16((samples[index] * gain + 2048).floor_div(4096))
+  })
+}
+
+// The first and the end of each run of marks, which may have gaps of up to `max_gap`.
+fn runs(marks: [Bool], max_gap: Size) -> List<(Int, Int)> {
+  var found = List<(Int, Int)>()
+  for at, is_marked in marks {
+    if not is_marked { continue }
+    if found.last() is some((first, end)) and at - end <= max_gap {
+      found[found.size - 1] = (first, at + 1)
+    } else {
+      found.push((at, at + 1))
+    }
+  }
+
+  found
+}
+
+pub data Sound { format: wav.Format, samples: List<i16> }
+
+fn Sound.block_size(self) -> Size { @format.rate.ceil_div(50) * @format.channels }
+
+fn Sound.time_of(self, block: Int) -> Duration {
+  min(block * @block_size(), @samples.size) / @format.channels * 1s / @format.rate
+}
+
+pub fn Sound.measured(self, thresholds: Thresholds) -> List<Measurement> {
+  @samples.chunks(@block_size()).map(block => measure(block, thresholds))
+}
+
+pub fn Sound.passages(self, thresholds: Thresholds, min_silence: Duration) -> List<Passage> {
+  measured = @measured(thresholds)
+  var found = List<Passage>()
+  for (first, end) in runs(measured.map(is_silent), 0) {
+    silence = Passage { start: @time_of(first), end: @time_of(end), kind: :silence }
+    if silence.end - silence.start >= min_silence { found.push(silence) }
+  }
+
+  for (first, end) in runs(measured.map(block => block.clipped > 0), 25) {
+    samples = measured[first..end].sum(block => block.clipped)
+    found.push(Passage { start: @time_of(first), end: @time_of(end), kind: :clipping(samples) })
+  }
+
+  found.sorted_by(each => each.start)
+}
+
+pub fn Sound.leveled(self, thresholds: Thresholds, target: Int) -> List<i16> {
+  measured = @measured(thresholds)
+  edges = gains(measured.map(block => Int(block.peak)), loudness(measured), target)
+  var result = List<i16>()
+  for at, block in @samples.chunks(@block_size()).list() {
+    result.append(ramp(block, edges[at], edges[at + 1]))
+  }
+
+  result
+}
