@@ -1,13 +1,13 @@
 import cli
 import io
-import ./blocks { Survey }
+import ./checking
 import ./curve
 import ./dbfs
 import ./demo
 import ./meter
 import ./passages
 import ./pcm
-import ./recording
+import ./recording { Recording }
 import ./report
 import ./speech
 import ./wav
@@ -59,14 +59,13 @@ fn Listing.thresholds(self) -> meter.Thresholds {
   meter.Thresholds { silence: dbfs.magnitude(@silence), clipping }
 }
 
-fn Listing.timeline(self, survey: Survey) -> Text {
-  report.timeline(survey, passages.find(survey, @min_silence))
-}
-
 fn check(path: Path, listing: Listing) {
   file = io.open(path)
-  survey = file.fail_if_changed(() => recording.survey(file, listing.thresholds()))
-  io.write_stdout(listing.timeline(survey))
+  timeline = file.fail_if_changed(() => {
+    checking.check(Recording(file), listing.thresholds(), listing.min_silence)
+  })
+
+  io.write_stdout(report.text(timeline))
 }
 
 fn level(input: Path, output: Path, options: Leveling) {
@@ -76,11 +75,13 @@ fn level(input: Path, output: Path, options: Leveling) {
 
   // Both passes are inside the save, so it's abandoned if the recording changes during either.
   io.save_with(output, add => file.fail_if_changed(() => {
-    survey = recording.survey(file, options.listing.thresholds())
-    loudness = speech.loudness(survey.blocks)
-    gains = curve.plan(survey.blocks, loudness, dbfs.magnitude(options.target))
-    recording.copy_leveled(file, survey.layout, gains, add)
-    timeline = options.listing.timeline(survey)
+    source = Recording(file)
+    measured = source.survey(options.listing.thresholds())
+    gains = curve.plan(measured, speech.loudness(measured), dbfs.magnitude(options.target))
+    source.copy_leveled(gains, add)
+    var finder = passages.Finder(source.layout, options.listing.min_silence)
+    for block in measured { finder.add(passages.mark(block)) }
+    timeline = report.text(finder.finish())
   }))
 
   io.write_stdout(timeline)

@@ -169,14 +169,9 @@ fn Sound.file(self, samples: [i16]) -> List<u8> {
 
 fn expect_plain_answers(sound: Sound) {
   thresholds = Listing {}.thresholds()
-  layout = wav.Layout {
-    format: sound.format,
-    start: 44,
-    frames: sound.samples.size / sound.format.channels,
-  }
-
-  survey = Survey { layout, blocks: sound.measured(thresholds) }
-  listed = CommandResult { stdout: report.timeline(survey, sound.passages(thresholds, 2s)) }
+  length = sound.samples.size / sound.format.channels * 1s / sound.format.rate
+  timeline = passages.Timeline { passages: sound.passages(thresholds, 2s), length }
+  listed = CommandResult { stdout: report.text(timeline) }
   with_tool(() => {
     write_file("in.wav", sound.file(sound.samples))
     expect run_command("check in.wav") == listed

@@ -1,5 +1,7 @@
-// Finds the silences and the clipped passages among a recording's blocks.
-import ./blocks { Survey }
+// Finds the silences and the clipped passages among a recording's blocks, as they go by.
+import ./blocks
+import ./meter { Measurement }
+import ./wav
 
 // Clipping that comes back within half a second is part of the same passage.
 const clipping_gap = blocks.per_second / 2
@@ -7,41 +9,68 @@ const clipping_gap = blocks.per_second / 2
 pub type Kind = silence | clipping(samples: Int)
 pub data Passage { start: Duration, end: Duration, kind: Kind }
 
+// A recording's passages, in the order in which they start.
+pub data Timeline { passages: List<Passage>, length: Duration }
+
+// All that the list needs to know about a block. `clipped` counts samples.
+pub data Mark { is_silent: Bool, clipped: u32 }
+
+pub fn mark(block: Measurement) -> Mark {
+  Mark { is_silent: blocks.is_silent(block), clipped: u32(block.clipped) }
+}
+
 // The blocks from `first` up to but not including `end`.
-data Run { first: Size, end: Size }
+data Overload { first: Size, end: Size, samples: Size }
 
-// Groups the marked blocks into runs, which may have up to `max_gap` unmarked blocks in a row.
-fn find_runs(marks: [Bool], max_gap: Size) -> List<Run> {
-  var runs = List<Run>()
-  for at, is_marked in marks {
-    if not is_marked { continue }
-    if runs.last() is some(last) and at - last.end <= max_gap {
-      runs[runs.size - 1].end = at + 1
-    } else {
-      runs.push(Run { first: at, end: at + 1 })
-    }
-  }
-
-  runs
+// `silent_since` and `overload` are the passages that a later block may still lengthen.
+pub type Finder {
+  layout: wav.Layout,
+  min_silence: Duration,
+  next_block: Size = 0,
+  silent_since: Size? = none,
+  overload: Overload? = none,
+  silences: List<Passage> = [],
+  overloads: List<Passage> = [],
 }
 
-// Lists the passages in the order in which they start.
-pub fn find(survey: Survey, min_silence: Duration) -> List<Passage> {
-  var found = List<Passage>()
-  for run in find_runs(survey.blocks.map(blocks.is_silent), 0) {
-    silence = passage(survey, run, :silence)
-    if silence.end - silence.start >= min_silence { found.push(silence) }
-  }
-
-  for run in find_runs(survey.blocks.map(block => block.clipped > 0), clipping_gap) {
-    samples = survey.blocks[run.first..run.end].sum(block => block.clipped)
-    found.push(passage(survey, run, :clipping(samples)))
-  }
-
-  found.sort_by(each => each.start)
-  found
+pub fn Finder.new(layout: wav.Layout, min_silence: Duration) -> Finder {
+  Finder { layout, min_silence }
 }
 
-fn passage(survey: Survey, run: Run, kind: Kind) -> Passage {
-  Passage { start: survey.time_of(run.first), end: survey.time_of(run.end), kind }
+fn Finder.passage(self, first: Size, end: Size, kind: Kind) -> Passage {
+  Passage { start: blocks.time_of(@layout, first), end: blocks.time_of(@layout, end), kind }
+}
+
+fn Finder.end_silence(edit self) {
+  first = @silent_since.take() else return
+  silence = @passage(first, @next_block, :silence)
+  if silence.end - silence.start >= @min_silence { @silences.push(silence) }
+}
+
+fn Finder.end_overload(edit self) {
+  overload = @overload.take() else return
+  @overloads.push(@passage(overload.first, overload.end, :clipping(overload.samples)))
+}
+
+fn Finder.add_clipping(edit self, samples: Size) {
+  if @overload is some(last) and @next_block - last.end > clipping_gap { @end_overload() }
+  so_far = @overload else Overload { first: @next_block, end: @next_block, samples: 0 }
+  @overload = Overload { ..so_far, end: @next_block + 1, samples: so_far.samples + samples }
+}
+
+pub inline fn Finder.add(edit self, block: Mark) {
+  if block.is_silent != (@silent_since is not none) {
+    if block.is_silent { @silent_since = @next_block } else { @end_silence() }
+  }
+
+  if block.clipped > 0 { @add_clipping(block.clipped) }
+  @next_block += 1
+}
+
+pub fn Finder.finish(edit self) -> Timeline {
+  @end_silence()
+  @end_overload()
+  var passages = @silences + @overloads
+  passages.sort_by(each => each.start)
+  Timeline { passages, length: blocks.time_of(@layout, @next_block) }
 }

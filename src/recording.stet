@@ -1,59 +1,68 @@
 // Reads a WAV file a piece at a time, so that a long recording never has to fit in memory.
 import io
-import ./blocks { Survey }
+import ./blocks
 import ./curve { Curve }
 import ./meter { Measurement, Thresholds }
 import ./wav
 
 // A piece of about this size is still in the processor's cache when its blocks are worked on.
-const piece_bytes = 256 * 1024
+const piece_bytes = 128 * 1024
 
-fn block_bytes(format: wav.Format) -> Size { blocks.frames_in_block(format) * format.frame_bytes() }
+pub type Recording { pub readonly file: read io.File, pub readonly layout: wav.Layout }
 
-fn end_of_samples(layout: wav.Layout) -> Size {
-  layout.start + layout.frames * layout.format.frame_bytes()
+pub fn Recording.new(file: io.File) -> Recording {
+  Recording { file, layout: wav.find_samples(file.size(), (at, size) => file.read_exact(at, size)) }
 }
 
-// Passes on the samples in pieces. Each piece but the last is a whole number of blocks.
-fn each_piece<E>(file: io.File, layout: wav.Layout, visit: fn(edit [u8]) fails E | io.Error) {
-  end = end_of_samples(layout)
-  step = Int(piece_bytes).round_up(block_bytes(layout.format))
-  var buffer = List.filled(min(step, end - layout.start), u8(0))
-  for at in layout.start..end by step {
-    edit piece = buffer[..min(step, end - at)]
-    if file.read_at(at, edit piece) < piece.size { fail file.error(:changed) }
-    visit(edit piece)
+// How many blocks fit in this many bytes, or one if none does.
+pub fn Recording.blocks_in(self, bytes: Size) -> Size {
+  max(bytes / blocks.bytes_in_block(@layout), 1)
+}
+
+// Makes `bytes` those of the blocks from `first` up to but not including `end`.
+pub fn Recording.read_blocks(self, first: Size, end: Size, edit bytes: List<u8>) {
+  at = blocks.offset_of(@layout, first)
+  size = blocks.offset_of(@layout, end) - at
+  bytes.grow_to(size, 0)
+  bytes.truncate(size)
+  if @file.read_at(at, edit bytes) < size { fail @file.error(:changed) }
+}
+
+// Reads those blocks into `buffer`, a piece at a time, and passes each of them to `visit`.
+pub fn Recording.each_block(self, first: Size, end: Size, edit buffer: List<u8>, visit: fn([u8])) {
+  step = @blocks_in(piece_bytes)
+  for at in first..end by step {
+    @read_blocks(at, min(at + step, end), edit buffer)
+    for block in buffer.chunks(blocks.bytes_in_block(@layout)) { visit(block) }
   }
 }
 
-pub fn survey(file: io.File, thresholds: Thresholds) -> Survey {
-  layout = wav.find_samples(file.size(), (at, size) => file.read_exact(at, size))
-  var measured = List<Measurement>()
-  each_piece(file, layout, (edit piece) => {
-    for block in piece.chunks(block_bytes(layout.format)) {
-      measured.push(meter.measure(block, thresholds))
-    }
+pub fn Recording.survey(self, thresholds: Thresholds) -> List<Measurement> {
+  var measured = List<Measurement>(), buffer = List<u8>()
+  @each_block(0, blocks.count(@layout), edit buffer, block => {
+    measured.push(meter.measure(block, thresholds))
   })
 
-  Survey { layout, blocks: measured }
+  measured
 }
 
 // Passes the whole file to `add` with its samples scaled. Everything else, such as a title or
 // chapter marks, is copied as it is.
-pub fn copy_leveled(file: io.File, layout: wav.Layout, gains: Curve, add: fn([u8]) fails io.Error) {
-  file.read_with(max_bytes: layout.start, f: add)
+pub fn Recording.copy_leveled(self, gains: Curve, add: fn([u8]) fails io.Error) {
+  @file.read_with(max_bytes: @layout.start, f: add)
 
-  step = block_bytes(layout.format)
-  var index = 0
-  each_piece(file, layout, (edit piece) => {
-    for at in 0..piece.size by step {
-      end = min(at + step, piece.size)
-      gains.apply(index, edit piece[at..end]) catch _ { fail file.error(:changed) }
-      index += 1
+  (count, step, size) =
+    (blocks.count(@layout), @blocks_in(piece_bytes), blocks.bytes_in_block(@layout))
+  var piece = List<u8>()
+  for first in 0..count by step {
+    @read_blocks(first, first + step, edit piece)
+    for at in 0..piece.size by size {
+      end = min(at + size, piece.size)
+      gains.apply(first + at / size, edit piece[at..end]) catch _ { fail @file.error(:changed) }
     }
 
     add(piece)
-  })
+  }
 
-  file.read_with(at: end_of_samples(layout), f: add)
+  @file.read_with(at: blocks.offset_of(@layout, count), f: add)
 }

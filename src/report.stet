@@ -1,6 +1,5 @@
 // The text that the commands print.
-import ./blocks { Survey }
-import ./passages { Passage }
+import ./passages { Passage, Timeline }
 
 fn clock_time(time: Duration) -> Text {
   seconds = time.seconds()
@@ -19,14 +18,15 @@ fn passage_line(passage: Passage) -> Text {
 }
 
 // A line for each passage, and then a summary.
-pub fn timeline(survey: Survey, found: [Passage]) -> Text {
-  var text = ""
-  for passage in found { text.add(passage_line(passage)) }
+pub fn text(timeline: Timeline) -> Text {
+  found = timeline.passages
+  var lines = ""
+  for passage in found { lines.add(passage_line(passage)) }
 
   silence_count = found.count(passage => passage.kind is :silence)
   silences = silence_count.with_noun("silence", "silences")
   clipped = (found.size - silence_count).with_noun("clipped passage", "clipped passages")
-  text + "{silences} and {clipped} in {clock_time(survey.length())}\n"
+  lines + "{silences} and {clipped} in {clock_time(timeline.length)}\n"
 }
 
 expect clock_time(0s) == "0:00:00.00"
