@@ -13,7 +13,7 @@ fn marks_of(source: Recording, first: Size, end: Size, thresholds: Thresholds) -
   var marks = List<Mark>(), buffer = List<u8>()
   marks.reserve(end - first)
   source.each_block(first, end, edit buffer, block => {
-    marks.push(passages.mark(meter.measure(block, thresholds)))
+    marks.push(passages.mark(meter.measure_without_energy(block, thresholds)))
   })
 
   marks

@@ -6,7 +6,7 @@ import ./meter { Measurement, Thresholds }
 import ./wav
 
 // A piece of about this size is still in the processor's cache when its blocks are worked on.
-const piece_bytes = 128 * 1024
+const piece_bytes = 64 * 1024
 
 pub type Recording { pub readonly file: read io.File, pub readonly layout: wav.Layout }
 
