@@ -1,5 +1,6 @@
 // Scales samples by a gain that moves evenly across a block. Gains are in fixed point, so that the
 // arithmetic is exact and the same on every processor.
+import cpu/simd512
 import ./pcm { Magnitude }
 
 const fraction_bits = 12
@@ -43,6 +44,7 @@ pub simd fn peak_of(bytes: [u8]) -> Magnitude {
   claim every at in 0..bytes.size / 2 { magnitude(bytes, at) <= result }
   claim result == 0 or any at in 0..bytes.size / 2 { magnitude(bytes, at) == result }
 
+  simd512.enable()
   var peak: u16 = 0
   for index in 0..bytes.size / 2 { peak = max(peak, u16(i32(pcm.sample(bytes, index)).abs())) }
 
@@ -67,19 +69,24 @@ pub simd fn ramp(edit bytes: [u8], from: Gain, to: Gain) {
     is_scaled(value(old bytes, at), value(bytes, at), from, to)
   }
 
+  simd512.enable()
+
   // These have twice a gain's fraction bits. The step is rounded toward zero, so it can't
   // overshoot.
   count = bytes.size / 2
   start = i32(from * unity)
   step = i32((to - from) * unity / count)
+  var position = start
 
   for index in 0..count {
+    invariant position == start + step * index
     invariant every at in 2 * index..bytes.size { bytes[at] == (old bytes)[at] }
     invariant every at in 0..index { is_scaled(value(old bytes, at), value(bytes, at), from, to) }
 
     prove min(from, to) * unity <= start + step * index <= max(from, to) * unity
-    gain = (start +% step *% i32(index)) >> fraction_bits
+    gain = position >> fraction_bits
     prove min(from, to) <= gain <= max(from, to)
     bytes.store_le16(2 * index, u16.wrap(scale(pcm.sample(bytes, index), gain)))
+    position +%= step
   }
 }
