@@ -1,6 +1,5 @@
-// Plans the gain for a whole recording, and applies it to a block at a time.
+// Plans the gain as a recording's blocks go by, and applies it to a block at a time.
 import ./gain { Gain, unity }
-import ./meter { Measurement }
 import ./pcm { Magnitude }
 
 // The samples that were passed to `apply` are louder than those that were measured.
@@ -40,53 +39,111 @@ fn smooth(limits: [Gain]) -> List<Gain> {
   gains
 }
 
-// The gain that brings speech of this power to the target RMS.
-fn speech_gain(power: F64, target: Magnitude) -> Gain {
-  (F64(unity) * F64(target) / power.sqrt()).round().to_int_clamped(1, gain.max_gain)
+// The curve of the blocks from `first` up to but not including `end`.
+pub fn Curve.part(self, first: Size, end: Size) -> Curve {
+  require first <= end <= @peaks.size
+  claim result.peaks == @peaks[first..end] and result.gains == @gains[first..end + 1]
+
+  Curve { peaks: copy @peaks[first..end], gains: copy @gains[first..end + 1] }
 }
 
-// A pause is never boosted. It's also turned down as far as the speech on either side of it is, or
-// its hiss would rise whenever a loud speaker stopped.
-fn wanted_gains(loudness: [F64?], target: Magnitude) -> List<Gain> {
-  claim result.size == loudness.size
-  claim every at, each in loudness {
-    if each is none { result[at] <= unity }
-  }
+// These are narrow because every block of a pause is kept until the pause ends.
+type Peak = u16 where it <= pcm.full_scale
+type WantedGain = u32 where 1 <= it <= gain.max_gain
 
-  var wanted = List<Gain>(), before: Gain = unity, after: Gain = unity
-  for each in loudness {
-    if each is some(power) { before = speech_gain(power, target) }
-    wanted.push(if each is none { min(before, unity) } else { before })
-  }
+// `wanted` is the gain that the block would get if it had no peak and no neighbors.
+type Block { peak: Peak, wanted: WantedGain, is_pause: Bool }
+  claim not @is_pause or @wanted <= unity
 
-  for at, each in reverse loudness {
-    if each is none { wanted[at] = min(wanted[at], after) } else { after = wanted[at] }
-  }
-
-  wanted
-}
-
-// `loudness` has the power of the speech around each block, or none in a pause.
-pub fn plan(measured: [Measurement], loudness: [F64?], target: Magnitude) -> Curve {
-  require loudness.size == measured.size
-  claim result.peaks == measured.map(block => block.peak)
+fn plan(blocks: [Block]) -> Curve {
+  claim result.peaks.size == blocks.size
+  claim every at, block in blocks { result.peaks[at] == block.peak }
 
   // A pause is never boosted.
-  claim every at, each in loudness {
-    if each is none { result.gains[at] <= unity and result.gains[at + 1] <= unity }
+  claim every at, block in blocks {
+    if block.is_pause { result.gains[at] <= unity and result.gains[at + 1] <= unity }
   }
 
-  wanted = wanted_gains(loudness, target)
-  var limits: List<Gain> = List.filled(measured.size + 1, gain.max_gain)
-  for at, block in measured {
-    invariant every i in 0..at { max(limits[i], limits[i + 1]) <= wanted[i] }
+  var limits: List<Gain> = List.filled(blocks.size + 1, gain.max_gain)
+  for at, block in blocks {
+    invariant every i in 0..at { max(limits[i], limits[i + 1]) <= blocks[i].wanted }
 
-    limit = min(wanted[at], gain.highest_safe(block.peak))
+    limit = min(Int(block.wanted), gain.highest_safe(block.peak))
     limits[at] = min(limits[at], limit)
     limits[at + 1] = limit
   }
 
-  Curve { peaks: measured.map(block => block.peak), gains: smooth(limits) }
+  Curve { peaks: blocks.map(block => Int(block.peak)), gains: smooth(limits) }
+}
+
+// The RMS to bring speech to. The lowest is -54 dBFS, which takes full scale to `lowest_gain`.
+pub type Target = Int where 64 <= it <= pcm.full_scale
+const lowest_gain = 8
+
+// The gain that brings speech of this power to the target.
+fn speech_gain(power: F64, target: Target) -> Gain {
+  (F64(unity) * F64(target) / power.sqrt()).round().to_int_clamped(1, gain.max_gain)
+}
+
+// Even the lowest gain can rise to the highest in this many blocks, so smoothing reaches no
+// further.
+const easing_reach = blocks_to_rise()
+
+fn blocks_to_rise() -> Size {
+  var current: Int = lowest_gain, count: Size = 0
+  while current < gain.max_gain { (current, count) = (highest_beside(current), count + 1) }
+  count
+}
+
+// Gives the curve that planning a whole recording would, a part at a time. The first `done` blocks
+// have been planned, and are kept for the next ones' sake. The last `pause` are waiting for the
+// speech after them. `before` is the gain of the latest speech.
+pub type Planner {
+  target: Target,
+  blocks: Deque<Block> = Deque(),
+  done: Size = 0,
+  pause: Size = 0,
+  before: Gain = unity,
+  has_ended: Bool = false,
+}
+
+pub fn Planner.new(target: Target) -> Planner { Planner { target } }
+
+// `loudness` is the power of the speech around the block, or none in a pause. A pause is never
+// boosted. It's also turned down as far as the speech on either side of it is, or its hiss would
+// rise whenever a loud speaker stopped.
+pub fn Planner.add(edit self, peak: Magnitude, loudness: F64?) {
+  claim @blocks.size == old @blocks.size + 1
+  claim @blocks[@blocks.size - 1].is_pause == (loudness is none)
+
+  if loudness is some(power) {
+    @before = speech_gain(power, @target)
+    for at in @blocks.size - @pause..@blocks.size {
+      block = @blocks[at]
+      @blocks[at] = Block { ..block, wanted: min(block.wanted, u32(@before)) }
+    }
+
+    @pause = 0
+    @blocks.push_back(Block { peak: u16(peak), wanted: u32(@before), is_pause: false })
+  } else {
+    @pause += 1
+    @blocks.push_back(Block { peak: u16(peak), wanted: u32(min(@before, unity)), is_pause: true })
+  }
+}
+
+pub fn Planner.finish(edit self) { @has_ended = true }
+
+// The curve of the next blocks, up to `max_blocks` of them, or none if it isn't known yet.
+pub fn Planner.next(edit self, max_blocks: Size) -> Curve? {
+  known = if @has_ended { @blocks.size } else { @blocks.size - @pause - easing_reach }
+  end = min(known, @done + max_blocks)
+  if end <= @done { return none }
+
+  window = List.filled_by(min(end + easing_reach, @blocks.size), at => @blocks[at])
+  part = plan(window).part(@done, end)
+  @done = min(end, easing_reach)
+  for _ in 0..end - @done { @blocks.pop_front() }
+  part
 }
 
 pub fn Curve.apply(self, index: Size, edit block: [u8]) {

@@ -1,8 +1,23 @@
-fn with_peaks(peaks: [Magnitude]) -> List<Measurement> { peaks.map(peak => Measurement { peak }) }
+import ./drawn
+import ./plain
+
+// Plans a whole recording at once.
+fn whole_plan(peaks: [Magnitude], loudness: [F64?], target: Target) -> Curve {
+  var planner = Planner(target)
+  for at, peak in peaks { planner.add(peak, loudness[at]) }
+  planner.finish()
+  planner.next(peaks.size) else panic("there are blocks")
+}
+
+fn wanted_gains(loudness: [F64?], target: Target) -> List<Int> {
+  var planner = Planner(target)
+  for each in loudness { planner.add(0, each) }
+  planner.blocks.map(block => Int(block.wanted))
+}
 
 // Plans for a target of 2,000, and blocks that all have the same peak and loudness.
 fn steady_gains(peak: Magnitude, loudness: F64?) -> List<Gain> {
-  plan(with_peaks([peak, peak]), [loudness, loudness], 2000).gains
+  whole_plan([peak, peak], [loudness, loudness], 2000).gains
 }
 
 test "speech is brought to the target, as far as the largest boost and its peaks allow" {
@@ -24,7 +39,7 @@ test "a pause is never boosted, and is turned down with the speech on either sid
 
 test "the gain eases down before a bang, and back up after it" {
   loudness: List<F64?> = List.filled(5, 500.0 * 500.0)
-  curve = plan(with_peaks([900, 900, 29_204, 900, 900]), loudness, 2000)
+  curve = whole_plan([900, 900, 29_204, 900, 900], loudness, 2000)
   expect curve.gains == [5184, 4608, 4096, 4096, 4608, 5184]
 }
 
@@ -48,9 +63,47 @@ test "smoothing agrees with lowering one gain at a time until none is too high" 
 }
 
 test "a block that's louder than it was measured to be is refused" {
-  curve = plan(with_peaks([1000]), [500.0 * 500.0], 2000)
+  curve = whole_plan([1000], [500.0 * 500.0], 2000)
   var same = pcm.encode([1000, -10]), louder = pcm.encode([1001, -10])
   curve.apply(0, edit same)
   expect same == pcm.encode([4000, -40])
   expect curve.apply(0, edit louder) fails Unexpected {}
+}
+
+// Takes each part as soon as it's known, and checks that it begins where the last one ended.
+fn planned_in_parts(peaks: [Magnitude], loudness: [F64?], target: Target, size: Size) -> List<Int> {
+  var planner = Planner(target), gains = List<Int>()
+  for at, peak in peaks {
+    planner.add(peak, loudness[at])
+    if at == peaks.size - 1 { planner.finish() }
+    while planner.next(size) is some(part) {
+      if gains.pop() is some(last) { expect last == part.gains[0] }
+      gains.extend(part.gains)
+    }
+  }
+
+  gains
+}
+
+type DrawnBlocks = Int where 1 <= it <= 1000
+type PartSize = Int where 1 <= it <= 300
+
+test "the parts make up the plain plan of the whole recording" (
+  seed: u32,
+  blocks: DrawnBlocks,
+  target: Target,
+  size: PartSize,
+) {
+  measured = drawn.measured(seed, blocks)
+  (peaks, loudness) = (measured.map(block => block.peak), plain.loudness(measured))
+  expect planned_in_parts(peaks, loudness, target, size) == plain.gains(peaks, loudness, target)
+}
+
+test "the longest climb and the longest fall are those of the plain plan" {
+  faint: List<F64?> = List.filled(200, 1.0)
+  loudness = faint + List.filled(1, 32_768.0 * 32_768.0) + faint
+  peaks: List<Magnitude> = List.filled(401, 1)
+  gains = planned_in_parts(peaks, loudness, 64, each(1, 7))
+  expect gains == plain.gains(peaks, loudness, 64)
+  expect gains.min() == lowest_gain and gains.max() == gain.max_gain
 }

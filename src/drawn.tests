@@ -1,5 +1,6 @@
 // Draws lectures that take every turn of the rules, for comparing the fast code with plain.tests.
 import random { Rng }
+import ./meter { Measurement, Thresholds }
 import ./plain { Sound }
 import ./wav
 
@@ -41,4 +42,10 @@ pub fn lecture(seed: u32, format: wav.Format, blocks: Size) -> Sound {
 
   samples.truncate(samples.size - rng.below(frames) * format.channels)
   Sound { format, samples }
+}
+
+pub const thresholds = Thresholds { silence: 184, clipping: 32_730 }
+
+pub fn measured(seed: u32, blocks: Size) -> List<Measurement> {
+  lecture(seed, wav.Format { rate: 1000, channels: 1 }, blocks).measured(thresholds)
 }

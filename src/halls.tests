@@ -87,7 +87,10 @@ fn boosts(sound: [F64], rate: u16) -> List<F64> {
   measured = bytes.chunks(2 * Int(rate) / blocks.per_second)
     .map(block => { meter.measure(block, thresholds) })
 
-  plan = curve.plan(measured, speech.loudness(measured), dbfs.magnitude(-20.0))
+  var planner = curve.Planner(dbfs.magnitude(-20.0))
+  for at, loudness in speech.loudness(measured) { planner.add(measured[at].peak, loudness) }
+  planner.finish()
+  plan = planner.next(measured.size) else panic("there are blocks")
   plan.gains.map(each => 20.0 * (F64(each) / F64(gain.unity)).log10())
 }
 

@@ -1,15 +1,13 @@
 import cli
 import io
 import ./checking
-import ./curve
 import ./dbfs
 import ./demo
+import ./leveling
 import ./meter
-import ./passages
 import ./pcm
 import ./recording { Recording }
 import ./report
-import ./speech
 import ./wav
 
 // Evens out the volume of a recorded lecture, and lists where it goes silent or clips.
@@ -71,20 +69,13 @@ fn check(path: Path, listing: Listing) {
 fn level(input: Path, output: Path, options: Leveling) {
   if io.is_same_file(input, output) { fail SameFile {} }
   file = io.open(input)
-  var timeline = ""
+  settings = leveling.Settings {
+    thresholds: options.listing.thresholds(),
+    min_silence: options.listing.min_silence,
+    target: dbfs.magnitude(options.target),
+  }
 
-  // Both passes are inside the save, so it's abandoned if the recording changes during either.
-  io.save_with(output, add => file.fail_if_changed(() => {
-    source = Recording(file)
-    measured = source.survey(options.listing.thresholds())
-    gains = curve.plan(measured, speech.loudness(measured), dbfs.magnitude(options.target))
-    source.copy_leveled(gains, add)
-    var finder = passages.Finder(source.layout, options.listing.min_silence)
-    for block in measured { finder.add(passages.mark(block)) }
-    timeline = report.text(finder.finish())
-  }))
-
-  io.write_stdout(timeline)
+  io.write_stdout(report.text(leveling.save_copy(file, output, settings)))
 }
 
 fn write_demo(path: Path, options: Demo) {

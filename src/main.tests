@@ -3,6 +3,7 @@ import server/scenarios {
   CommandResult, check_all_or_nothing, check_concurrent, read_file_bytes, run_command, write_file,
 }
 import ./drawn
+import ./passages
 import ./plain { Sound }
 
 fn with_tool(scene: fn()) { scenarios.run(main, autostart: false, scene) }

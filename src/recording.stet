@@ -1,12 +1,10 @@
 // Reads a WAV file a piece at a time, so that a long recording never has to fit in memory.
 import io
 import ./blocks
-import ./curve { Curve }
-import ./meter { Measurement, Thresholds }
 import ./wav
 
 // A piece of about this size is still in the processor's cache when its blocks are worked on.
-const piece_bytes = 64 * 1024
+pub const piece_bytes = 64 * 1024
 
 pub type Recording { pub readonly file: read io.File, pub readonly layout: wav.Layout }
 
@@ -35,34 +33,4 @@ pub fn Recording.each_block(self, first: Size, end: Size, edit buffer: List<u8>,
     @read_blocks(at, min(at + step, end), edit buffer)
     for block in buffer.chunks(blocks.bytes_in_block(@layout)) { visit(block) }
   }
-}
-
-pub fn Recording.survey(self, thresholds: Thresholds) -> List<Measurement> {
-  var measured = List<Measurement>(), buffer = List<u8>()
-  @each_block(0, blocks.count(@layout), edit buffer, block => {
-    measured.push(meter.measure(block, thresholds))
-  })
-
-  measured
-}
-
-// Passes the whole file to `add` with its samples scaled. Everything else, such as a title or
-// chapter marks, is copied as it is.
-pub fn Recording.copy_leveled(self, gains: Curve, add: fn([u8]) fails io.Error) {
-  @file.read_with(max_bytes: @layout.start, f: add)
-
-  (count, step, size) =
-    (blocks.count(@layout), @blocks_in(piece_bytes), blocks.bytes_in_block(@layout))
-  var piece = List<u8>()
-  for first in 0..count by step {
-    @read_blocks(first, first + step, edit piece)
-    for at in 0..piece.size by size {
-      end = min(at + size, piece.size)
-      gains.apply(first + at / size, edit piece[at..end]) catch _ { fail @file.error(:changed) }
-    }
-
-    add(piece)
-  }
-
-  @file.read_with(at: blocks.offset_of(@layout, count), f: add)
 }

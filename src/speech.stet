@@ -112,3 +112,28 @@ pub fn loudness(measured: [Measurement]) -> List<F64?> {
     if nearby[at] < min_speech_blocks { none } else { F64(totals[at]) / F64(weights[at]) }
   })
 }
+
+// A block's loudness depends only on the blocks within this reach of it.
+const loudness_reach = 2 * smoothing_reach + syllable_reach + syllable_slope
+
+// Gives the same answers as `loudness`, `batch` blocks at a time, so that it needs few of them.
+// The first `done` blocks in the window have been passed on, and are kept for the next ones' sake.
+pub type Follower { batch: Size, window: List<Measurement> = [], done: Size = 0 }
+
+pub fn Follower.new(batch: Size) -> Follower { Follower { batch } }
+
+fn Follower.pass_on(edit self, end: Size, visit: fn(Measurement, F64?)) {
+  levels = loudness(@window)
+  for at in @done..end { visit(@window[at], levels[at]) }
+  @done = min(end, loudness_reach)
+  @window.remove_range(0, end - @done)
+}
+
+// Passes earlier blocks to `visit`, each with its loudness, once that's known.
+pub inline fn Follower.add(edit self, block: Measurement, visit: fn(Measurement, F64?)) {
+  @window.push(block)
+  if @window.size >= @done + @batch + loudness_reach { @pass_on(@done + @batch, visit) }
+}
+
+// Passes on the rest, when the recording has ended.
+pub fn Follower.finish(edit self, visit: fn(Measurement, F64?)) { @pass_on(@window.size, visit) }

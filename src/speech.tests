@@ -1,3 +1,6 @@
+import ./drawn
+import ./plain
+
 // Blocks of a steady sound, which is audible if it's above 100.
 fn steady(count: Size, rms: pcm.Magnitude) -> List<Measurement> {
   audible = if rms > 100 { 20 } else { 0 }
@@ -57,4 +60,28 @@ test "a short pause isn't speech, even if its noise throbs as the talk around it
 
 test "one step in the noise has less swing than syllables" (before: u32, after: u32) {
   expect swings(List.filled(10, Int(before)) + List.filled(10, Int(after))).sum() < min_swing
+}
+
+fn followed(measured: [Measurement], batch: Size) -> List<F64?> {
+  var follower = Follower(batch), levels = List<F64?>()
+  for block in measured { follower.add(block, (_, level) => levels.push(level)) }
+  follower.finish((_, level) => levels.push(level))
+  levels
+}
+
+type DrawnBlocks = Int where 1 <= it <= 1500
+type Batch = Int where 10 <= it <= 600
+
+test "loudness is exactly that of the plain rule, in batches of any size" (
+  seed: u32,
+  size: DrawnBlocks,
+  batch: Batch,
+) {
+  measured = drawn.measured(seed, size)
+  expect followed(measured, batch) == plain.loudness(measured)
+}
+
+test "a block's loudness is the same at either edge of a batch" {
+  measured = drawn.measured(each(1, 2, 3), 700)
+  expect followed(measured, 1) == plain.loudness(measured)
 }
