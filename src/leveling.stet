@@ -1,6 +1,9 @@
 // Writes the leveled copy in one sweep. Measuring runs a little ahead of the piece that's being
 // leveled, so the disk has work from the start, and memory doesn't grow with the recording.
+import cores
+import file_changes { Writer }
 import io
+import tasks
 import ./blocks
 import ./curve { Curve }
 import ./meter
@@ -89,27 +92,119 @@ fn Survey.next(edit self, source: Recording) -> Piece? {
   }
 }
 
-// Passes the whole file to `add` with its samples scaled. Everything else, such as a title or
-// chapter marks, is copied as it is.
-fn copy_leveled(source: Recording, settings: Settings, add: fn([u8]) fails io.Error) -> Timeline {
+// Everything but the samples, such as a title or chapter marks, is copied as it is.
+fn copy_head(source: Recording, add: fn([u8]) fails io.Error) {
   source.file.read_with(max_bytes: source.layout.start, f: add)
+}
+
+fn copy_tail(source: Recording, add: fn([u8]) fails io.Error) {
+  source.file.read_with(at: blocks.offset_of(source.layout, blocks.count(source.layout)), f: add)
+}
+
+fn copy_on_one_core(
+  source: Recording,
+  settings: Settings,
+  add: fn([u8]) fails io.Error,
+) -> Timeline {
+  copy_head(source, add)
   var survey = Survey(source, settings), bytes = List<u8>()
   while survey.next(source) is some(piece) {
     piece.level(source, edit bytes)
     add(bytes)
   }
 
-  source.file.read_with(at: blocks.offset_of(source.layout, survey.handed_out), f: add)
+  copy_tail(source, add)
   survey.finder.finish()
+}
+
+// The buffers of pieces that have been written, for any core to fill again.
+locked port Spares = Buffers { take_one, put_back }
+type Buffers { lists: List<List<u8>> = [] }
+
+fn Buffers.take_one(edit self) -> List<u8> { @lists.pop() else [] }
+fn Buffers.put_back(edit self, take bytes: List<u8>) { @lists.push(bytes) }
+
+// Starts a sync, and doesn't wait for it. The race ends only the wait, and the sync carries on. If
+// it fails later, so does the save's own sync.
+fn start_sync(edit writer: Writer) {
+  writer.flush()
+  (failure, _) = tasks.race(
+    () => {
+      writer.sync() catch error {
+        return if error.reason is :canceled { none } else { error }
+      }
+
+      none
+    },
+    () => tasks.sleep(0s),
+  )
+
+  if failure is some(error) { fail error }
+}
+
+// The system is much quicker to write at round offsets, and a Writer writes once it holds this
+// much.
+const write_bytes = 256 * 1024
+
+// While several cores are at work, nothing goes to the disk until there's a sync.
+const sync_interval = 16 * write_bytes
+
+fn write(edit writer: Writer, bytes: [u8]) {
+  var at: Size = 0
+  while at < bytes.size {
+    part = bytes[at..].first_items(write_bytes - writer.position() % write_bytes)
+    writer.add(part)
+    at += part.size
+    if writer.position() % sync_interval == 0 { start_sync(edit writer) }
+  }
+}
+
+// One core can measure while another scales and a third writes. More would only wait for the disk.
+const stages = 3
+
+fn copy_on_several_cores(source: Recording, settings: Settings, edit writer: Writer) -> Timeline {
+  copy_head(source, bytes => writer.add(bytes))
+
+  // Each core holds several pieces, so only one is used if a block is huge.
+  cores.at_most(min(stages, source.blocks_in(16 << 20)))
+  with Spares = Buffers {} {
+    var (output, survey) = cores.fold_stream(
+      Survey(source, settings),
+      (edit ahead) => ahead.next(source),
+      :in_order,
+      writer.take(),
+      piece => {
+        var bytes = Spares.take_one()
+        piece.level(source, edit bytes)
+        bytes
+      },
+      (edit so_far, take bytes) => {
+        write(edit so_far, bytes)
+        Spares.put_back(bytes)
+      },
+    )
+
+    writer = output
+    copy_tail(source, bytes => writer.add(bytes))
+    survey.finder.finish()
+  }
 }
 
 pub fn save_copy(file: io.File, output: Path, settings: Settings) -> Timeline {
   var timeline = Timeline { passages: [], length: 0s }
 
   // All the reading is inside the save, so that's abandoned if the recording changes meanwhile.
-  io.save_with(output, add => {
-    timeline = file.fail_if_changed(() => copy_leveled(Recording(file), settings, add))
-  })
+  // A Writer can't write to /dev/null, which `save_with` can.
+  if io.stat(output) is some(stat) and stat.kind is not :file {
+    io.save_with(output, add => {
+      timeline = file.fail_if_changed(() => copy_on_one_core(Recording(file), settings, add))
+    })
+  } else {
+    file_changes.save_by_writer(output, f: (edit writer) => {
+      timeline =
+        file.fail_if_changed(() => copy_on_several_cores(Recording(file), settings, edit writer))
+    })
+  }
 
   timeline
 }

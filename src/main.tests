@@ -200,6 +200,17 @@ test "so are those of a recording that's read in many pieces" with scenarios {
   expect_plain_answers(drawn.lecture(1, wav.Format { rate: 11_025, channels: 2 }, 3000))
 }
 
+test "so are those of a recording whose pause outlasts the measuring's lead" with scenarios {
+  format = wav.Format { rate: 1000, channels: 1 }
+  (quiet, loud) = (square_wave(3000, 1500), square_wave(3000, 20_000))
+  expect_plain_answers(Sound { format, samples: quiet + square_wave(80_000, 50) + loud })
+  expect_plain_answers(Sound { format, samples: loud + square_wave(80_000, 50) })
+}
+
+test "so are those of a recording whose blocks are larger than a piece" with scenarios {
+  expect_plain_answers(drawn.lecture(2, wav.Format { rate: 48_000, channels: 150 }, 3))
+}
+
 test "level won't replace the recording, or write a copy of one that it can't use" with scenarios {
   with_tool(() => {
     write_file("in.wav", "not sound")
@@ -215,6 +226,15 @@ test "level won't replace the recording, or write a copy of one that it can't us
 test "whatever fails, the output is the old file or the whole copy" with scenarios {
   with_tool(() => {
     write_file("in.wav", wav_file(1000, 1, square_wave(200, 3000)))
+    write_file("out.wav", "an earlier copy")
+    check_all_or_nothing("level in.wav out.wav")
+  })
+}
+
+test "that's so too when several cores are leveling pieces" with scenarios {
+  set_time_limit(120s)
+  with_tool(() => {
+    write_file("in.wav", wav_file(8000, 255, square_wave(3 * 160 * 255, 3000)))
     write_file("out.wav", "an earlier copy")
     check_all_or_nothing("level in.wav out.wav")
   })
