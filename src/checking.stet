@@ -6,15 +6,22 @@ import ./passages { Finder, Mark, Timeline }
 import ./recording { Recording }
 
 // A stretch is long enough that handing it to a core costs little, and has few marks to keep.
-const stretch_bytes = 4 << 20
+const stretch_bytes = 2 << 20
 const max_stretch_blocks = 2048
+
+// A piece of this size is still in the processor's cache when its blocks are measured.
+const piece_bytes = 128 * 1024
 
 fn marks_of(source: Recording, first: Size, end: Size, thresholds: Thresholds) -> List<Mark> {
   var marks = List<Mark>(), buffer = List<u8>()
   marks.reserve(end - first)
-  source.each_block(first, end, edit buffer, block => {
-    marks.push(passages.mark(meter.measure_without_energy(block, thresholds)))
-  })
+  step = source.blocks_in(piece_bytes)
+  for at in first..end by step {
+    source.read_blocks(at, min(at + step, end), edit buffer)
+    for block in buffer.chunks(blocks.bytes_in_block(source.layout)) {
+      marks.push(passages.mark(meter.measure_without_energy(block, thresholds)))
+    }
+  }
 
   marks
 }

@@ -13,12 +13,15 @@ import ./speech
 
 pub data Settings { thresholds: meter.Thresholds, min_silence: Duration, target: curve.Target }
 
+// Up to a dozen pieces are under way at once. Larger ones are no quicker.
+const piece_bytes = 64 * 1024
+
 // Loudness and gains are worked out for this many blocks at a time.
-const batch = 512
+const batch = 256
 
 // Measuring stays this many blocks ahead, which covers a batch, its surroundings and most pauses.
 // So it seldom has to catch up while the writing waits.
-const lead = 1280
+const lead = 1024
 
 // Some blocks from `first` on, whose gains are known.
 data Piece { first: Size, curve: Curve }
@@ -59,12 +62,13 @@ fn Survey.measure_more(edit self, source: Recording) {
   require @measured < blocks.count(source.layout)
 
   count = blocks.count(source.layout)
-  end = min(@measured + source.blocks_in(recording.piece_bytes), count)
-  source.each_block(@measured, end, edit @buffer, bytes => {
+  end = min(@measured + source.blocks_in(piece_bytes), count)
+  source.read_blocks(@measured, end, edit @buffer)
+  for bytes in @buffer.chunks(blocks.bytes_in_block(source.layout)) {
     measurement = meter.measure(bytes, @thresholds)
     @finder.add(passages.mark(measurement))
     @follower.add(measurement, (block, loudness) => @planner.add(block.peak, loudness))
-  })
+  }
 
   @measured = end
   if end == count {
@@ -79,7 +83,7 @@ fn Survey.next(edit self, source: Recording) -> Piece? {
   while @measured < min(@handed_out + lead, count) { @measure_more(source) }
   loop {
     if @planned is some(planned) and @planned_at < planned.peaks.size {
-      size = min(source.blocks_in(recording.piece_bytes), planned.peaks.size - @planned_at)
+      size = min(source.blocks_in(piece_bytes), planned.peaks.size - @planned_at)
       piece = Piece { first: @handed_out, curve: planned.part(@planned_at, @planned_at + size) }
       @planned_at += size
       @handed_out += size

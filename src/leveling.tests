@@ -4,11 +4,11 @@ import ./wav
 
 with Fs, Disk, FileInfo, FileControl = FakeDisk.new()
 
-fn piece_bytes() -> List<u8> { List.filled_by(100_003, at => u8.wrap(at)) }
+fn one_piece() -> List<u8> { List.filled_by(100_003, at => u8.wrap(at)) }
 
 // Saves enough to start one sync, in pieces that straddle the round offsets.
 fn save_long_copy() {
-  (piece, earlier_syncs) = (piece_bytes(), Disk.sync_yielding.calls.size)
+  (piece, earlier_syncs) = (one_piece(), Disk.sync_yielding.calls.size)
   file_changes.save_by_writer("out.wav", f: (edit writer) => {
     for _ in 0..50 { write(edit writer, piece) }
     expect Disk.sync_yielding.calls.size == earlier_syncs + 1
@@ -18,7 +18,7 @@ fn save_long_copy() {
 test "a sync starts during the writing, and every byte arrives at a round offset" {
   save_long_copy()
   expect Disk.write_at.calls.all(call => call.args.at % write_bytes == 0)
-  expect io.read("out.wav") == List.filled(50, piece_bytes()).flatten()
+  expect io.read("out.wav") == List.filled(50, one_piece()).flatten()
 }
 
 test "a sync that fails during the writing fails the save" {

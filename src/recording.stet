@@ -3,9 +3,6 @@ import io
 import ./blocks
 import ./wav
 
-// A piece of about this size is still in the processor's cache when its blocks are worked on.
-pub const piece_bytes = 64 * 1024
-
 pub type Recording { pub readonly file: read io.File, pub readonly layout: wav.Layout }
 
 pub fn Recording.new(file: io.File) -> Recording {
@@ -24,13 +21,4 @@ pub fn Recording.read_blocks(self, first: Size, end: Size, edit bytes: List<u8>)
   bytes.grow_to(size, 0)
   bytes.truncate(size)
   if @file.read_at(at, edit bytes) < size { fail @file.error(:changed) }
-}
-
-// Reads those blocks into `buffer`, a piece at a time, and passes each of them to `visit`.
-pub fn Recording.each_block(self, first: Size, end: Size, edit buffer: List<u8>, visit: fn([u8])) {
-  step = @blocks_in(piece_bytes)
-  for at in first..end by step {
-    @read_blocks(at, min(at + step, end), edit buffer)
-    for block in buffer.chunks(blocks.bytes_in_block(@layout)) { visit(block) }
-  }
 }
