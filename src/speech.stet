@@ -1,4 +1,6 @@
-// Tells speech from the noise of the room, and works out how loud it is around each block.
+// Tells speech from the noise of the room, and works out how loud it is around each block. Each
+// step is one pass over all the blocks, so that it can use vectors. plain.tests has the same rule,
+// a block at a time.
 import ./blocks
 import ./meter { Measurement }
 import ./pcm
@@ -32,78 +34,125 @@ const min_speech_blocks = 5
 // weight to what's more than 1.6 s away.
 const smoothing_reach = 40
 
-// The mean of the samples' squares.
-fn power(block: Measurement) -> Int { block.energy / block.samples }
+// The mean of the samples' squares, which is at most 2^30.
+fn power(block: Measurement) -> i32 { i32(block.energy / block.samples) }
 
-// For each item, the sum of those that are at most `reach` places from it.
-fn nearby_sums(items: [Int], reach: Size) -> List<Int> {
-  var sums = List<Int>(), sum = items.first_items(reach).sum()
+// For each item, the sum of those from `before` places before it to `after` places after it.
+fn window_sums(items: [Int], before: Size, after: Size) -> List<Int> {
+  var sums = List.filled(items.size, 0), sum = items.first_items(after).sum()
   for at in 0..items.size {
-    if at + reach < items.size { sum += items[at + reach] }
-    if at > reach { sum -= items[at - reach - 1] }
-    sums.push(sum)
+    if at + after < items.size { sum += items[at + after] }
+    if at > before { sum -= items[at - before - 1] }
+    sums[at] = sum
   }
 
   sums
 }
 
-fn least(items: [Int]) -> Int { items.min() else panic("a window includes its own block") }
+fn nearby_sums(items: [Int], reach: Size) -> List<Int> { window_sums(items, reach, reach) }
 
-// Takes the higher of the floors before and after the block. Otherwise the hiss next to a muted
+// Takes the higher of the floors before and after each block. Otherwise the hiss next to a muted
 // stretch would stand out from it, and pass for speech.
-fn noise_floor(powers: [Int], at: Size) -> Int {
-  before = least(powers[..at + 1].last_items(floor_reach))
-  after = least(powers[at..].first_items(floor_reach))
-  max(before, after)
+simd fn noise_floors(powers: [i32]) -> List<i32> {
+  margin = floor_reach - 1
+  var least = List.filled(powers.size + 2 * margin, i32.max_value())
+  least[margin..margin + powers.size].copy_from(powers)
+
+  // Each item is the least of `width` powers, and two such windows make a wider one.
+  var width = 1
+  while width < floor_reach {
+    step = min(width, floor_reach - width)
+    least = List.filled_by(least.size - step, at => min(least[at], least[at + step]))
+    width += step
+  }
+
+  List.filled_by(powers.size, at => max(least[at], least[at + margin]))
 }
 
-// How far the power is from that of `lag` blocks earlier: the square of their relative difference.
-fn change(powers: [Int], at: Size, lag: Size) -> F64 {
-  (now, earlier) = (powers[at], powers[max(at - lag, 0)])
-  if now == earlier { return 0.0 }
-  difference = F64(now - earlier) / F64(now + earlier)
-  min(difference * difference, max_change)
+// How far apart two powers are: the square of their relative difference, or 0 if both are 0.
+inline fn change(now: i32, earlier: i32) -> F64 {
+  sum = F64(now) + F64(earlier)
+  difference = (F64(now) - F64(earlier)) / (if sum == 0.0 { 1.0 } else { sum })
+  square = difference * difference
+  if square < max_change { square } else { max_change }
 }
 
 // For each block, how much more the power has changed over a syllable's slope than in one block.
 // Noise changes as much in one block as in several, even a rumble that varies as widely as talk.
 // So its swings cancel out, and the extra quarter keeps chance from adding them up.
-fn swings(powers: [Int]) -> List<F64> {
+simd fn swings(powers: [i32]) -> List<F64> {
+  first = powers.first() else return []
+  var padded = List.filled(syllable_slope, first)
+  padded.extend(powers)
   List.filled_by(powers.size, at => {
-    change(powers, at, syllable_slope) - 1.25 * change(powers, at, 1)
+    now = padded[at + syllable_slope]
+    change(now, padded[at]) - 1.25 * change(now, padded[at + syllable_slope - 1])
   })
 }
 
-// Takes the lower of the totals before and after the block, so that noise beside talk has none.
-fn total_swing(swing: [F64], at: Size, reach: Size) -> F64 {
-  min(swing[..at].last_items(reach).sum(), swing[at..].first_items(reach).sum())
+// The total swing in `syllable_reach` blocks, and in half as many. Those that begin at block i are
+// at index i + `syllable_reach`, so there are some that begin before the first block.
+data SwingTotals { long: List<F64>, short: List<F64> }
+
+// Adds up this many totals side by side. Each takes its terms in order, so it rounds as a plain
+// sum does, wherever the list begins.
+const lanes = 32
+
+simd fn swing_totals(swing: [F64]) -> SwingTotals {
+  count = (syllable_reach + swing.size).round_up(lanes)
+  var padded = List.filled(count + syllable_reach, 0.0)
+  padded[syllable_reach..syllable_reach + swing.size].copy_from(swing)
+  var long = List.filled(count, 0.0), short = List.filled(count, 0.0)
+  for first in 0..count by lanes {
+    terms = padded[first..first + lanes + syllable_reach]
+    var sums = [0.0; lanes]
+    for offset in 0..syllable_reach / 2 {
+      for k in 0..lanes { sums[k] += terms[offset + k] }
+    }
+
+    short[first..first + lanes].copy_from(sums)
+    for offset in syllable_reach / 2..syllable_reach {
+      for k in 0..lanes { sums[k] += terms[offset + k] }
+    }
+
+    long[first..first + lanes].copy_from(sums)
+  }
+
+  SwingTotals { long, short }
 }
 
-// A short pause has syllables on both sides too, but it's far quieter than they are.
-fn is_among_syllables(powers: [Int], swing: [F64], at: Size) -> Bool {
-  around = powers[max(at - syllable_reach, 0)..min(at + syllable_reach, powers.size)]
-  3 * powers[at] > around.sum() / around.size
-    and total_swing(swing, at, syllable_reach) > min_swing
-    and total_swing(swing, at, syllable_reach / 2) > 0.0
+// Asks for swing both before and after the block, so that noise beside talk has none.
+inline fn SwingTotals.has_syllables_around(self, at: Size) -> Bool {
+  (@long[at] > min_swing)
+    & (@long[at + syllable_reach] > min_swing)
+    & (@short[at + syllable_reach / 2] > 0.0)
+    & (@short[at + syllable_reach] > 0.0)
 }
 
-fn stands_out(powers: [Int], swing: [F64], at: Size) -> Bool {
-  if powers[at] >= loud_power { return true }
-  floor = noise_floor(powers, at)
-  powers[at] > floor_margin * floor
-    or (powers[at] > echo_margin * floor and is_among_syllables(powers, swing, at))
+// 1 for each block that's speech, and 0 for the others. Every test is made for every block, since
+// branches on them would be hard to predict.
+fn find_speech(measured: [Measurement], powers: [i32]) -> List<Int> {
+  floors = noise_floors(powers)
+  totals = swing_totals(swings(powers))
+  around = window_sums(powers.map(each => Int(each)), syllable_reach, syllable_reach - 1)
+  List.filled_by(measured.size, at => {
+    (own, floor) = (Int(powers[at]), Int(floors[at]))
+    neighbors = min(at + syllable_reach, measured.size) - max(at - syllable_reach, 0)
+
+    // A short pause has syllables on both sides too, but it's far quieter than they are.
+    is_among_syllables = (3 * own * neighbors > around[at]) & totals.has_syllables_around(at)
+    stands_out = (own >= loud_power)
+      | (own > floor_margin * floor)
+      | ((own > echo_margin * floor) & is_among_syllables)
+    Int(stands_out & (not blocks.is_silent(measured[at])))
+  })
 }
 
 // For each block, the mean power of the speech around it, or none if it's in a pause.
 pub fn loudness(measured: [Measurement]) -> List<F64?> {
   powers = measured.map(power)
-  swing = swings(powers)
-  var speech_blocks = List<Int>(), speech_powers = List<Int>()
-  for at, block in measured {
-    is_speech = not blocks.is_silent(block) and stands_out(powers, swing, at)
-    speech_blocks.push(Int(is_speech))
-    speech_powers.push(if is_speech { powers[at] } else { 0 })
-  }
+  speech_blocks = find_speech(measured, powers)
+  speech_powers = List.filled_by(powers.size, at => speech_blocks[at] * powers[at])
 
   nearby = nearby_sums(speech_blocks, pause_reach)
   weights = nearby_sums(nearby_sums(speech_blocks, smoothing_reach), smoothing_reach)

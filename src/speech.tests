@@ -58,8 +58,28 @@ test "a short pause isn't speech, even if its noise throbs as the talk around it
   expect loudness(talk + throbbing(8, 250, 150) + talk)[240] is none
 }
 
-test "one step in the noise has less swing than syllables" (before: u32, after: u32) {
-  expect swings(List.filled(10, Int(before)) + List.filled(10, Int(after))).sum() < min_swing
+// No block has more power than one of nothing but the lowest sample.
+type Power = Int where 0 <= it <= pcm.full_scale * pcm.full_scale
+
+test "one step in the noise has less swing than syllables" (before: Power, after: Power) {
+  expect swings(List.filled(10, i32(before)) + List.filled(10, i32(after))).sum() < min_swing
+}
+
+test "the totals of swing round exactly as plain sums do" (powers: List<Power>) {
+  swing = swings(List.filled(9, powers).flatten().map(each => i32(each)))
+  totals = swing_totals(swing)
+  for at in 0..swing.size {
+    expect totals.long[at] == swing[..at].last_items(100).sum()
+    expect totals.long[at + 100] == swing[at..].first_items(100).sum()
+    expect totals.short[at + 50] == swing[..at].last_items(50).sum()
+    expect totals.short[at + 100] == swing[at..].first_items(50).sum()
+  }
+}
+
+test "loudness is exactly that of the plain rule, for blocks of any power" (powers: List<Power>) {
+  measured =
+    powers.flat_map(energy => List.filled(3, Measurement { samples: 1, energy, audible: 1 }))
+  expect loudness(measured) == plain.loudness(measured)
 }
 
 fn followed(measured: [Measurement], batch: Size) -> List<F64?> {
