@@ -113,8 +113,9 @@ pub fn Planner.new(target: Target) -> Planner { Planner { target } }
 // boosted. It's also turned down as far as the speech on either side of it is, or its hiss would
 // rise whenever a loud speaker stopped.
 pub fn Planner.add(edit self, peak: Magnitude, loudness: F64?) {
-  claim @blocks.size == old @blocks.size + 1
+  claim @blocks.size == old @blocks.size + 1 and @done == old @done
   claim @blocks[@blocks.size - 1].is_pause == (loudness is none)
+  claim every at in 0..old @blocks.size { @blocks[at].is_pause == (old @blocks)[at].is_pause }
 
   if loudness is some(power) {
     @before = speech_gain(power, @target)
@@ -135,6 +136,23 @@ pub fn Planner.finish(edit self) { @has_ended = true }
 
 // The curve of the next blocks, up to `max_blocks` of them, or none if it isn't known yet.
 pub fn Planner.next(edit self, max_blocks: Size) -> Curve? {
+  // A pause is never boosted, whichever part it falls in.
+  claim if result is some(part) {
+    every at in 0..part.peaks.size {
+      if (old @blocks)[old @done + at].is_pause { max(part.gains[at], part.gains[at + 1]) <= unity }
+    }
+  }
+
+  // The next part begins with the block after this one's last.
+  claim if result is some(part) {
+    @blocks.size - @done == old @blocks.size - old @done - part.peaks.size
+      and every at in @done..@blocks.size {
+        @blocks[at] == (old @blocks)[old @done + part.peaks.size + at - @done]
+      }
+  }
+
+  claim if result is none { @blocks == old @blocks and @done == old @done }
+
   known = if @has_ended { @blocks.size } else { @blocks.size - @pause - easing_reach }
   end = min(known, @done + max_blocks)
   if end <= @done { return none }
