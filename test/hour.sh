@@ -12,3 +12,10 @@ test "$(wc -c < in.wav)" -eq 317520044
 test "$(wc -c < out.wav)" -eq 317520044
 test "$(grep -c ' silence ' listing)" -eq 120
 tail -n 1 listing | grep -q ' in 1:00:00.00$'
+
+# One core gives the same list and the same copy as several do.
+"$PROGRAM" check in.wav | cmp - listing
+checksum=$(cksum < out.wav)
+rm out.wav
+STET_CORES=1 "$PROGRAM" level in.wav out.wav | cmp - listing
+test "$(cksum < out.wav)" = "$checksum"

@@ -1,0 +1,27 @@
+#!/usr/bin/env python3
+"""Runs the built program, $PROGRAM, on the largest WAV file, which is nearly all one pause."""
+import os
+import struct
+import subprocess
+
+RATE = 48000
+FRAMES = (2**32 - 37) // 4
+SIZE = 4 * FRAMES
+
+# Only the last second is written, so the file takes up next to no disk.
+with open("in.wav", "wb") as file:
+    file.write(struct.pack("<4sI8sI", b"RIFF", 36 + SIZE, b"WAVEfmt ", 16))
+    file.write(struct.pack("<HHIIHH4sI", 1, 2, RATE, 4 * RATE, 4, 16, b"data", SIZE))
+    file.seek(SIZE - 4 * RATE, os.SEEK_CUR)
+    file.write(b"\x00\x80" * 2 * RATE)
+
+try:
+    for arguments in (["check", "in.wav"], ["level", "in.wav", "/dev/null"]):
+        listing = subprocess.check_output([os.environ["PROGRAM"], *arguments], text=True)
+        assert listing == """\
+0:00:00.00 - 6:12:48.62  silence   22368.62 s
+6:12:48.62 - 6:12:49.62  clipping  96,000 samples
+1 silence and 1 clipped passage in 6:12:49.62
+""", listing
+finally:
+    os.remove("in.wav")
