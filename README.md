@@ -28,18 +28,36 @@ The exit code is 1 if a file can't be used, and 2 for a wrong command line.
 
 ## How it works
 
-1. **Measure** (src/meter.stet). Vector code takes 16 samples at a time, and finds each 20 ms
+1. **Measure** (src/meter.stet). Vector code takes 32 samples at a time, and finds each 20 ms
    block's sum of squares, its peak, and how many of its samples cross each threshold.
 2. **Find the speech** (src/speech.stet). That's what stands out from the quietest sound within a
    second: by 9 dB, or by 3 dB where the sound rises and falls in syllables, as talk still does when
    an echo fills its gaps. Its power is averaged over about three seconds.
 3. **Plan** (src/curve.stet). The gain brings speech to the target, with a boost of at most 24 dB.
    It eases down ahead of any peak that would pass -1 dBFS, and a pause gets no boost.
-4. **Apply** (src/gain.stet). A second pass over the file ramps the gain across each block.
+4. **Apply** (src/gain.stet). Each block is read again, and the gain ramps across it.
 
-On one core of a Xeon, with the file in the page cache, an hour of 44.1 kHz mono takes 0.2 s to
-check and 0.8 s to level, in 15 MB of memory. Thirteen hours, about the most that a WAV file holds,
-take 12 s and 185 MB to level.
+`check` only measures, and gives each core a stretch of the file (src/checking.stet). `level` takes
+all four steps in one sweep, on up to three cores, with the measuring about 20 s ahead of the
+writing (src/leveling.stet).
+
+## Speed
+
+These are from four cores of a Xeon, with the recordings in the page cache. The day's lectures are
+six files, twelve hours and 6 GB in all.
+
+| | `check` | `level` |
+|-|-|-|
+| An hour of 44.1 kHz mono | 0.03 s, 3.3 MB | 0.23 s, 4.0 MB |
+| Thirteen hours, about the most that a WAV file holds | 0.27 s, 4.0 MB | 2.7 s, 4.5 MB |
+| The day's lectures | 0.42 s, 3.4 MB | 3.9 s, 4.2 MB |
+
+Most of `check`'s time is the system's, reading the file. `level` takes about a tenth longer than
+just writing and syncing as many bytes, so it depends on the disk.
+
+Memory grows only with the list, with the longest pause (about 3 MB for an hour of unbroken pause)
+and with the size of a block, which matters if there are hundreds of channels. `STET_CORES=1` keeps
+a run to one core, and gives the same answers.
 
 ## Telling talk from noise
 
@@ -56,13 +74,17 @@ goes only by how the volume moves, so it has limits:
 - No sample in a leveled block is above -1 dBFS, and each is the original times a gain between
   those planned for the block's two ends, rounded. A block's peak is checked again as it's leveled,
   and the run fails if it's higher than was measured.
-- The planned gain changes by at most an eighth, about 1 dB, in a block.
-- The plan never boosts a block that was found to be in a pause. Finding the pauses is only tested.
+- The planned gain changes by at most an eighth, about 1 dB, in a block. It's planned in batches,
+  and that each begins at the gain where the last one ended is only tested.
+- The plan never boosts a block that was found to be in a pause. Finding the pauses is only tested,
+  and so is handing each block its own part of the plan.
 - No header can crash the WAV parser, and the samples that it finds are inside the file.
 
 ## What's only tested
 
 - The vector measurements equal those of a plain loop exactly. They're all integers.
+- The list and the copy are exactly those of a plain leveler, which holds a whole recording and takes
+  one sample at a time (src/plain.tests).
 - Every block goes through the leveling. The copy has the original's length, and the same bytes
   around its samples.
 - Speech ends up near the target. In the demo, a range of over 30 dB shrinks to under 5 dB.
