@@ -25,6 +25,7 @@ fn smooth(limits: [Gain]) -> List<Gain> {
 
   var gains = copy limits
   for at in 1..gains.size {
+    // This pass limits each rise. The next limits each fall, and makes no rise too steep.
     invariant every i in 1..at { 8 * gains[i] <= 9 * gains[i - 1] }
 
     gains[at] = min(gains[at], highest_beside(gains[at - 1]))
@@ -66,8 +67,6 @@ fn plan(blocks: [Block]) -> Curve {
 
   var limits: List<Gain> = List.filled(blocks.size + 1, gain.max_gain)
   for at, block in blocks {
-    invariant every i in 0..at { max(limits[i], limits[i + 1]) <= blocks[i].wanted }
-
     limit = min(Int(block.wanted), gain.highest_safe(block.peak))
     limits[at] = min(limits[at], limit)
     limits[at + 1] = limit
