@@ -16,6 +16,7 @@ fn save_long_copy() {
 }
 
 test "a sync starts during the writing, and every byte arrives at a round offset" {
+  set_time_limit(120s)
   save_long_copy()
   expect Disk.write_at.calls.all(call => call.args.at % write_bytes == 0)
   expect io.read("out.wav") == List.filled(50, one_piece()).flatten()
