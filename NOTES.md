@@ -30,4 +30,7 @@ None.
 - A file is refused if it's cut short, has no samples, or has a rate under 1,000 Hz. If its header
   says that the size is unknown, its samples run to the end of the file.
 - The recording and the copy have to be ordinary files, and not pipes. An existing output is
-  replaced, unless it's the recording. If the recording changes during a run, nothing is saved.
+  replaced, unless it's the recording.
+- If the recording changes during a run, nothing is saved or listed. A change is seen by the file's
+  size and its time of modification, so one that keeps both is missed, unless it makes a block louder
+  between its measuring and its leveling.

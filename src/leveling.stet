@@ -97,12 +97,21 @@ fn Survey.next(edit self, source: Recording) -> Piece? {
 }
 
 // Everything but the samples, such as a title or chapter marks, is copied as it is.
+fn copy_bytes(source: Recording, from: Size, to: Size, add: fn([u8]) fails io.Error) {
+  var bytes = List<u8>(), at = from
+  while at < to {
+    source.read_bytes(at, min(at + piece_bytes, to), edit bytes)
+    add(bytes)
+    at += bytes.size
+  }
+}
+
 fn copy_head(source: Recording, add: fn([u8]) fails io.Error) {
-  source.file.read_with(max_bytes: source.layout.start, f: add)
+  copy_bytes(source, 0, source.layout.start, add)
 }
 
 fn copy_tail(source: Recording, add: fn([u8]) fails io.Error) {
-  source.file.read_with(at: blocks.offset_of(source.layout, blocks.count(source.layout)), f: add)
+  copy_bytes(source, blocks.offset_of(source.layout, blocks.count(source.layout)), source.size, add)
 }
 
 fn copy_on_one_core(

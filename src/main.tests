@@ -2,6 +2,7 @@
 import server/scenarios {
   CommandResult, check_all_or_nothing, check_concurrent, read_file_bytes, run_command, write_file,
 }
+import sim
 import ./drawn
 import ./passages
 import ./plain { Sound }
@@ -164,6 +165,17 @@ test "only the samples differ, whatever surrounds them" (
   })
 }
 
+test "so do they where what surrounds them is longer than a piece" with scenarios {
+  file = wav_file(1000, 1, square_wave(200, 3000))
+  notes = concat(["LIST", u32(150_000).le_bytes(), List.filled_by(150_000, at => u8(at % 251))])
+  with_tool(() => {
+    write_file("bare.wav", file)
+    write_file("in.wav", concat([file[..36], notes, file[36..], notes]))
+    expect run_command("level in.wav out.wav") == run_command("level bare.wav bare-out.wav")
+    expect saved("out.wav") == concat([file[..36], notes, saved("bare-out.wav")[36..], notes])
+  })
+}
+
 fn Sound.file(self, samples: [i16]) -> List<u8> {
   wav_file(u16(@format.rate), u8(@format.channels), samples)
 }
@@ -244,5 +256,72 @@ test "two runs that write one file act as if one ran after the other" with scena
   with_tool(() => {
     write_file("in.wav", wav_file(1000, 1, square_wave(200, 3000)))
     check_concurrent("level in.wav out.wav", "level in.wav out.wav --target -30")
+  })
+}
+
+// What another program may do to the recording.
+type Edit = quieter | louder | one_sample | shorter_samples | shorter_trailer | longer
+
+// 200 KB, so that it's read in several pieces, with a trailer after its samples.
+fn long_file(height: i16) -> List<u8> {
+  concat([wav_file(1000, 50, square_wave(100_000, height)), "the end"])
+}
+
+fn Edit.edited_file(self) -> List<u8> {
+  var file = long_file(3000)
+  match self {
+    :quieter => file = long_file(30)
+    :louder => file = long_file(32_767)
+    :one_sample => file.store_le16(150_044, 0)
+    :shorter_samples => file.truncate(150_044)
+    :shorter_trailer => file.truncate(file.size - 4)
+    :longer => file.extend(" at last")
+  }
+
+  file
+}
+
+data Outcome { result: CommandResult, output: List<u8> }
+
+fn outcome(recording: [u8], command: Str) -> Outcome {
+  write_file("in.wav", recording)
+  write_file("out.wav", "an earlier copy")
+  result = run_command(command)
+  Outcome { result, output: saved("out.wav") }
+}
+
+// Runs the command again and again, and makes the edit one file operation later each time. An
+// outcome is left out if it's the same as the one before.
+fn outcomes_with_edit(command: Str, edited: [u8]) -> List<Outcome> {
+  var outcomes = List<Outcome>(), operation = 1
+  original = long_file(3000)
+  loop {
+    (run, edit_made) = sim.pause_at_file_operation(
+      operation,
+      1m,
+      () => outcome(original, command),
+      _ => write_file("in.wav", edited),
+    )
+
+    if edit_made is none { return outcomes }
+    if outcomes.last() != run { outcomes.push(run) }
+    operation += 1
+  }
+}
+
+test "a recording that changes during a run is refused, and nothing is saved" with scenarios {
+  set_time_limit(120s)
+  command = each("level in.wav out.wav", "level in.wav /dev/null", "check in.wav")
+  edited = each(Edit.all).edited_file()
+  refused = Outcome {
+    result: failure("\"in.wav\": it has changed since it was read"),
+    output: copy "an earlier copy".bytes,
+  }
+
+  with_tool(() => {
+    // An edit can also come before the first read, or while a finished copy is put in its place.
+    var expected: List<Outcome> = [outcome(edited, command), refused]
+    if command.ends_with("out.wav") { expected.push(outcome(long_file(3000), command)) }
+    expect outcomes_with_edit(command, edited) == expected
   })
 }
