@@ -64,8 +64,13 @@ a run to one core, and gives the same answers.
 Talk is leveled if it's at least 12 dB above the room's noise, with an echo of up to 1.5 s. The rule
 goes only by how the volume moves, so it has limits:
 
-- Noise that throbs by 3 dB or more, up to several times a second, can be boosted like talk. So can
-  a rumble that's all below about 300 Hz, or one that's as loud as the talk in a short pause.
+- Noise that throbs by about 1 dB or more from trough to crest, up to several times a second, can be
+  boosted like talk, by up to 24 dB. The rule's 3 dB is between single blocks, and the noise's own
+  flutter makes up the rest. The narrower its band, the more it flutters. In trials of an hour,
+  white hiss was first boosted at a throb of 1 dB with a rate of 1 or 2 kHz, 1.25 dB with 8 kHz and
+  1.5 dB with 16 kHz, and never at 0.75 dB. With 44.1 kHz it took between 2 and 2.5 dB.
+- A rumble that's all below about 300 Hz can be boosted too, or one that's as loud as the talk in a
+  short pause.
 - Talk that echoes may take a second to get its boost. With more echo or more noise it may lose it.
   Right at both limits, about one made-up passage in 1,000, each of 14 s, still loses it briefly.
 
@@ -89,7 +94,7 @@ goes only by how the volume moves, so it has limits:
   around its samples.
 - Speech ends up near the target. In the demo, a range of over 30 dB shrinks to under 5 dB.
 - Steady talk keeps its boost in drawn halls and noises. Hiss, hum, rumble, a click, a fan that comes
-  on and noise beside a muted stretch get none.
+  on, noise beside a muted stretch and noise that throbs by 0.5 dB get none.
 - The silences and clipped passages are listed at the right times.
 - The original is left alone, and a kill, a power cut or a failing disk never leaves half a copy.
 

@@ -276,3 +276,32 @@ test "an empty room gets no boost, whatever its noise does" (
 
   expect range(boosts(sound, second), 0s, 12s).1 <= 0.0
 }
+
+type ThrobsPerMinute = Int where 30 <= it <= 600
+
+// The highest boost for 26 s of noise that switches between two levels, `depth` dB apart.
+fn boost_of_throbbing(seed: u32, noise: Noise, depth: F64, per_minute: ThrobsPerMinute) -> F64 {
+  var rng = random.new(seed)
+  var sound = noise.sound(edit rng, 26 * second, -44)
+  factor = F64(10).pow(depth / 20.0)
+  for at in 0..sound.size {
+    if 2 * at * per_minute / (60 * second) % 2 == 0 { sound[at] *= factor }
+  }
+
+  range(boosts(sound, second), 0s, 26s).1
+}
+
+test "noise that throbs by half a decibel gets no boost" (
+  seed: u32,
+  noise: Noise,
+  per_minute: ThrobsPerMinute,
+) {
+  expect boost_of_throbbing(seed, noise, 0.5, per_minute) <= 0.0
+}
+
+// This isn't wanted. It keeps the limits in README.md true.
+test "hiss can throb by 1 dB unboosted, and passes for talk at 2 dB" {
+  per_minute = each(240, 300)
+  expect boost_of_throbbing(1, :hiss, 1.0, per_minute) <= 0.0
+  expect boost_of_throbbing(1, :hiss, 2.0, per_minute) > 20.0
+}
