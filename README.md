@@ -76,6 +76,8 @@ goes only by how the volume moves, so it has limits:
 
 ## What's proved
 
+- The vector code's sum of squares, peak and counts are exactly those of the block's samples, taken
+  one at a time. They're all integers.
 - No sample in a leveled block is above -1 dBFS, and each is the original times a gain between
   those planned for the block's two ends, rounded. A block's peak is checked again as it's leveled,
   and the run fails if it's higher than was measured.
@@ -87,7 +89,6 @@ goes only by how the volume moves, so it has limits:
 
 ## What's only tested
 
-- The vector measurements equal those of a plain loop exactly. They're all integers.
 - The list and the copy are exactly those of a plain leveler, which holds a whole recording and takes
   one sample at a time (src/plain.tests).
 - Every block goes through the leveling. The copy has the original's length, and the same bytes

@@ -165,10 +165,10 @@ pub fn Planner.next(edit self, max_blocks: Size) -> Curve? {
 
 pub fn Curve.apply(self, index: Size, edit block: [u8]) {
   require index < @peaks.size, 2 <= block.size <= pcm.max_bytes
-  claim fails == any at in 0..block.size / 2 { gain.magnitude(old block, at) > @peaks[index] }
+  claim fails == any at in 0..block.size / 2 { pcm.magnitude(old block, at) > @peaks[index] }
   claim if succeeds {
     every at in 0..block.size / 2 {
-      (before, after) = (gain.value(old block, at), gain.value(block, at))
+      (before, after) = (pcm.value(old block, at), pcm.value(block, at))
       after.abs() <= gain.ceiling
         and gain.is_scaled(before, after, @gains[index], @gains[index + 1])
     }

@@ -1,7 +1,7 @@
 // Scales samples by a gain that moves evenly across a block. Gains are in fixed point, so that the
 // arithmetic is exact and the same on every processor.
 import cpu/simd512
-import ./pcm { Magnitude }
+import ./pcm { Magnitude, magnitude, value }
 
 const fraction_bits = 12
 pub const unity = 1 << fraction_bits
@@ -14,18 +14,6 @@ pub type Gain = Int where 1 <= it <= max_gain
 pub const ceiling = 29_204
 
 pub spec fn is_safe(peak: Int, gain: Int) -> Bool { peak * gain <= ceiling * unity }
-
-pub spec fn value(bytes: [u8], at: Int) -> Int {
-  require 0 <= at < bytes.size / 2
-
-  bytes[2 * at] + 256 * bytes[2 * at + 1] - if bytes[2 * at + 1] >= 128 { 65_536 } else { 0 }
-}
-
-pub spec fn magnitude(bytes: [u8], at: Int) -> Int {
-  require 0 <= at < bytes.size / 2
-
-  value(bytes, at).abs()
-}
 
 // Whether `after` is `before` times some gain from `a` to `b`, rounded to the nearest integer.
 pub spec fn is_scaled(before: Int, after: Int, a: Int, b: Int) -> Bool {

@@ -1,4 +1,7 @@
-// Measures a block of samples with vector instructions. plain.tests has the plain version.
+// Measures a block of samples with vector instructions. `energy_of` and `is_of` say what the
+// answers are, one sample at a time.
+part proofs/meter
+
 import cpu/simd512
 import ./pcm { Magnitude }
 
@@ -21,6 +24,21 @@ pub data Measurement {
   clipped: Size = 0,
 }
 
+pub spec fn energy_of(samples: [Int]) -> Int { samples.sum(sample => sample * sample) }
+
+pub spec fn is_peak(peak: Int, samples: [Int]) -> Bool {
+  (every sample in samples { sample.abs() <= peak })
+    and (peak == 0 or any sample in samples { sample.abs() == peak })
+}
+
+// Whether these are the samples' measurements, apart from their energy.
+pub spec fn Measurement.is_of(self, samples: [Int], thresholds: Thresholds) -> Bool {
+  @samples == samples.size
+    and is_peak(@peak, samples)
+    and @audible == samples.count(sample => sample.abs() > thresholds.silence)
+    and @clipped == samples.count(sample => sample.abs() >= thresholds.clipping)
+}
+
 // A stretch's totals, lane by lane. The squares are summed in pairs: `wrapped` has the low 32 bits
 // of that sum, and `high` the sum of each pair's top 16 bits. Together they give it exactly.
 type Totals {
@@ -35,6 +53,8 @@ inline fn magnitude_of(sample: i16) -> u16 { u16(i32(sample).abs()) }
 // `pairs` and `wrapped` are meant to wrap. The other sums can't, and a guard on them would cost
 // more than the work.
 inline fn Totals.add(edit self, row: [i16; lanes], silence: u16, has_energy: Bool) {
+  claim has_added(old self, self, row, silence, has_energy)
+
   if has_energy {
     // This is one instruction. Two squares can add up to 2^31, which only fits once it's unsigned.
     var pairs = [u32(0); lanes / 2]
@@ -56,8 +76,48 @@ inline fn Totals.add(edit self, row: [i16; lanes], silence: u16, has_energy: Boo
   }
 }
 
+inline fn Totals.energy(self) -> Int {
+  claim if @has_room(max_stretch / lanes) { result == @exact_energy() }
+
+  var wrapped: u32 = 0, high: u32 = 0
+  for k in 0..lanes / 2 {
+    invariant if @has_room(max_stretch / lanes) {
+      high == range_list(0, k).sum(j => @high[j])
+        and high <= k * 32_768 * (max_stretch / lanes)
+        and low_of(wrapped, high) == range_list(0, k).sum(j => @low(j))
+        and low_of(wrapped, high) <= k * 65_535 * (max_stretch / lanes)
+    }
+
+    wrapped +%= @wrapped[k]
+    high +%= @high[k]
+  }
+
+  (Int(high) << 16) + Int(wrapped -% (high <<% 16))
+}
+
+// The peak, and the number of audible samples.
+inline fn Totals.levels(self) -> (u16, u16) {
+  claim every k in 0..lanes { @peaks[k] <= result.0 }
+  claim result.0 == 0 or any k in 0..lanes { @peaks[k] == result.0 }
+  claim if @has_room(max_stretch / lanes) { result.1 == @exact_audible() }
+
+  var peak: u16 = 0, audible: u16 = 0
+  for k in 0..lanes {
+    invariant peak == 0 or any j in 0..k { @peaks[j] == peak }
+    invariant if @has_room(max_stretch / lanes) {
+      audible == range_list(0, k).sum(j => @audibles[j]) and audible <= k * (max_stretch / lanes)
+    }
+
+    peak = max(peak, @peaks[k])
+    audible +%= @audibles[k]
+  }
+
+  (peak, audible)
+}
+
 inline fn row_at(bytes: [u8], first: Size) -> [i16; lanes] {
   require first + lanes <= bytes.size / 2
+  claim every k in 0..lanes { result[k] == pcm.value(bytes, first + k) }
 
   var row = [i16(0); lanes]
   for k in 0..lanes { row[k] = pcm.sample(bytes, first + k) }
@@ -66,6 +126,8 @@ inline fn row_at(bytes: [u8], first: Size) -> [i16; lanes] {
 
 // The samples that follow the last whole row, with zeros in the other lanes.
 inline fn last_row(bytes: [u8]) -> [i16; lanes] {
+  claim is_padded(widened(result), pcm.values(bytes)[bytes.size / 2 / lanes * lanes..])
+
   count = bytes.size / 2
   var row = [i16(0); lanes]
   if count >= lanes {
@@ -84,8 +146,12 @@ inline fn last_row(bytes: [u8]) -> [i16; lanes] {
 }
 
 simd fn count_clipped(bytes: [u8], clipping: Magnitude) -> Size {
+  claim result == pcm.values(bytes).count(sample => sample.abs() >= clipping)
+
   var clipped: Size = 0
   for index in 0..bytes.size / 2 {
+    invariant clipped == pcm.values(bytes)[..index].count(sample => sample.abs() >= clipping)
+
     clipped += Int(magnitude_of(pcm.sample(bytes, index)) >= u16(clipping))
   }
 
@@ -94,25 +160,27 @@ simd fn count_clipped(bytes: [u8], clipping: Magnitude) -> Size {
 
 inline fn measure_stretch(bytes: [u8], thresholds: Thresholds, has_energy: Bool) -> Measurement {
   require bytes.size <= 2 * max_stretch
+  claim result.is_of(pcm.values(bytes), thresholds)
+  claim result.energy == if has_energy { energy_of(pcm.values(bytes)) } else { 0 }
 
   count = bytes.size / 2
   silence = u16(thresholds.silence)
+  spec samples = pcm.values(bytes)
   var totals = Totals {}
-  for row in 0..count / lanes { totals.add(row_at(bytes, lanes * row), silence, has_energy) }
+  for row in 0..count / lanes {
+    invariant totals.are_of(samples[..lanes * row], row, silence, has_energy)
+
+    next = row_at(bytes, lanes * row)
+    totals.add(next, silence, has_energy)
+    prove is_padded(widened(next), widened(next))
+    prove samples[..lanes * (row + 1)] == samples[..lanes * row] + widened(next)
+  }
+
   if count % lanes != 0 { totals.add(last_row(bytes), silence, has_energy) }
-
-  var wrapped: u32 = 0, high: u32 = 0, peak: u16 = 0, audible: u16 = 0
-  for k in 0..lanes / 2 {
-    wrapped +%= totals.wrapped[k]
-    high +%= totals.high[k]
-  }
-
-  for k in 0..lanes {
-    peak = max(peak, totals.peaks[k])
-    audible +%= totals.audibles[k]
-  }
-
-  energy = (Int(high) << 16) + Int(wrapped -% (high <<% 16))
+  prove samples == samples[..count / lanes * lanes] + samples[count / lanes * lanes..]
+  prove totals.are_of(samples, count.ceil_div(lanes), silence, has_energy)
+  energy = totals.energy()
+  (peak, audible) = totals.levels()
 
   // Few blocks clip, so the others aren't searched for it.
   clipped = if peak >= thresholds.clipping { count_clipped(bytes, thresholds.clipping) } else { 0 }
@@ -121,10 +189,21 @@ inline fn measure_stretch(bytes: [u8], thresholds: Thresholds, has_energy: Bool)
 
 inline fn measure_stretches(bytes: [u8], thresholds: Thresholds, has_energy: Bool) -> Measurement {
   require bytes.size <= pcm.max_bytes
+  claim result.is_of(pcm.values(bytes), thresholds)
+  claim result.energy == if has_energy { energy_of(pcm.values(bytes)) } else { 0 }
 
   var total = Measurement {}
-  for stretch in bytes.chunks(2 * max_stretch) {
-    part = measure_stretch(stretch, thresholds, has_energy)
+  spec samples = pcm.values(bytes)
+  var at: Size = 0
+  while at < bytes.size {
+    invariant at <= bytes.size and (at % 2 == 0 or at == bytes.size)
+    invariant total.is_of(samples[..at / 2], thresholds)
+    invariant total.energy == if has_energy { energy_of(samples[..at / 2]) } else { 0 }
+
+    end = min(at + 2 * max_stretch, bytes.size)
+    part = measure_stretch(bytes[at..end], thresholds, has_energy)
+    prove samples[..end / 2] == samples[..at / 2] + pcm.values(bytes[at..end])
+    at = end
     total.samples += part.samples
     total.energy += part.energy
     total.peak = max(total.peak, part.peak)
@@ -136,12 +215,17 @@ inline fn measure_stretches(bytes: [u8], thresholds: Thresholds, has_energy: Boo
 }
 
 pub simd fn measure(bytes: [u8], thresholds: Thresholds) -> Measurement {
+  claim result.is_of(pcm.values(bytes), thresholds)
+  claim result.energy == energy_of(pcm.values(bytes))
+
   simd512.enable()
   measure_stretches(bytes, thresholds, true)
 }
 
 // Leaves the energy at 0, which saves time. The list of passages doesn't need it.
 pub simd fn measure_without_energy(bytes: [u8], thresholds: Thresholds) -> Measurement {
+  claim result.is_of(pcm.values(bytes), thresholds)
+
   simd512.enable()
   measure_stretches(bytes, thresholds, false)
 }

@@ -10,6 +10,27 @@ pub type Magnitude = Int where 0 <= it <= full_scale
 // The sizes in a WAV file have 32 bits.
 pub const max_bytes = 1 << 32
 
+pub spec fn value(bytes: [u8], at: Int) -> Int {
+  require 0 <= at < bytes.size / 2
+
+  bytes[2 * at] + 256 * bytes[2 * at + 1] - if bytes[2 * at + 1] >= 128 { 65_536 } else { 0 }
+}
+
+pub spec fn magnitude(bytes: [u8], at: Int) -> Int {
+  require 0 <= at < bytes.size / 2
+
+  value(bytes, at).abs()
+}
+
+pub spec fn values(bytes: [u8]) -> [Int] {
+  claim result.size == bytes.size / 2
+  claim every at, each in result {
+    each == value(bytes, at) and -full_scale <= each < full_scale
+  }
+
+  range_list(0, bytes.size / 2).map(at => value(bytes, at))
+}
+
 pub inline fn sample(bytes: [u8], index: Int) -> i16 {
   require 0 <= index < bytes.size / 2
 
