@@ -1,4 +1,6 @@
 // Plans the gain as a recording's blocks go by, and applies it to a block at a time.
+part proofs/curve
+
 import ./gain { Gain, unity }
 import ./pcm { Magnitude }
 
@@ -22,18 +24,24 @@ fn smooth(limits: [Gain]) -> List<Gain> {
   claim result.size == limits.size
   claim every at, limit in limits { result[at] <= limit }
   claim every at in 1..result.size { is_gentle(result[at - 1], result[at]) }
+  claim every at, each in result { is_held_down(limits, at, each) }
 
   var gains = copy limits
+  prove every at, each in gains { each >= eased(limits[at], (at - at).abs()) }
   for at in 1..gains.size {
     // This pass limits each rise. The next limits each fall, and makes no rise too steep.
     invariant every i in 1..at { 8 * gains[i] <= 9 * gains[i - 1] }
+    invariant every i, each in gains { is_held_down(limits, i, each) }
 
+    proof held_down_beside(limits, at - 1, gains[at - 1], at)
     gains[at] = min(gains[at], highest_beside(gains[at - 1]))
   }
 
   for at in reverse 1..gains.size {
     invariant every i in 1..gains.size { 8 * gains[i] <= 9 * gains[i - 1] }
+    invariant every i, each in gains { is_held_down(limits, i, each) }
 
+    proof held_down_beside(limits, at, gains[at], at - 1)
     gains[at - 1] = min(gains[at - 1], highest_beside(gains[at]))
   }
 
@@ -50,13 +58,14 @@ pub fn Curve.part(self, first: Size, end: Size) -> Curve {
 
 // These are narrow because every block of a pause is kept until the pause ends.
 type Peak = u16 where it <= pcm.full_scale
-type WantedGain = u32 where 1 <= it <= gain.max_gain
+type WantedGain = u32 where lowest_gain <= it <= gain.max_gain
 
 // `wanted` is the gain that the block would get if it had no peak and no neighbors.
 type Block { peak: Peak, wanted: WantedGain, is_pause: Bool }
   claim not @is_pause or @wanted <= unity
 
 fn plan(blocks: [Block]) -> Curve {
+  require blocks.size > 0
   claim result.peaks.size == blocks.size
   claim every at, block in blocks { result.peaks[at] == block.peak }
 
@@ -65,14 +74,22 @@ fn plan(blocks: [Block]) -> Curve {
     if block.is_pause { result.gains[at] <= unity and result.gains[at + 1] <= unity }
   }
 
+  // No gain is lower than it has to be.
+  claim every edge, each in result.gains { is_highest(limits_of(blocks), edge, each) }
+
   var limits: List<Gain> = List.filled(blocks.size + 1, gain.max_gain)
   for at, block in blocks {
+    invariant limits.size == blocks.size + 1
+    invariant every edge in 0..at + 1 { limits[edge] == edge_limit(limits_of(blocks)[..at], edge) }
+
     limit = min(Int(block.wanted), gain.highest_safe(block.peak))
     limits[at] = min(limits[at], limit)
     limits[at + 1] = limit
   }
 
-  Curve { peaks: blocks.map(block => Int(block.peak)), gains: smooth(limits) }
+  gains = smooth(limits)
+  proof smoothed_is_highest(limits_of(blocks), limits, gains)
+  Curve { peaks: blocks.map(block => Int(block.peak)), gains }
 }
 
 // The RMS to bring speech to. The lowest is -54 dBFS, which takes full scale to `lowest_gain`.
@@ -81,7 +98,15 @@ const lowest_gain = 8
 
 // The gain that brings speech of this power to the target.
 fn speech_gain(power: F64, target: Target) -> Gain {
-  (F64(unity) * F64(target) / power.sqrt()).round().to_int_clamped(1, gain.max_gain)
+  claim result >= lowest_gain
+
+  // It's right to the nearest step, unless it would take more than the largest boost.
+  claim if 0.0001 <= power <= 32_768.0 * 32_768.0 {
+    exact = F64(unity * target) / power.sqrt()
+    (F64(result) - min(exact, F64(gain.max_gain))).abs() <= 0.501
+  }
+
+  (F64(unity) * F64(target) / power.sqrt()).round().to_int_clamped(lowest_gain, gain.max_gain)
 }
 
 // Even the lowest gain can rise to the highest in this many blocks, so smoothing reaches no
