@@ -81,8 +81,9 @@ goes only by how the volume moves, so it has limits:
 - No sample in a leveled block is above -1 dBFS, and each is the original times a gain between
   those planned for the block's two ends, rounded. A block's peak is checked again as it's leveled,
   and the run fails if it's higher than was measured.
-- The planned gain changes by at most an eighth, about 1 dB, in a block. It's planned in batches,
-  and that each begins at the gain where the last one ended is only tested.
+- The volume never jumps, over the whole recording. Each block begins at the gain where the last one
+  ended, and the gain changes by at most an eighth, about 1 dB, in a block.
+- The plan is the highest curve that keeps these rules and takes no speech past the target.
 - The plan never boosts a block that was found to be in a pause. Finding the pauses is only tested,
   and so is handing each block its own part of the plan.
 - No header can crash the WAV parser, and the samples that it finds are inside the file.

@@ -118,3 +118,209 @@ proof fn smoothed_is_highest(limits: [Int], edge_limits: [Int], gains: [Int]) {
     }
   }
 }
+
+proof fn far_limits_allow_any_gain(limit: Int, steps: Int) {
+  require limit >= lowest_gain, steps >= easing_reach
+  claim eased(limit, steps) >= gain.max_gain
+
+  prove eased(lowest_gain, easing_reach) >= gain.max_gain
+
+  eased_grows(lowest_gain, limit, easing_reach, steps)
+}
+
+// This is why a batch needs only its surroundings, and so begins where the last one ended.
+proof fn only_near_limits_count(these: [Int], here: Int, those: [Int], there: Int, level: Int) {
+  require are_limits(these), are_limits(those), 0 <= here <= these.size, 0 <= there <= those.size
+  require every at in here - easing_reach..here + easing_reach {
+    these.get(at) == those.get(at - here + there)
+  }
+
+  require is_highest(these, here, level)
+  claim is_highest(those, there, level)
+
+  beside = min(here, these.size - 1)
+  prove these.get(beside) == those.get(beside - here + there)
+  prove level <= eased(these[beside], distance(here, beside)) <= gain.max_gain
+  prove every at in 0..those.size { level <= eased(those[at], distance(there, at)) } by {
+    if distance(there, at) >= easing_reach {
+      far_limits_allow_any_gain(those[at], distance(there, at))
+    } else {
+      prove these.get(at - there + here) == those.get(at)
+      prove level <= eased(these[at - there + here], distance(here, at - there + here))
+    }
+  }
+
+  prove every at in 0..these.size {
+    if level >= eased(these[at], distance(here, at)) {
+      any other in 0..those.size { level >= eased(those[other], distance(there, other)) }
+    }
+  } by {
+    if distance(here, at) >= easing_reach {
+      far_limits_allow_any_gain(these[at], distance(here, at))
+    }
+
+    other = (if distance(here, at) >= easing_reach { beside } else { at }) - here + there
+    prove these.get(other - there + here) == those.get(other)
+    prove level >= eased(those[other], distance(there, other))
+  }
+}
+
+spec fn limits_for(heard: [Heard]) -> [Int] {
+  claim result.size == heard.size
+  claim every at, block in heard { result[at] == limit_of(wanted_gain(heard, at), block.peak) }
+  claim are_limits(result)
+
+  range_list(0, heard.size).map(at => limit_of(wanted_gain(heard, at), heard[at].peak))
+}
+
+spec fn are_highest(limits: [Int], ramps: [Ramp]) -> Bool {
+  every at, ramp in ramps {
+    is_highest(limits, at, ramp.from) and is_highest(limits, at + 1, ramp.to)
+  }
+}
+
+spec fn Block.is_for(self, heard: [Heard], at: Int) -> Bool {
+  0 <= at < heard.size and @peak == heard[at].peak and @wanted == wanted_gain(heard, at)
+}
+
+spec fn are_last_blocks(heard: [Heard], first: Int, blocks: [Block]) -> Bool {
+  first + blocks.size == heard.size
+    and every at, block in blocks { block.is_for(heard, first + at) }
+}
+
+// Whether the last `pause` blocks are a whole pause.
+spec fn ends_in_pause(heard: [Heard], pause: Int) -> Bool {
+  0 <= pause <= heard.size
+    and (every at in heard.size - pause..heard.size { heard[at].speech is none })
+    and (pause == heard.size or heard[heard.size - pause - 1].speech is not none)
+}
+
+proof fn gain_before_stays(heard: [Heard], next: Heard, at: Int) {
+  require 0 <= at <= heard.size
+  claim gain_before(heard + [next], at) == gain_before(heard, at)
+
+  if at > 0 { gain_before_stays(heard, next, at - 1) }
+}
+
+proof fn gain_after_more(heard: [Heard], pause: Int, next: Heard, at: Int) {
+  require ends_in_pause(heard, pause), 0 <= at <= heard.size
+  claim if at < heard.size - pause {
+    gain_after(heard + [next], at) == gain_after(heard, at)
+  } else {
+    gain_after(heard, at) == unity and gain_after(heard + [next], at) == Int(next.speech else unity)
+  }
+
+  decreases heard.size - at
+
+  if at < heard.size { gain_after_more(heard, pause, next, at + 1) }
+}
+
+// One more block changes only what the pause before it wants.
+proof fn hearing_more(heard: [Heard], pause: Int, next: Heard) {
+  require ends_in_pause(heard, pause)
+  claim every at in 0..heard.size {
+    wanted_gain(heard + [next], at)
+      == if at < heard.size - pause {
+        wanted_gain(heard, at)
+      } else {
+        min(wanted_gain(heard, at), Int(next.speech else unity))
+      }
+  } by {
+    gain_before_stays(heard, next, at)
+    gain_after_more(heard, pause, next, at)
+  }
+
+  claim gain_before(heard + [next], heard.size) == gain_before(heard, heard.size)
+
+  gain_before_stays(heard, next, heard.size)
+}
+
+// What has been planned is too far back for one more block to matter.
+proof fn keeps_highest(heard: [Heard], pause: Int, next: Heard, ramps: [Ramp]) {
+  require ends_in_pause(heard, pause), are_highest(limits_for(heard), ramps)
+  require ramps.size == 0 or ramps.size + easing_reach + pause <= heard.size
+  claim are_highest(limits_for(heard + [next]), ramps)
+
+  (before, after) = (limits_for(heard), limits_for(heard + [next]))
+  hearing_more(heard, pause, next)
+  prove every at in 0..heard.size - pause { before[at] == after[at] }
+  prove every at, ramp in ramps {
+    is_highest(after, at, ramp.from) and is_highest(after, at + 1, ramp.to)
+  } by {
+    only_near_limits_count(before, at, after, at, ramp.from)
+    only_near_limits_count(before, at + 1, after, at + 1, ramp.to)
+  }
+}
+
+proof fn highest_is_gentle(limits: [Int], edge: Int, level: Int, neighbor: Int, beside: Int) {
+  require are_limits(limits), (edge - neighbor).abs() == 1
+  require is_highest(limits, edge, level), is_highest(limits, neighbor, beside)
+  claim 8 * beside <= 9 * level
+
+  prove every at in 0..limits.size {
+    if level >= eased(limits[at], distance(edge, at)) { 8 * beside <= 9 * level }
+  } by {
+    eased_grows(limits[at], limits[at], distance(neighbor, at), distance(edge, at) + 1)
+  }
+}
+
+proof fn limit_is_exact(wanted: Int, peak: Int, level: Int) {
+  require peak >= 0
+  claim (level <= limit_of(wanted, peak)) == (level <= wanted and gain.is_safe(peak, level))
+}
+
+proof fn highest_is_allowed(heard: [Heard], ramps: [Ramp]) {
+  require are_highest(limits_for(heard), ramps), ramps.size == heard.size
+  claim is_allowed(heard, ramps)
+
+  limits = limits_for(heard)
+  prove every at in 1..ramps.size { ramps[at].from == ramps[at - 1].to }
+  prove every at, ramp in ramps { is_gentle(ramp.from, ramp.to) } by {
+    highest_is_gentle(limits, at, ramp.from, at + 1, ramp.to)
+    highest_is_gentle(limits, at + 1, ramp.to, at, ramp.from)
+  }
+
+  prove every at, ramp in ramps {
+    max(ramp.from, ramp.to) <= wanted_gain(heard, at)
+      and gain.is_safe(heard[at].peak, max(ramp.from, ramp.to))
+  } by {
+    prove ramp.from <= eased(limits[at], distance(at, at))
+    prove ramp.to <= eased(limits[at], distance(at + 1, at))
+    limit_is_exact(wanted_gain(heard, at), heard[at].peak, max(ramp.from, ramp.to))
+  }
+}
+
+proof fn allowed_is_no_higher(heard: [Heard], other: [Ramp], ramps: [Ramp]) {
+  require is_allowed(heard, other), are_highest(limits_for(heard), ramps), ramps.size == heard.size
+  claim every at, ramp in ramps { other[at].from <= ramp.from and other[at].to <= ramp.to }
+
+  if heard.size == 0 { return }
+  limits = limits_for(heard)
+  gains = [other[0].from] + other.map(ramp => ramp.to)
+  prove every at, ramp in other { gains[at] == ramp.from and gains[at + 1] == ramp.to }
+  prove every at, ramp in other { max(ramp.from, ramp.to) <= limits[at] } by {
+    limit_is_exact(wanted_gain(heard, at), heard[at].peak, max(ramp.from, ramp.to))
+  }
+
+  prove keeps_limits(limits, gains)
+  prove every edge in 0..gains.size {
+    every at in 0..limits.size { gains[edge] <= eased(limits[at], distance(edge, at)) }
+  } by {
+    stays_near_limit(limits, gains, edge, at)
+  }
+}
+
+proof fn highest_is_plan(heard: [Heard], ramps: [Ramp]) {
+  require are_highest(limits_for(heard), ramps)
+  claim if ramps.size == heard.size { is_plan(heard, ramps) }
+
+  if ramps.size != heard.size { return }
+  highest_is_allowed(heard, ramps)
+  prove every other: List<Ramp> {
+    if is_allowed(heard, other) {
+      every at, ramp in ramps { other[at].from <= ramp.from and other[at].to <= ramp.to }
+    }
+  } by {
+    allowed_is_no_higher(heard, other, ramps)
+  }
+}
