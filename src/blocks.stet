@@ -29,7 +29,11 @@ pub fn time_of(layout: Layout, index: Size) -> Duration {
 }
 
 // A few samples may cross the threshold, as they do in any hiss.
-pub fn is_silent(block: Measurement) -> Bool { block.audible <= block.samples / 50 }
+pub fn is_silent(block: Measurement) -> Bool {
+  claim result == (50 * block.audible <= block.samples)
+
+  block.audible <= block.samples / 50
+}
 
 expect is_silent(Measurement { samples: 100, audible: 2 })
 expect not is_silent(Measurement { samples: 100, audible: 3 })

@@ -67,12 +67,12 @@ fn Survey.measure_more(edit self, source: Recording) {
   for bytes in @buffer.chunks(blocks.bytes_in_block(source.layout)) {
     measurement = meter.measure(bytes, @thresholds)
     @finder.add(passages.mark(measurement))
-    @follower.add(measurement, (block, loudness) => @planner.add(block.peak, loudness))
+    for block in @follower.add(measurement) { @planner.add(block.peak, block.loudness) }
   }
 
   @measured = end
   if end == count {
-    @follower.finish((block, loudness) => @planner.add(block.peak, loudness))
+    for block in @follower.finish() { @planner.add(block.peak, block.loudness) }
     @planner.finish()
   }
 }

@@ -37,10 +37,22 @@ const smoothing_reach = 40
 // The mean of the samples' squares, which is at most 2^30.
 fn power(block: Measurement) -> i32 { i32(block.energy / block.samples) }
 
+spec fn window_of(items: [Int], from: Int, to: Int) -> [Int] {
+  require from <= to
+
+  items[from.clamp(0, items.size)..to.clamp(0, items.size)]
+}
+
 // For each item, the sum of those from `before` places before it to `after` places after it.
 fn window_sums(items: [Int], before: Size, after: Size) -> List<Int> {
+  claim result.size == items.size
+  claim every at, total in result { total == window_of(items, at - before, at + after + 1).sum() }
+
   var sums = List.filled(items.size, 0), sum = items.first_items(after).sum()
   for at in 0..items.size {
+    invariant sum == window_of(items, at - before - 1, at + after).sum()
+    invariant every i in 0..at { sums[i] == window_of(items, i - before, i + after + 1).sum() }
+
     if at + after < items.size { sum += items[at + after] }
     if at > before { sum -= items[at - before - 1] }
     sums[at] = sum
@@ -132,6 +144,9 @@ inline fn SwingTotals.has_syllables_around(self, at: Size) -> Bool {
 // 1 for each block that's speech, and 0 for the others. Every test is made for every block, since
 // branches on them would be hard to predict.
 fn find_speech(measured: [Measurement], powers: [i32]) -> List<Int> {
+  claim result.size == measured.size
+  claim every at, block in measured { result[at] == 0 or not blocks.is_silent(block) }
+
   floors = noise_floors(powers)
   totals = swing_totals(swings(powers))
   around = window_sums(powers.map(each => Int(each)), syllable_reach, syllable_reach - 1)
@@ -148,13 +163,32 @@ fn find_speech(measured: [Measurement], powers: [i32]) -> List<Int> {
   })
 }
 
+// Whether some block within 0.6 s of this one isn't silent.
+pub spec fn has_sound_near(measured: [Measurement], at: Int) -> Bool {
+  any other, block in measured { (other - at).abs() <= 30 and not blocks.is_silent(block) }
+}
+
 // For each block, the mean power of the speech around it, or none if it's in a pause.
 pub fn loudness(measured: [Measurement]) -> List<F64?> {
+  claim result.size == measured.size
+  claim every at, level in result { level is none or has_sound_near(measured, at) }
+
   powers = measured.map(power)
   speech_blocks = find_speech(measured, powers)
   speech_powers = List.filled_by(powers.size, at => speech_blocks[at] * powers[at])
 
   nearby = nearby_sums(speech_blocks, pause_reach)
+  prove every at in 0..measured.size { nearby[at] == 0 or has_sound_near(measured, at) } by {
+    if not has_sound_near(measured, at) {
+      sum_bounds(
+        window_of(speech_blocks, at - pause_reach, at + pause_reach + 1),
+        each => each,
+        0,
+        0,
+      )
+    }
+  }
+
   weights = nearby_sums(nearby_sums(speech_blocks, smoothing_reach), smoothing_reach)
   totals = nearby_sums(nearby_sums(speech_powers, smoothing_reach), smoothing_reach)
   List.filled_by(measured.size, at => {
@@ -165,24 +199,88 @@ pub fn loudness(measured: [Measurement]) -> List<F64?> {
 // A block's loudness depends only on the blocks within this reach of it.
 const loudness_reach = 2 * smoothing_reach + syllable_reach + syllable_slope
 
+// A block's peak, and the power of the speech around it, or none if it's in a pause.
+pub data Judged { peak: pcm.Magnitude, loudness: F64? }
+
+// Whether these are about the first of the blocks, in order, with no speech found inside a silence.
+pub spec fn are_judged(measured: [Measurement], judged: [Judged]) -> Bool {
+  judged.size <= measured.size and every at, block in judged {
+    block.peak == measured[at].peak and (block.loudness is none or has_sound_near(measured, at))
+  }
+}
+
 // Gives the same answers as `loudness`, `batch` blocks at a time, so that it needs few of them.
 // The first `done` blocks in the window have been passed on, and are kept for the next ones' sake.
-pub type Follower { batch: Size, window: List<Measurement> = [], done: Size = 0 }
+// For the proofs, `measured` has every block that was added, and `judged` every one passed on.
+pub type Follower {
+  batch: Size,
+  window: List<Measurement> = [],
+  done: Size = 0,
+  pub readonly measured: ProofOnly<List<Measurement>> = proof_only([]),
+  pub readonly judged: ProofOnly<List<Judged>> = proof_only([]),
+}
+  claim are_judged(@measured, @judged)
+  claim @done <= @judged.size and @window == @measured[@judged.size - @done..]
 
-pub fn Follower.new(batch: Size) -> Follower { Follower { batch } }
+pub fn Follower.new(batch: Size) -> Follower {
+  claim result.measured.size == 0
 
-fn Follower.pass_on(edit self, end: Size, visit: fn(Measurement, F64?)) {
+  Follower { batch }
+}
+
+fn Follower.pass_on(edit self, end: Size) -> List<Judged> {
+  require @done <= end <= @window.size
+  claim @measured == old @measured and identical(@judged, old @judged + result)
+
+  // Each block is passed on with the loudness that was found for it.
+  claim result.size == end - old @done
+  claim every at, block in result {
+    identical(block.loudness, loudness(old @window)[old @done + at])
+  }
+
   levels = loudness(@window)
-  for at in @done..end { visit(@window[at], levels[at]) }
+  judged = List.filled_by(end - @done, at => {
+    Judged { peak: @window[@done + at].peak, loudness: levels[@done + at] }
+  })
+
+  prove every at, block in judged {
+    block.loudness is none or has_sound_near(@measured, @judged.size + at)
+  } by {
+    sound_stays_near(@window, @measured, @judged.size - @done, @done + at)
+  }
+
+  @judged = proof_only(@judged + judged)
   @done = min(end, loudness_reach)
   @window.remove_range(0, end - @done)
+  judged
 }
 
-// Passes earlier blocks to `visit`, each with its loudness, once that's known.
-pub inline fn Follower.add(edit self, block: Measurement, visit: fn(Measurement, F64?)) {
+// Returns the earlier blocks whose loudness is now known.
+pub inline fn Follower.add(edit self, block: Measurement) -> List<Judged> {
+  claim @measured == old @measured + [block] and identical(@judged, old @judged + result)
+
+  prove every at in 0..@judged.size {
+    if has_sound_near(@measured, at) { has_sound_near(@measured + [block], at) }
+  } by {
+    sound_stays_near(@measured, @measured + [block], 0, at)
+  }
+
   @window.push(block)
-  if @window.size >= @done + @batch + loudness_reach { @pass_on(@done + @batch, visit) }
+  @measured = proof_only(@measured + [block])
+  if @window.size >= @done + @batch + loudness_reach { @pass_on(@done + @batch) } else { [] }
 }
 
-// Passes on the rest, when the recording has ended.
-pub fn Follower.finish(edit self, visit: fn(Measurement, F64?)) { @pass_on(@window.size, visit) }
+// Returns the rest, when the recording has ended.
+pub fn Follower.finish(edit self) -> List<Judged> {
+  claim @measured == old @measured and identical(@judged, old @judged + result)
+  claim @judged.size == @measured.size
+
+  @pass_on(@window.size)
+}
+
+proof fn sound_stays_near(part: [Measurement], whole: [Measurement], first: Int, at: Int) {
+  require 0 <= first <= whole.size - part.size, part == whole[first..first + part.size]
+  claim if has_sound_near(part, at) { has_sound_near(whole, first + at) }
+
+  prove every other, block in part { whole[first + other] == block }
+}

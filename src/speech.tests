@@ -83,10 +83,10 @@ test "loudness is exactly that of the plain rule, for blocks of any power" (powe
 }
 
 fn followed(measured: [Measurement], batch: Size) -> List<F64?> {
-  var follower = Follower(batch), levels = List<F64?>()
-  for block in measured { follower.add(block, (_, level) => levels.push(level)) }
-  follower.finish((_, level) => levels.push(level))
-  levels
+  var follower = Follower(batch), judged = List<Judged>()
+  for block in measured { judged.append(follower.add(block)) }
+  judged.append(follower.finish())
+  judged.map(block => block.loudness)
 }
 
 type DrawnBlocks = Int where 1 <= it <= 1500
