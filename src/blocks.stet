@@ -11,7 +11,42 @@ pub fn bytes_in_block(layout: Layout) -> Size {
   frames_in_block(layout) * layout.format.frame_bytes()
 }
 
-pub fn count(layout: Layout) -> Size { layout.frames.ceil_div(frames_in_block(layout)) }
+// Where a block begins in the file. From the last block's end on, it's where the samples end.
+pub spec fn start_of(layout: Layout, index: Int) -> Int {
+  opaque
+
+  claim layout.start <= result <= layout.end()
+
+  frame = (index * layout.format.rate.ceil_div(50)).clamp(0, layout.frames)
+  layout.start + frame * 2 * layout.format.channels
+}
+
+// A block's bytes in a file, as far as the file has them.
+pub spec fn bytes_of(file: [u8], layout: Layout, index: Int) -> [u8] {
+  end = min(start_of(layout, index + 1), file.size)
+  file[min(start_of(layout, index), end)..end]
+}
+
+pub proof fn are_in_order(layout: Layout, earlier: Int, later: Int) {
+  about start_of(layout, earlier), start_of(layout, later)
+  claim if earlier <= later { start_of(layout, earlier) <= start_of(layout, later) }
+  claim if earlier == 0 { start_of(layout, earlier) == layout.start }
+}
+
+pub spec fn total(layout: Layout) -> Int {
+  opaque
+
+  claim start_of(layout, result) == layout.end()
+  claim result >= 0 and (result > 0) == (layout.frames > 0)
+
+  layout.frames.ceil_div(layout.format.rate.ceil_div(50))
+}
+
+pub fn count(layout: Layout) -> Size {
+  claim result == total(layout)
+
+  layout.frames.ceil_div(frames_in_block(layout))
+}
 
 // For the index after the last block, this is the end of the recording.
 fn first_frame(layout: Layout, index: Size) -> Size {
@@ -20,7 +55,18 @@ fn first_frame(layout: Layout, index: Size) -> Size {
 
 // Where the block begins in the file.
 pub fn offset_of(layout: Layout, index: Size) -> Size {
+  claim result == start_of(layout, index)
+
   layout.start + first_frame(layout, index) * layout.format.frame_bytes()
+}
+
+// Where a block begins and ends among the bytes of those from `first` on.
+pub fn span(layout: Layout, first: Size, index: Size) -> (Size, Size) {
+  claim result.0 == start_of(layout, index) - start_of(layout, first)
+  claim result.1 == start_of(layout, index + 1) - start_of(layout, first)
+
+  base = offset_of(layout, first)
+  (offset_of(layout, index) - base, offset_of(layout, index + 1) - base)
 }
 
 // When the block begins.

@@ -5,94 +5,17 @@ import file_changes { Writer }
 import io
 import tasks
 import ./blocks
-import ./curve { Curve }
-import ./meter
 import ./passages { Timeline }
 import ./recording { Recording }
-import ./speech
-
-pub data Settings { thresholds: meter.Thresholds, min_silence: Duration, target: curve.Target }
-
-// Up to a dozen pieces are under way at once. Larger ones are no quicker.
-const piece_bytes = 64 * 1024
-
-// Loudness and gains are worked out for this many blocks at a time.
-const batch = 256
-
-// Measuring stays this many blocks ahead, which covers a batch, its surroundings and most pauses.
-// So it seldom has to catch up while the writing waits.
-const lead = 1024
-
-// Some blocks from `first` on, whose gains are known.
-data Piece { first: Size, curve: Curve }
+import ./survey { Piece, Settings, Survey, piece_bytes }
 
 // Reads the piece into `bytes`, and scales it.
-fn Piece.level(self, source: Recording, edit bytes: List<u8>) {
-  source.read_blocks(@first, @first + @curve.peaks.size, edit bytes)
+fn level(piece: Piece, source: Recording, edit bytes: List<u8>) {
+  source.read_blocks(piece.first, piece.first + piece.curve.peaks.size, edit bytes)
   size = blocks.bytes_in_block(source.layout)
-  for index in 0..@curve.peaks.size {
+  for index in 0..piece.curve.peaks.size {
     edit block = bytes[index * size..min((index + 1) * size, bytes.size)]
-    @curve.apply(index, edit block) catch _ { fail source.file.error(:changed) }
-  }
-}
-
-// Measures a recording, and hands out its pieces in order. `measured` and `handed_out` count
-// blocks, and `planned` is what's left of the latest curve, from its block `planned_at` on.
-type Survey {
-  thresholds: meter.Thresholds,
-  finder: passages.Finder,
-  follower: speech.Follower = speech.Follower(batch),
-  planner: curve.Planner,
-  buffer: List<u8> = [],
-  measured: Size = 0,
-  handed_out: Size = 0,
-  planned: Curve? = none,
-  planned_at: Size = 0,
-}
-
-fn Survey.new(source: Recording, settings: Settings) -> Survey {
-  Survey {
-    thresholds: settings.thresholds,
-    finder: passages.Finder(source.layout, settings.min_silence),
-    planner: curve.Planner(settings.target),
-  }
-}
-
-fn Survey.measure_more(edit self, source: Recording) {
-  require @measured < blocks.count(source.layout)
-
-  count = blocks.count(source.layout)
-  end = min(@measured + source.blocks_in(piece_bytes), count)
-  source.read_blocks(@measured, end, edit @buffer)
-  for bytes in @buffer.chunks(blocks.bytes_in_block(source.layout)) {
-    measurement = meter.measure(bytes, @thresholds)
-    @finder.add(passages.mark(measurement))
-    for block in @follower.add(measurement) { @planner.add(block.peak, block.loudness) }
-  }
-
-  @measured = end
-  if end == count {
-    for block in @follower.finish() { @planner.add(block.peak, block.loudness) }
-    @planner.finish()
-  }
-}
-
-fn Survey.next(edit self, source: Recording) -> Piece? {
-  count = blocks.count(source.layout)
-  if @handed_out == count { return none }
-  while @measured < min(@handed_out + lead, count) { @measure_more(source) }
-  loop {
-    if @planned is some(planned) and @planned_at < planned.peaks.size {
-      size = min(source.blocks_in(piece_bytes), planned.peaks.size - @planned_at)
-      piece = Piece { first: @handed_out, curve: planned.part(@planned_at, @planned_at + size) }
-      @planned_at += size
-      @handed_out += size
-      return piece
-    }
-
-    // A pause's gain isn't known until the speech after it has been measured.
-    (@planned, @planned_at) = (@planner.next(2 * batch), 0)
-    if @planned is none { @measure_more(source) }
+    piece.curve.apply(index, edit block) catch _ { fail source.file.error(:changed) }
   }
 }
 
@@ -120,14 +43,14 @@ fn copy_on_one_core(
   add: fn([u8]) fails io.Error,
 ) -> Timeline {
   copy_head(source, add)
-  var survey = Survey(source, settings), bytes = List<u8>()
-  while survey.next(source) is some(piece) {
-    piece.level(source, edit bytes)
+  var sweep = Survey(source, settings), bytes = List<u8>()
+  while sweep.next(source) is some(piece) {
+    level(piece, source, edit bytes)
     add(bytes)
   }
 
   copy_tail(source, add)
-  survey.finder.finish()
+  sweep.timeline()
 }
 
 // The buffers of pieces that have been written, for any core to fill again.
@@ -181,14 +104,14 @@ fn copy_on_several_cores(source: Recording, settings: Settings, edit writer: Wri
   // Each core holds several pieces, so only one is used if a block is huge.
   cores.at_most(min(stages, source.blocks_in(16 << 20)))
   with Spares = Buffers {} {
-    var (output, survey) = cores.fold_stream(
+    var (output, sweep) = cores.fold_stream(
       Survey(source, settings),
       (edit ahead) => ahead.next(source),
       :in_order,
       writer.take(),
       piece => {
         var bytes = Spares.take_one()
-        piece.level(source, edit bytes)
+        level(piece, source, edit bytes)
         bytes
       },
       (edit so_far, take bytes) => {
@@ -199,7 +122,7 @@ fn copy_on_several_cores(source: Recording, settings: Settings, edit writer: Wri
 
     writer = output
     copy_tail(source, bytes => writer.add(bytes))
-    survey.finder.finish()
+    sweep.timeline()
   }
 }
 

@@ -1,4 +1,5 @@
 import system { FakeDisk }
+import ./meter
 import ./pcm
 import ./wav
 
@@ -35,10 +36,10 @@ test "a recording that gets louder after it was measured is refused" {
   file = io.open("in.wav")
   source = Recording(file)
   thresholds = meter.Thresholds { silence: 184, clipping: 32_730 }
-  var survey = Survey(source, Settings { thresholds, min_silence: 2s, target: 3277 })
-  piece = survey.next(source) else panic("it has samples")
+  var sweep = Survey(source, Settings { thresholds, min_silence: 2s, target: 3277 })
+  piece = sweep.next(source) else panic("it has samples")
 
   io.open_to_write("in.wav").write_at(header.size + 60, pcm.encode([1001]))
   var bytes = List<u8>()
-  expect piece.level(source, edit bytes) fails io.Error { reason: :changed, .. }
+  expect level(piece, source, edit bytes) fails io.Error { reason: :changed, .. }
 }

@@ -8,6 +8,7 @@ import ./meter
 import ./pcm
 import ./recording { Recording }
 import ./report
+import ./survey
 import ./wav
 
 // Evens out the volume of a recorded lecture, and lists where it goes silent or clips.
@@ -69,7 +70,7 @@ fn check(path: Path, listing: Listing) {
 fn level(input: Path, output: Path, options: Leveling) {
   if io.is_same_file(input, output) { fail SameFile {} }
   file = io.open(input)
-  settings = leveling.Settings {
+  settings = survey.Settings {
     thresholds: options.listing.thresholds(),
     min_silence: options.listing.min_silence,
     target: dbfs.magnitude(options.target),

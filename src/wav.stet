@@ -19,6 +19,9 @@ pub data Format { rate: Rate, channels: Channels }
 // The samples are `frames` whole frames, from byte `start` of the file.
 pub data Layout { format: Format, start: Size, frames: Size }
 
+// Where the samples end in the file.
+pub spec fn Layout.end(self) -> Int { @start + @frames * 2 * @format.channels }
+
 pub table Problem | message: LogLine {
   not_wav         | "it isn't a WAV file"
   not_16_bit      | "its samples aren't 16-bit PCM"
@@ -54,9 +57,7 @@ pub fn find_samples<E>(
 ) -> Layout {
   // The samples that are found are all inside the file.
   claim if succeeds { result.frames > 0 }
-  claim if succeeds {
-    result.start + result.frames * 2 * result.format.channels <= file_size
-  }
+  claim if succeeds { result.end() <= file_size }
 
   riff = read_at(0, 12) else fail Problem.not_wav
   if not riff.starts_with("RIFF") or not riff.ends_with("WAVE") { fail Problem.not_wav }

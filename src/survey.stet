@@ -1,0 +1,195 @@
+// Measures a recording and plans its gain, a little ahead of the pieces that it hands out.
+import ./blocks
+import ./curve { Curve, Heard, Ramp }
+import ./meter { Measurement, Thresholds }
+import ./passages { Timeline }
+import ./pcm
+import ./recording { Recording }
+import ./speech { Judged }
+import ./wav { Layout }
+
+pub data Settings { thresholds: Thresholds, min_silence: Duration, target: curve.Target }
+
+// Up to a dozen pieces are under way at once. Larger ones are no quicker.
+pub const piece_bytes = 64 * 1024
+
+// Loudness and gains are worked out for this many blocks at a time.
+const batch = 256
+
+// Measuring stays this many blocks ahead, which covers a batch, its surroundings and most pauses.
+// So it seldom has to catch up while the writing waits.
+const lead = 1024
+
+// Some blocks from `first` on, whose gains are known.
+pub data Piece { first: Size, curve: Curve }
+
+// Whether these are the measurements of the file's first blocks, in order.
+pub spec fn are_measured(
+  file: [u8],
+  layout: Layout,
+  thresholds: Thresholds,
+  measured: [Measurement],
+) -> Bool {
+  every at, block in measured {
+    samples = pcm.values(blocks.bytes_of(file, layout, at))
+    block.is_of(samples, thresholds) and block.energy == meter.energy_of(samples)
+  }
+}
+
+pub spec fn heard_of(judged: [Judged], target: curve.Target) -> [Heard] {
+  claim result.size == judged.size
+
+  judged.map(block => curve.heard_as(block.peak, block.loudness, target))
+}
+
+// `measured` and `handed_out` count blocks, and `planned` is what's left of the latest curve, from
+// its block `planned_at` on. For the proofs, `ramps` has every block that was handed out.
+pub type Survey {
+  pub readonly thresholds: Thresholds,
+  finder: passages.Finder,
+  pub readonly follower: speech.Follower = speech.Follower(batch),
+  pub readonly planner: curve.Planner,
+  buffer: List<u8> = [],
+  measured: Size = 0,
+  handed_out: Size = 0,
+  planned: Curve? = none,
+  planned_at: Size = 0,
+  pub readonly ramps: ProofOnly<List<Ramp>> = proof_only([]),
+}
+  claim @measured == @follower.measured.size and @handed_out == @ramps.size
+  claim @planner.heard == heard_of(@follower.judged, @planner.target)
+  claim if @planner.has_ended { @follower.judged.size == @measured }
+  claim if @planned is some(planned) {
+    @planned_at <= planned.peaks.size and @planner.ramps == @ramps + planned.ramps()[@planned_at..]
+  } else {
+    @planner.ramps == @ramps
+  }
+
+// Whether this could be a survey of a recording with this layout, and these settings.
+pub spec fn Survey.is_for(self, layout: Layout, settings: Settings) -> Bool {
+  @thresholds == settings.thresholds
+    and @planner.target == settings.target
+    and @measured <= blocks.total(layout)
+    and @planner.has_ended == (@measured == blocks.total(layout))
+}
+
+pub spec fn Survey.agrees_with(self, file: [u8], layout: Layout) -> Bool {
+  are_measured(file, layout, @thresholds, @follower.measured)
+}
+
+pub fn Survey.new(source: Recording, settings: Settings) -> Survey {
+  claim result.is_for(source.layout, settings)
+  claim result.ramps.size == 0 and result.follower.measured.size == 0
+
+  Survey {
+    thresholds: settings.thresholds,
+    finder: passages.Finder(source.layout, settings.min_silence),
+    planner: curve.Planner(settings.target),
+  }
+}
+
+inline fn add_all(edit planner: curve.Planner, judged: [Judged]) {
+  claim planner.heard == old planner.heard + heard_of(judged, planner.target)
+  claim planner.ramps == old planner.ramps and planner.target == old planner.target
+  claim planner.has_ended == old planner.has_ended
+
+  for at, block in judged {
+    invariant planner.heard == old planner.heard + heard_of(judged[..at], planner.target)
+
+    planner.add(block.peak, block.loudness)
+  }
+}
+
+fn Survey.measure_more(edit self, source: Recording) {
+  require @measured < blocks.count(source.layout), not @planner.has_ended
+  claim @ramps == old @ramps
+  claim every settings: Settings {
+    if succeeds and (old self).is_for(source.layout, settings) { @is_for(source.layout, settings) }
+  }
+
+  claim every file: List<u8> {
+    if succeeds and source.holds(file) and (old self).agrees_with(file, source.layout) {
+      @agrees_with(file, source.layout)
+    }
+  }
+
+  count = blocks.count(source.layout)
+  end = min(@measured + source.blocks_in(piece_bytes), count)
+  source.read_blocks(@measured, end, edit @buffer)
+  for at in @measured..end {
+    invariant @follower.measured.size == at and @planner.has_ended == old @planner.has_ended
+    invariant @planner.ramps == old @planner.ramps and @planner.target == old @planner.target
+    invariant @planner.heard == heard_of(@follower.judged, @planner.target)
+    invariant every file: List<u8> {
+      if source.holds(file) and (old self).agrees_with(file, source.layout) {
+        are_measured(file, source.layout, @thresholds, @follower.measured)
+      }
+    }
+
+    (from, to) = blocks.span(source.layout, @measured, at)
+    prove every file: List<u8> {
+      if source.holds(file) {
+        @buffer[from..to] == blocks.bytes_of(file, source.layout, at)
+      }
+    }
+
+    measurement = meter.measure(@buffer[from..to], @thresholds)
+    @finder.add(passages.mark(measurement))
+    add_all(edit @planner, @follower.add(measurement))
+  }
+
+  @measured = end
+  if end == count {
+    add_all(edit @planner, @follower.finish())
+    @planner.finish()
+  }
+}
+
+pub fn Survey.next(edit self, source: Recording) -> Piece? {
+  // Each piece begins with the block after the last one's, and has those blocks' part of the plan.
+  claim if succeeds and result is some(piece) {
+    piece.first == old @ramps.size and @ramps == old @ramps + piece.curve.ramps()
+  }
+
+  claim if succeeds and result is none {
+    @ramps == old @ramps and @ramps.size == blocks.total(source.layout)
+  }
+
+  claim every settings: Settings {
+    if succeeds and (old self).is_for(source.layout, settings) { @is_for(source.layout, settings) }
+  }
+
+  claim every file: List<u8> {
+    if succeeds and source.holds(file) and (old self).agrees_with(file, source.layout) {
+      @agrees_with(file, source.layout)
+    }
+  }
+
+  count = blocks.count(source.layout)
+  if @handed_out == count { return none }
+  while @measured < min(@handed_out + lead, count) { @measure_more(source) }
+  loop {
+    if @planned is some(planned) and @planned_at < planned.peaks.size {
+      size = min(source.blocks_in(piece_bytes), planned.peaks.size - @planned_at)
+      piece = Piece { first: @handed_out, curve: planned.part(@planned_at, @planned_at + size) }
+      prove piece.curve.ramps() == planned.ramps()[@planned_at..@planned_at + size]
+      @planned_at += size
+      @handed_out += size
+      @ramps = proof_only(@ramps + piece.curve.ramps())
+      return piece
+    }
+
+    // A pause's gain isn't known until the speech after it has been measured.
+    (@planned, @planned_at) = (@planner.next(2 * batch), 0)
+    if @planned is none { @measure_more(source) }
+  }
+}
+
+pub fn Survey.timeline(edit self) -> Timeline { @finder.finish() }
+
+// Once every block has been handed out, the pieces' gains make up the whole recording's plan.
+pub proof fn pieces_make_up_the_plan(survey: Survey, layout: Layout, settings: Settings) {
+  require survey.is_for(layout, settings), survey.ramps.size == blocks.total(layout)
+  claim survey.follower.measured.size == blocks.total(layout)
+  claim curve.is_plan(heard_of(survey.follower.judged, settings.target), survey.ramps)
+}
