@@ -311,16 +311,18 @@ pub fn Planner.next(edit self, max_blocks: Size) -> Curve? {
   part
 }
 
+// Whether each sample has been scaled by a gain from the ramp, and none is above the ceiling.
+pub spec fn is_leveled(original: [u8], leveled: [u8], ramp: Ramp) -> Bool {
+  leveled.size == original.size and every at in 0..leveled.size / 2 {
+    (before, after) = (pcm.value(original, at), pcm.value(leveled, at))
+    after.abs() <= gain.ceiling and gain.is_scaled(before, after, ramp.from, ramp.to)
+  }
+}
+
 pub fn Curve.apply(self, index: Size, edit block: [u8]) {
   require index < @peaks.size, 2 <= block.size <= pcm.max_bytes
   claim fails == any at in 0..block.size / 2 { pcm.magnitude(old block, at) > @peaks[index] }
-  claim if succeeds {
-    every at in 0..block.size / 2 {
-      (before, after) = (pcm.value(old block, at), pcm.value(block, at))
-      after.abs() <= gain.ceiling
-        and gain.is_scaled(before, after, @gains[index], @gains[index + 1])
-    }
-  }
+  claim if succeeds { is_leveled(old block, block, @ramps()[index]) }
 
   // The block has been read a second time, and someone may have changed the file in between.
   if gain.peak_of(block) > @peaks[index] { fail Unexpected {} }

@@ -5,17 +5,108 @@ import file_changes { Writer }
 import io
 import tasks
 import ./blocks
+import ./curve { Ramp }
 import ./passages { Timeline }
 import ./recording { Recording }
 import ./survey { Piece, Settings, Survey, piece_bytes }
+import ./wav { Layout }
+
+// Whether `bytes` are the file's blocks from `first` on, each leveled by its ramp.
+spec fn are_leveled(file: [u8], layout: Layout, first: Int, ramps: [Ramp], bytes: [u8]) -> Bool {
+  base = blocks.start_of(layout, first)
+  first >= 0
+    and blocks.start_of(layout, first + ramps.size) - base == bytes.size
+    and every at, ramp in ramps {
+      (from, to) = (blocks.start_of(layout, first + at), blocks.start_of(layout, first + at + 1))
+      curve.is_leveled(
+        blocks.bytes_of(file, layout, first + at),
+        bytes[from - base..to - base],
+        ramp,
+      )
+    }
+}
 
 // Reads the piece into `bytes`, and scales it.
 fn level(piece: Piece, source: Recording, edit bytes: List<u8>) {
+  spec base = blocks.start_of(source.layout, piece.first)
+  spec ramps = piece.curve.ramps()
+  claim if succeeds {
+    bytes.size == blocks.start_of(source.layout, piece.first + ramps.size) - base
+  }
+
+  claim every file: List<u8> {
+    if succeeds and source.holds(file) {
+      are_leveled(file, source.layout, piece.first, ramps, bytes)
+    }
+  }
+
   source.read_blocks(piece.first, piece.first + piece.curve.peaks.size, edit bytes)
-  size = blocks.bytes_in_block(source.layout)
+  spec original = bytes
   for index in 0..piece.curve.peaks.size {
-    edit block = bytes[index * size..min((index + 1) * size, bytes.size)]
-    piece.curve.apply(index, edit block) catch _ { fail source.file.error(:changed) }
+    spec done = blocks.start_of(source.layout, piece.first + index) - base
+
+    invariant bytes.size == original.size and bytes[done..] == original[done..]
+    invariant every file: List<u8> {
+      if source.holds(file) {
+        are_leveled(file, source.layout, piece.first, ramps[..index], bytes[..done])
+      }
+    }
+
+    (from, to) = blocks.span(source.layout, piece.first, piece.first + index)
+    spec before = bytes
+    piece.curve.apply(index, edit bytes[from..to]) catch _ { fail source.file.error(:changed) }
+    prove bytes[..to] == before[..from] + bytes[from..to]
+    prove every file: List<u8> {
+      if source.holds(file) {
+        are_leveled(file, source.layout, piece.first, ramps[..index + 1], bytes[..to])
+      }
+    } by {
+      prove before[from..to] == blocks.bytes_of(file, source.layout, piece.first + index)
+      prove are_leveled(file, source.layout, piece.first + index, [ramps[index]], bytes[from..to])
+      leveled_join(
+        file,
+        source.layout,
+        piece.first,
+        ramps[..index],
+        before[..from],
+        [ramps[index]],
+        bytes[from..to],
+      )
+      prove ramps[..index + 1] == ramps[..index] + [ramps[index]]
+    }
+  }
+}
+
+proof fn leveled_join(
+  file: [u8],
+  layout: Layout,
+  first: Int,
+  ramps: [Ramp],
+  bytes: [u8],
+  more_ramps: [Ramp],
+  more_bytes: [u8],
+) {
+  require are_leveled(file, layout, first, ramps, bytes)
+  require are_leveled(file, layout, first + ramps.size, more_ramps, more_bytes)
+  claim are_leveled(file, layout, first, ramps + more_ramps, bytes + more_bytes)
+
+  (base, middle) = (blocks.start_of(layout, first), blocks.start_of(layout, first + ramps.size))
+  prove every at, ramp in ramps + more_ramps {
+    (from, to) = (blocks.start_of(layout, first + at), blocks.start_of(layout, first + at + 1))
+    curve.is_leveled(
+      blocks.bytes_of(file, layout, first + at),
+      (bytes + more_bytes)[from - base..to - base],
+      ramp,
+    )
+  } by {
+    (start, end) = (blocks.start_of(layout, first + at), blocks.start_of(layout, first + at + 1))
+    if at < ramps.size {
+      prove (bytes + more_bytes)[start - base..end - base] == bytes[start - base..end - base]
+    } else {
+      prove ramp == more_ramps[at - ramps.size]
+      prove (bytes + more_bytes)[start - base..end - base]
+        == more_bytes[start - middle..end - middle]
+    }
   }
 }
 
@@ -63,6 +154,8 @@ fn Buffers.put_back(edit self, take bytes: List<u8>) { @lists.push(bytes) }
 // Starts a sync, and doesn't wait for it. The race ends only the wait, and the sync carries on. If
 // it fails later, so does the save's own sync.
 fn start_sync(edit writer: Writer) {
+  claim if succeeds { writer.position() == (old writer).position() }
+
   writer.flush()
   (failure, _) = tasks.race(
     () => {
@@ -86,8 +179,13 @@ const write_bytes = 256 * 1024
 const sync_interval = 16 * write_bytes
 
 fn write(edit writer: Writer, bytes: [u8]) {
+  spec start = (old writer).position()
+  claim if succeeds { writer.position() == start + bytes.size }
+
   var at: Size = 0
   while at < bytes.size {
+    invariant writer.position() == start + at
+
     part = bytes[at..].first_items(write_bytes - writer.position() % write_bytes)
     writer.add(part)
     at += part.size
