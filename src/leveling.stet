@@ -6,8 +6,10 @@ import io
 import tasks
 import ./blocks
 import ./curve { Ramp }
+import ./meter { Measurement }
 import ./passages { Timeline }
 import ./recording { Recording }
+import ./speech { Judged }
 import ./survey { Piece, Settings, Survey, piece_bytes }
 import ./wav { Layout }
 
@@ -178,6 +180,13 @@ const write_bytes = 256 * 1024
 // While several cores are at work, nothing goes to the disk until there's a sync.
 const sync_interval = 16 * write_bytes
 
+// A claim about the calls of `Writer.add` would hide what they do to its position.
+fn append(edit writer: Writer, bytes: [u8]) {
+  claim if succeeds { writer.position() == (old writer).position() + bytes.size }
+
+  writer.add(bytes)
+}
+
 fn write(edit writer: Writer, bytes: [u8]) {
   spec start = (old writer).position()
   claim if succeeds { writer.position() == start + bytes.size }
@@ -187,7 +196,7 @@ fn write(edit writer: Writer, bytes: [u8]) {
     invariant writer.position() == start + at
 
     part = bytes[at..].first_items(write_bytes - writer.position() % write_bytes)
-    writer.add(part)
+    append(edit writer, part)
     at += part.size
     if writer.position() % sync_interval == 0 { start_sync(edit writer) }
   }
@@ -196,32 +205,191 @@ fn write(edit writer: Writer, bytes: [u8]) {
 // One core can measure while another scales and a third writes. More would only wait for the disk.
 const stages = 3
 
-fn copy_on_several_cores(source: Recording, settings: Settings, edit writer: Writer) -> Timeline {
-  copy_head(source, bytes => writer.add(bytes))
+// The copy so far. For the proofs, `bytes` is all that was written, and `ramps` has each block's.
+type Draft {
+  writer: Writer,
+  bytes: ProofOnly<List<u8>> = proof_only([]),
+  ramps: ProofOnly<List<Ramp>> = proof_only([]),
+}
 
-  // Each core holds several pieces, so only one is used if a block is huge.
-  cores.at_most(min(stages, source.blocks_in(16 << 20)))
+fn Draft.add(edit self, bytes: [u8]) {
+  spec start = (old @writer).position()
+  claim if succeeds { @bytes == old @bytes + bytes and @ramps == old @ramps }
+
+  // The writer gets just those bytes, in order.
+  claim if succeeds { @writer.position() == start + bytes.size }
+  claim before append(writer, part) { appears_at(bytes, part, writer.position() - start) }
+
+  write(edit @writer, bytes)
+  @bytes = proof_only(@bytes + bytes)
+}
+
+fn Draft.add_unchanged(edit self, source: Recording, from: Size, to: Size) {
+  require from <= to
+  claim if succeeds { @ramps == old @ramps and (old @bytes).is_prefix_of(@bytes) }
+  claim if succeeds { @bytes.size == old @bytes.size + to - from }
+  claim if succeeds { @writer.position() == (old @writer).position() + to - from }
+  claim every file: List<u8> {
+    if succeeds and source.holds(file) and to <= file.size { @bytes == old @bytes + file[from..to] }
+  }
+
+  copy_bytes(source, from, to, bytes => @add(bytes))
+}
+
+// Whether the draft ends where the last of its blocks does.
+spec fn Draft.is_in_step(self, layout: Layout) -> Bool {
+  @bytes.size == blocks.start_of(layout, @ramps.size) and @writer.position() == @bytes.size
+}
+
+// Whether it has the file's head, and then its first blocks, leveled.
+spec fn Draft.is_start_of_copy(self, file: [u8], layout: Layout) -> Bool {
+  opaque
+
+  layout.start <= min(file.size, @bytes.size)
+    and @bytes[..layout.start] == file[..layout.start]
+    and are_leveled(file, layout, 0, @ramps, @bytes[layout.start..])
+}
+
+data Leveled { piece: Piece, bytes: List<u8> }
+
+fn Draft.add_piece(edit self, leveled: Leveled, layout: Layout) {
+  spec ramps = leveled.piece.curve.ramps()
+  claim if succeeds {
+    @bytes == old @bytes + leveled.bytes and @ramps == old @ramps + ramps
+  }
+
+  claim if succeeds {
+    @writer.position() == (old @writer).position() + leveled.bytes.size
+  }
+
+  claim every file: List<u8> {
+    if succeeds
+        and (old self).is_start_of_copy(file, layout)
+        and are_leveled(file, layout, old @ramps.size, ramps, leveled.bytes) {
+      @is_start_of_copy(file, layout)
+    }
+  }
+
+  prove every file: List<u8> {
+    if @is_start_of_copy(file, layout)
+        and are_leveled(file, layout, @ramps.size, ramps, leveled.bytes) {
+      are_leveled(file, layout, 0, @ramps + ramps, (@bytes + leveled.bytes)[layout.start..])
+    }
+  } by {
+    leveled_join(file, layout, 0, @ramps, @bytes[layout.start..], ramps, leveled.bytes)
+    prove (@bytes + leveled.bytes)[layout.start..] == @bytes[layout.start..] + leveled.bytes
+  }
+
+  @add(leveled.bytes)
+  @ramps = proof_only(@ramps + ramps)
+}
+
+// A fold can't have invariants, so these claims also say what holds after each piece.
+fn add_pieces(
+  source: Recording,
+  settings: Settings,
+  take start: Draft,
+  take fresh: Survey,
+) -> (Draft, Survey) {
+  proved require fresh.ramps.size == 0 and fresh.is_for(source.layout, settings)
+  proved require start.ramps.size == 0 and start.is_in_step(source.layout)
+  claim if succeeds {
+    (draft, sweep) = result
+    draft.ramps == sweep.ramps
+      and draft.is_in_step(source.layout)
+      and sweep.is_for(source.layout, settings)
+  }
+
+  claim if succeeds { result.1.ramps.size == blocks.total(source.layout) }
+  claim every file: List<u8> {
+    if succeeds and source.holds(file) and (old start).is_start_of_copy(file, source.layout) {
+      result.0.is_start_of_copy(file, source.layout)
+    }
+  }
+
+  claim every file: List<u8> {
+    if succeeds and source.holds(file) and (old fresh).agrees_with(file, source.layout) {
+      result.1.agrees_with(file, source.layout)
+    }
+  }
+
   with Spares = Buffers {} {
-    var (output, sweep) = cores.fold_stream(
-      Survey(source, settings),
+    cores.fold_stream(
+      fresh,
       (edit ahead) => ahead.next(source),
       :in_order,
-      writer.take(),
+      start,
       piece => {
         var bytes = Spares.take_one()
         level(piece, source, edit bytes)
-        bytes
+        Leveled { piece, bytes }
       },
-      (edit so_far, take bytes) => {
-        write(edit so_far, bytes)
-        Spares.put_back(bytes)
+      (edit so_far, take leveled) => {
+        so_far.add_piece(leveled, source.layout)
+        Spares.put_back(take leveled.bytes)
       },
     )
-
-    writer = output
-    copy_tail(source, bytes => writer.add(bytes))
-    sweep.timeline()
   }
+}
+
+// What a run measured, found, planned and wrote.
+spec data Account {
+  measured: List<Measurement>,
+  judged: List<Judged>,
+  ramps: List<Ramp>,
+  bytes: List<u8>,
+}
+
+// Every block is measured and planned, and then leveled, once and in order. Nothing else changes.
+spec fn Account.is_right_for(self, file: [u8], layout: Layout, settings: Settings) -> Bool {
+  @bytes.size == file.size
+    and layout.end() <= file.size
+    and @bytes[..layout.start] == file[..layout.start]
+    and @bytes[layout.end()..] == file[layout.end()..]
+    and @measured.size == blocks.total(layout)
+    and @ramps.size == blocks.total(layout)
+    and survey.are_measured(file, layout, settings.thresholds, @measured)
+    and speech.are_judged(@measured, @judged)
+    and curve.is_plan(survey.heard_of(@judged, settings.target), @ramps)
+    and are_leveled(file, layout, 0, @ramps, @bytes[layout.start..layout.end()])
+}
+
+data Copied { timeline: Timeline, account: ProofOnly<Account> }
+
+fn copy_on_several_cores(source: Recording, settings: Settings, edit writer: Writer) -> Copied {
+  require writer.position() == 0
+
+  // The copy is exactly as long as the recording.
+  claim if succeeds { writer.position() == source.size }
+  claim every file: List<u8> {
+    if succeeds and source.holds(file) {
+      result.account.is_right_for(file, source.layout, settings)
+    }
+  }
+
+  var head = Draft { writer: writer.take() }
+  head.add_unchanged(source, 0, source.layout.start)
+
+  // Each core holds several pieces, so only one is used if a block is huge.
+  cores.at_most(min(stages, source.blocks_in(16 << 20)))
+  var (draft, sweep) = add_pieces(source, settings, head, Survey(source, settings))
+  proof survey.pieces_make_up_the_plan(sweep, source.layout, settings)
+  spec body = draft.bytes
+  draft.add_unchanged(
+    source,
+    blocks.offset_of(source.layout, blocks.count(source.layout)),
+    source.size,
+  )
+  prove draft.bytes[source.layout.start..source.layout.end()] == body[source.layout.start..]
+  spec account = Account {
+    measured: sweep.follower.measured,
+    judged: sweep.follower.judged,
+    ramps: draft.ramps,
+    bytes: draft.bytes,
+  }
+
+  writer = take draft.writer
+  Copied { timeline: sweep.timeline(), account: proof_only(account) }
 }
 
 pub fn save_copy(file: io.File, output: Path, settings: Settings) -> Timeline {
@@ -235,8 +403,9 @@ pub fn save_copy(file: io.File, output: Path, settings: Settings) -> Timeline {
     })
   } else {
     file_changes.save_by_writer(output, f: (edit writer) => {
-      timeline =
-        file.fail_if_changed(() => copy_on_several_cores(Recording(file), settings, edit writer))
+      timeline = file.fail_if_changed(
+        () => copy_on_several_cores(Recording(file), settings, edit writer).timeline
+      )
     })
   }
 

@@ -1,5 +1,4 @@
 import system { FakeDisk }
-import ./meter
 import ./pcm
 import ./wav
 

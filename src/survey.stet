@@ -74,12 +74,15 @@ pub spec fn Survey.is_for(self, layout: Layout, settings: Settings) -> Bool {
 }
 
 pub spec fn Survey.agrees_with(self, file: [u8], layout: Layout) -> Bool {
+  opaque
+
   are_measured(file, layout, @thresholds, @follower.measured)
 }
 
 pub fn Survey.new(source: Recording, settings: Settings) -> Survey {
   claim result.is_for(source.layout, settings)
   claim result.ramps.size == 0 and result.follower.measured.size == 0
+  claim every file: List<u8> { result.agrees_with(file, source.layout) }
 
   Survey {
     thresholds: settings.thresholds,
