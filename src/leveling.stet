@@ -3,114 +3,16 @@
 import cores
 import file_changes { Writer }
 import io
-import tasks
 import ./blocks
 import ./curve { Ramp }
 import ./meter { Measurement }
 import ./passages { Timeline }
+import ./pieces { Piece, are_leveled }
 import ./recording { Recording }
 import ./speech { Judged }
-import ./survey { Piece, Settings, Survey, piece_bytes }
+import ./survey { Settings, Survey, piece_bytes }
 import ./wav { Layout }
-
-// Whether `bytes` are the file's blocks from `first` on, each leveled by its ramp.
-spec fn are_leveled(file: [u8], layout: Layout, first: Int, ramps: [Ramp], bytes: [u8]) -> Bool {
-  base = blocks.start_of(layout, first)
-  first >= 0
-    and blocks.start_of(layout, first + ramps.size) - base == bytes.size
-    and every at, ramp in ramps {
-      (from, to) = (blocks.start_of(layout, first + at), blocks.start_of(layout, first + at + 1))
-      curve.is_leveled(
-        blocks.bytes_of(file, layout, first + at),
-        bytes[from - base..to - base],
-        ramp,
-      )
-    }
-}
-
-// Reads the piece into `bytes`, and scales it.
-fn level(piece: Piece, source: Recording, edit bytes: List<u8>) {
-  spec base = blocks.start_of(source.layout, piece.first)
-  spec ramps = piece.curve.ramps()
-  claim if succeeds {
-    bytes.size == blocks.start_of(source.layout, piece.first + ramps.size) - base
-  }
-
-  claim every file: List<u8> {
-    if succeeds and source.holds(file) {
-      are_leveled(file, source.layout, piece.first, ramps, bytes)
-    }
-  }
-
-  source.read_blocks(piece.first, piece.first + piece.curve.peaks.size, edit bytes)
-  spec original = bytes
-  for index in 0..piece.curve.peaks.size {
-    spec done = blocks.start_of(source.layout, piece.first + index) - base
-
-    invariant bytes.size == original.size and bytes[done..] == original[done..]
-    invariant every file: List<u8> {
-      if source.holds(file) {
-        are_leveled(file, source.layout, piece.first, ramps[..index], bytes[..done])
-      }
-    }
-
-    (from, to) = blocks.span(source.layout, piece.first, piece.first + index)
-    spec before = bytes
-    piece.curve.apply(index, edit bytes[from..to]) catch _ { fail source.file.error(:changed) }
-    prove bytes[..to] == before[..from] + bytes[from..to]
-    prove every file: List<u8> {
-      if source.holds(file) {
-        are_leveled(file, source.layout, piece.first, ramps[..index + 1], bytes[..to])
-      }
-    } by {
-      prove before[from..to] == blocks.bytes_of(file, source.layout, piece.first + index)
-      prove are_leveled(file, source.layout, piece.first + index, [ramps[index]], bytes[from..to])
-      leveled_join(
-        file,
-        source.layout,
-        piece.first,
-        ramps[..index],
-        before[..from],
-        [ramps[index]],
-        bytes[from..to],
-      )
-      prove ramps[..index + 1] == ramps[..index] + [ramps[index]]
-    }
-  }
-}
-
-proof fn leveled_join(
-  file: [u8],
-  layout: Layout,
-  first: Int,
-  ramps: [Ramp],
-  bytes: [u8],
-  more_ramps: [Ramp],
-  more_bytes: [u8],
-) {
-  require are_leveled(file, layout, first, ramps, bytes)
-  require are_leveled(file, layout, first + ramps.size, more_ramps, more_bytes)
-  claim are_leveled(file, layout, first, ramps + more_ramps, bytes + more_bytes)
-
-  (base, middle) = (blocks.start_of(layout, first), blocks.start_of(layout, first + ramps.size))
-  prove every at, ramp in ramps + more_ramps {
-    (from, to) = (blocks.start_of(layout, first + at), blocks.start_of(layout, first + at + 1))
-    curve.is_leveled(
-      blocks.bytes_of(file, layout, first + at),
-      (bytes + more_bytes)[from - base..to - base],
-      ramp,
-    )
-  } by {
-    (start, end) = (blocks.start_of(layout, first + at), blocks.start_of(layout, first + at + 1))
-    if at < ramps.size {
-      prove (bytes + more_bytes)[start - base..end - base] == bytes[start - base..end - base]
-    } else {
-      prove ramp == more_ramps[at - ramps.size]
-      prove (bytes + more_bytes)[start - base..end - base]
-        == more_bytes[start - middle..end - middle]
-    }
-  }
-}
+import ./writing
 
 // Everything but the samples, such as a title or chapter marks, is copied as it is.
 fn copy_bytes(source: Recording, from: Size, to: Size, add: fn([u8]) fails io.Error) {
@@ -122,27 +24,21 @@ fn copy_bytes(source: Recording, from: Size, to: Size, add: fn([u8]) fails io.Er
   }
 }
 
-fn copy_head(source: Recording, add: fn([u8]) fails io.Error) {
-  copy_bytes(source, 0, source.layout.start, add)
-}
-
-fn copy_tail(source: Recording, add: fn([u8]) fails io.Error) {
-  copy_bytes(source, blocks.offset_of(source.layout, blocks.count(source.layout)), source.size, add)
-}
+fn tail_start(layout: Layout) -> Size { blocks.offset_of(layout, blocks.count(layout)) }
 
 fn copy_on_one_core(
   source: Recording,
   settings: Settings,
   add: fn([u8]) fails io.Error,
 ) -> Timeline {
-  copy_head(source, add)
+  copy_bytes(source, 0, source.layout.start, add)
   var sweep = Survey(source, settings), bytes = List<u8>()
   while sweep.next(source) is some(piece) {
-    level(piece, source, edit bytes)
+    piece.level(source, edit bytes)
     add(bytes)
   }
 
-  copy_tail(source, add)
+  copy_bytes(source, tail_start(source.layout), source.size, add)
   sweep.timeline()
 }
 
@@ -152,55 +48,6 @@ type Buffers { lists: List<List<u8>> = [] }
 
 fn Buffers.take_one(edit self) -> List<u8> { @lists.pop() else [] }
 fn Buffers.put_back(edit self, take bytes: List<u8>) { @lists.push(bytes) }
-
-// Starts a sync, and doesn't wait for it. The race ends only the wait, and the sync carries on. If
-// it fails later, so does the save's own sync.
-fn start_sync(edit writer: Writer) {
-  claim if succeeds { writer.position() == (old writer).position() }
-
-  writer.flush()
-  (failure, _) = tasks.race(
-    () => {
-      writer.sync() catch error {
-        return if error.reason is :canceled { none } else { error }
-      }
-
-      none
-    },
-    () => tasks.sleep(0s),
-  )
-
-  if failure is some(error) { fail error }
-}
-
-// The system is much quicker to write at round offsets, and a Writer writes once it holds this
-// much.
-const write_bytes = 256 * 1024
-
-// While several cores are at work, nothing goes to the disk until there's a sync.
-const sync_interval = 16 * write_bytes
-
-// A claim about the calls of `Writer.add` would hide what they do to its position.
-fn append(edit writer: Writer, bytes: [u8]) {
-  claim if succeeds { writer.position() == (old writer).position() + bytes.size }
-
-  writer.add(bytes)
-}
-
-fn write(edit writer: Writer, bytes: [u8]) {
-  spec start = (old writer).position()
-  claim if succeeds { writer.position() == start + bytes.size }
-
-  var at: Size = 0
-  while at < bytes.size {
-    invariant writer.position() == start + at
-
-    part = bytes[at..].first_items(write_bytes - writer.position() % write_bytes)
-    append(edit writer, part)
-    at += part.size
-    if writer.position() % sync_interval == 0 { start_sync(edit writer) }
-  }
-}
 
 // One core can measure while another scales and a third writes. More would only wait for the disk.
 const stages = 3
@@ -218,9 +65,9 @@ fn Draft.add(edit self, bytes: [u8]) {
 
   // The writer gets just those bytes, in order.
   claim if succeeds { @writer.position() == start + bytes.size }
-  claim before append(writer, part) { appears_at(bytes, part, writer.position() - start) }
+  claim before writing.append(writer, part) { appears_at(bytes, part, writer.position() - start) }
 
-  write(edit @writer, bytes)
+  writing.write(edit @writer, bytes)
   @bytes = proof_only(@bytes + bytes)
 }
 
@@ -276,7 +123,7 @@ fn Draft.add_piece(edit self, leveled: Leveled, layout: Layout) {
       are_leveled(file, layout, 0, @ramps + ramps, (@bytes + leveled.bytes)[layout.start..])
     }
   } by {
-    leveled_join(file, layout, 0, @ramps, @bytes[layout.start..], ramps, leveled.bytes)
+    pieces.leveled_join(file, layout, 0, @ramps, @bytes[layout.start..], ramps, leveled.bytes)
     prove (@bytes + leveled.bytes)[layout.start..] == @bytes[layout.start..] + leveled.bytes
   }
 
@@ -321,7 +168,7 @@ fn add_pieces(
       start,
       piece => {
         var bytes = Spares.take_one()
-        level(piece, source, edit bytes)
+        piece.level(source, edit bytes)
         Leveled { piece, bytes }
       },
       (edit so_far, take leveled) => {
@@ -375,11 +222,7 @@ fn copy_on_several_cores(source: Recording, settings: Settings, edit writer: Wri
   var (draft, sweep) = add_pieces(source, settings, head, Survey(source, settings))
   proof survey.pieces_make_up_the_plan(sweep, source.layout, settings)
   spec body = draft.bytes
-  draft.add_unchanged(
-    source,
-    blocks.offset_of(source.layout, blocks.count(source.layout)),
-    source.size,
-  )
+  draft.add_unchanged(source, tail_start(source.layout), source.size)
   prove draft.bytes[source.layout.start..source.layout.end()] == body[source.layout.start..]
   spec account = Account {
     measured: sweep.follower.measured,

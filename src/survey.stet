@@ -4,6 +4,7 @@ import ./curve { Curve, Heard, Ramp }
 import ./meter { Measurement, Thresholds }
 import ./passages { Timeline }
 import ./pcm
+import ./pieces { Piece }
 import ./recording { Recording }
 import ./speech { Judged }
 import ./wav { Layout }
@@ -19,9 +20,6 @@ const batch = 256
 // Measuring stays this many blocks ahead, which covers a batch, its surroundings and most pauses.
 // So it seldom has to catch up while the writing waits.
 const lead = 1024
-
-// Some blocks from `first` on, whose gains are known.
-pub data Piece { first: Size, curve: Curve }
 
 // Whether these are the measurements of the file's first blocks, in order.
 pub spec fn are_measured(
