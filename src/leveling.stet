@@ -236,6 +236,25 @@ fn copy_on_several_cores(source: Recording, settings: Settings, edit writer: Wri
 }
 
 pub fn save_copy(file: io.File, output: Path, settings: Settings) -> Timeline {
+  // Only the output is written, by one save that's all or nothing, and no byte of it twice.
+  claim never uses files except [
+    files.read,
+    io.save_with,
+    file_changes.save_by_writer,
+    Writer.add,
+    Writer.flush,
+    Writer.sync,
+  ]
+  claim before io.save_with(path, _, _) { path == output }
+  claim before file_changes.save_by_writer(path, durable, _) { path == output and durable }
+
+  // It succeeds only if a whole copy was made, and the recording wasn't seen to change.
+  claim if succeeds {
+    copy_on_several_cores returned _ or copy_on_one_core returned _
+  }
+
+  claim if succeeds { io.File.fail_if_changed returned _ }
+
   var timeline = Timeline { passages: [], length: 0s }
 
   // All the reading is inside the save, so that's abandoned if the recording changes meanwhile.

@@ -11,6 +11,9 @@ import ./report
 import ./survey
 import ./wav
 
+// Nothing is written but the leveled copy and the demo.
+claim never uses files except [files.read, level, write_demo]
+
 // Evens out the volume of a recorded lecture, and lists where it goes silent or clips.
 data Leveler { command: Command }
 
@@ -68,6 +71,10 @@ fn check(path: Path, listing: Listing) {
 }
 
 fn level(input: Path, output: Path, options: Leveling) {
+  // The copy is never saved over the recording.
+  claim never uses files except [files.read, leveling.save_copy]
+  claim before leveling.save_copy(_, path, _) { io.is_same_file(input, path) returned false }
+
   if io.is_same_file(input, output) { fail SameFile {} }
   file = io.open(input)
   settings = survey.Settings {
