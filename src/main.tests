@@ -180,17 +180,43 @@ fn Sound.file(self, samples: [i16]) -> List<u8> {
   wav_file(u16(@format.rate), u8(@format.channels), samples)
 }
 
-fn expect_plain_answers(sound: Sound) {
-  thresholds = Listing {}.thresholds()
+// Some options for each command, and what they mean in the units of a sample.
+data Choice {
+  listing: Text = "",
+  leveling: Text = "",
+  thresholds: meter.Thresholds = meter.Thresholds { silence: 184, clipping: 32_730 },
+  min_silence: Duration = 2s,
+  target: Int = 3277,
+}
+
+const lists_more = Choice {
+  listing: "--silence -30 --clipping -15 --min-silence 0s",
+  leveling: "--target -40",
+  thresholds: meter.Thresholds { silence: 1036, clipping: 5827 },
+  min_silence: 0s,
+  target: 328,
+}
+
+const lists_less = Choice {
+  listing: "--silence -96 --clipping 0 --min-silence 5s",
+  leveling: "--target -6",
+  thresholds: meter.Thresholds { silence: 1, clipping: 32_767 },
+  min_silence: 5s,
+  target: 16_423,
+}
+
+fn expect_plain_answers(sound: Sound, choice: Choice = Choice {}) {
+  thresholds = choice.thresholds
   length = sound.samples.size / sound.format.channels * 1s / sound.format.rate
-  timeline = passages.Timeline { passages: sound.passages(thresholds, 2s), length }
+  timeline = passages.Timeline { passages: sound.passages(thresholds, choice.min_silence), length }
+  options = "{choice.listing} {choice.leveling}"
   listed = CommandResult { stdout: report.text(timeline) }
   with_tool(() => {
     write_file("in.wav", sound.file(sound.samples))
-    expect run_command("check in.wav") == listed
-    expect run_command("level in.wav out.wav") == listed
-    expect saved("out.wav") == sound.file(sound.leveled(thresholds, 3277))
-    expect run_command("level in.wav /dev/null") == listed
+    expect run_command("check in.wav {choice.listing}") == listed
+    expect run_command("level in.wav out.wav {options}") == listed
+    expect saved("out.wav") == sound.file(sound.leveled(thresholds, choice.target))
+    expect run_command("level in.wav /dev/null {options}") == listed
   })
 }
 
@@ -205,6 +231,11 @@ test "the list and the copy are those of the plain leveler" (
   blocks: DrawnBlocks,
 ) with scenarios {
   expect_plain_answers(drawn.lecture(seed, wav.Format { rate, channels }, blocks))
+}
+
+test "so are they with other options" with scenarios {
+  sound = drawn.lecture(each(1, 2), wav.Format { rate: 1000, channels: 1 }, 1500)
+  expect_plain_answers(sound, each(lists_more, lists_less))
 }
 
 test "so are those of a recording that's read in many pieces" with scenarios {
