@@ -105,3 +105,12 @@ test "a block's loudness is the same at either edge of a batch" {
   measured = drawn.measured(each(1, 2, 3), 700)
   expect followed(measured, 1) == plain.loudness(measured)
 }
+
+// Block 164 has just enough swing before it to be speech, thanks to the step down after block 59.
+// It's the furthest speech that counts toward block 244's loudness.
+test "a batch keeps the furthest block that can change a loudness" {
+  rest = steady(94, 200) + steady(16, 400) + steady(5, 200) + throbbing(40, 450, 200)
+  measured = steady(60, 400) + rest
+  expect plain.loudness(measured)[244] != plain.loudness(rest)[244 - 60]
+  expect followed(measured, 1) == plain.loudness(measured)
+}
