@@ -97,7 +97,7 @@ fn speech_gain(power: F64, target: Target) -> Gain {
   // It's right to the nearest step, unless it would take more than the largest boost.
   claim if 0.0001 <= power <= 32_768.0 * 32_768.0 {
     exact = F64(unity * target) / power.sqrt()
-    (F64(result) - min(exact, F64(gain.max_gain))).abs() <= 0.501
+    (F64(result) - min(exact, F64(16 * unity))).abs() <= 0.501
   }
 
   (F64(unity) * F64(target) / power.sqrt()).round().to_int_clamped(lowest_gain, gain.max_gain)
@@ -311,11 +311,11 @@ pub fn Planner.next(edit self, max_blocks: Size) -> Curve? {
   part
 }
 
-// Whether each sample has been scaled by a gain from the ramp, and none is above the ceiling.
+// Whether each sample has been scaled by a gain from the ramp, and none is above -1 dBFS.
 pub spec fn is_leveled(original: [u8], leveled: [u8], ramp: Ramp) -> Bool {
   leveled.size == original.size and every at in 0..leveled.size / 2 {
     (before, after) = (pcm.value(original, at), pcm.value(leveled, at))
-    after.abs() <= gain.ceiling and gain.is_scaled(before, after, ramp.from, ramp.to)
+    after.abs() <= 29_204 and gain.is_scaled(before, after, ramp.from, ramp.to)
   }
 }
 
