@@ -33,4 +33,5 @@ None.
   replaced, unless it's the recording.
 - If the recording changes during a run, nothing is saved or listed. A change is seen by the file's
   size and its time of modification, so one that keeps both is missed, unless it makes a block louder
-  between its measuring and its leveling.
+  between its measuring and its leveling. If another file is renamed over the recording, the run
+  goes on with the one that it opened.

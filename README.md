@@ -39,7 +39,7 @@ The exit code is 1 if a file can't be used, and 2 for a wrong command line.
 
 `check` only measures, and gives each core a stretch of the file (src/checking.stet). `level` takes
 all four steps in one sweep, on up to three cores, with the measuring about 20 s ahead of the
-writing (src/leveling.stet).
+writing (src/survey.stet and src/leveling.stet). The longer proofs are in src/proofs/.
 
 ## Speed
 
@@ -76,28 +76,54 @@ goes only by how the volume moves, so it has limits:
 
 ## What's proved
 
+About the whole copy that `level` saves, if the recording has the same bytes at every read
+(`Account.is_right_for` in src/leveling.stet):
+
+- The copy is exactly as long as the recording, and has the same bytes around its samples.
+- Every block is measured, planned, leveled and written, once and in order, and gets its own part
+  of the plan.
+- No sample in the copy is above -1 dBFS. Each is the original times a gain between those planned
+  for its block's two ends, rounded.
+- The volume never jumps. Each block begins at the gain where the last one ended, even between two
+  batches, and the gain changes by at most an eighth, about 1 dB, from one end to the other.
+- A block that was found to be in a pause is never boosted, and gets no more gain than the speech on
+  either side of the pause. A block with only silence within 0.6 s of it is always in a pause.
+- Speech gets no more gain than brings the loudness that was found for it to the target, and no more
+  than 24 dB.
+- No gain is lower than those rules make it. The plan is the highest curve that keeps them all.
+
+About the rest:
+
 - The vector code's sum of squares, peak and counts are exactly those of the block's samples, taken
   one at a time. They're all integers.
-- No sample in a leveled block is above -1 dBFS, and each is the original times a gain between
-  those planned for the block's two ends, rounded. A block's peak is checked again as it's leveled,
-  and the run fails if it's higher than was measured.
-- The volume never jumps, over the whole recording. Each block begins at the gain where the last one
-  ended, and the gain changes by at most an eighth, about 1 dB, in a block.
-- The plan is the highest curve that keeps these rules and takes no speech past the target.
-- The plan never boosts a block that was found to be in a pause. Finding the pauses is only tested,
-  and so is handing each block its own part of the plan.
+- `check` writes no file. `level` writes only its output, and only once it has found that this isn't
+  the recording.
 - No header can crash the WAV parser, and the samples that it finds are inside the file.
+
+The proofs are about runs that succeed. Apart from the parser's, they don't rule out a panic or a
+run that never ends. The copy's proof ends where its bytes are handed to Stet's `Writer`. It relies
+on Stet's library to save them, and to give the same result on several cores as on one. It doesn't
+cover a run whose output is /dev/null.
+
+## What's checked on every run
+
+- A block's peak is checked again as it's leveled, and the run fails if it's higher than was
+  measured. So a block can't clip even if the recording changes.
+- The run fails if the recording's size or time of modification changes while it's being read.
 
 ## What's only tested
 
-- The list and the copy are exactly those of a plain leveler, which holds a whole recording and takes
-  one sample at a time (src/plain.tests).
-- Every block goes through the leveling. The copy has the original's length, and the same bytes
-  around its samples.
-- Speech ends up near the target. In the demo, a range of over 30 dB shrinks to under 5 dB.
+- Telling speech from noise, and how loud the speech is found to be. So it's only tested that speech
+  ends up near the target. In the demo, a range of over 30 dB shrinks to under 5 dB.
 - Steady talk keeps its boost in drawn halls and noises. Hiss, hum, rumble, a click, a fan that comes
   on, noise beside a muted stretch and noise that throbs by 0.5 dB get none.
+- The gain moves evenly across a block.
 - The silences and clipped passages are listed at the right times.
-- The original is left alone, and a kill, a power cut or a failing disk never leaves half a copy.
+- The header and the options are read rightly, and a good recording isn't refused.
+- The list and the copy are exactly those of a plain leveler, which holds a whole recording and takes
+  one sample at a time (src/plain.tests).
+- A recording that's changed, shortened or lengthened during `level` or `check` is refused, at
+  whichever file operation that happens, and nothing is saved.
+- A kill, a power cut or a failing disk never leaves half a copy.
 
 The tests use made-up sound, and no recording of a real voice.
