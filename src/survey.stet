@@ -168,8 +168,25 @@ pub fn Survey.next(edit self, source: Recording) -> Piece? {
 
   count = blocks.count(source.layout)
   if @handed_out == count { return none }
-  while @measured < min(@handed_out + lead, count) { @measure_more(source) }
+  while @measured < min(@handed_out + lead, count) {
+    // The prover doesn't always find this by itself.
+    invariant every file: List<u8> {
+      if source.holds(file) and (old self).agrees_with(file, source.layout) {
+        @agrees_with(file, source.layout)
+      }
+    }
+
+    @measure_more(source)
+  }
+
   loop {
+    // Nor this.
+    invariant every file: List<u8> {
+      if source.holds(file) and (old self).agrees_with(file, source.layout) {
+        @agrees_with(file, source.layout)
+      }
+    }
+
     if @planned is some(planned) and @planned_at < planned.peaks.size {
       size = min(source.blocks_in(piece_bytes), planned.peaks.size - @planned_at)
       piece = Piece { first: @handed_out, curve: planned.part(@planned_at, @planned_at + size) }
