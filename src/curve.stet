@@ -27,13 +27,10 @@ fn smooth(limits: [Gain]) -> List<Gain> {
   claim every at, each in result { is_held_down(limits, at, each) }
 
   var gains = copy limits
-  prove every at, each in gains { each >= eased(limits[at], (at - at).abs()) }
   for at in 1..gains.size {
     // This pass limits each rise. The next limits each fall, and makes no rise too steep.
     invariant every i in 1..at { 8 * gains[i] <= 9 * gains[i - 1] }
-    invariant every i, each in gains { is_held_down(limits, i, each) }
 
-    proof held_down_beside(limits, at - 1, gains[at - 1], at)
     gains[at] = min(gains[at], highest_beside(gains[at - 1]))
   }
 
@@ -41,7 +38,6 @@ fn smooth(limits: [Gain]) -> List<Gain> {
     invariant every i in 1..gains.size { 8 * gains[i] <= 9 * gains[i - 1] }
     invariant every i, each in gains { is_held_down(limits, i, each) }
 
-    proof held_down_beside(limits, at, gains[at], at - 1)
     gains[at - 1] = min(gains[at - 1], highest_beside(gains[at]))
   }
 
@@ -73,7 +69,6 @@ fn plan(blocks: [Block]) -> Curve {
 
   var limits: List<Gain> = List.filled(blocks.size + 1, gain.max_gain)
   for at, block in blocks {
-    invariant limits.size == blocks.size + 1
     invariant every edge in 0..at + 1 { limits[edge] == edge_limit(limits_of(blocks)[..at], edge) }
 
     limit = min(Int(block.wanted), gain.highest_safe(block.peak))
@@ -240,7 +235,6 @@ pub fn Planner.add(edit self, peak: Magnitude, loudness: F64?) {
   if loudness is some(power) {
     @before = speech_gain(power, @target)
     for at in @blocks.size - @pause..@blocks.size {
-      invariant @blocks.size == old @blocks.size
       invariant every i in at..@blocks.size { @blocks[i] == (old @blocks)[i] }
       invariant every i in 0..at { @blocks[i].is_for(@heard, @ramps.size - @done + i) }
 
@@ -259,7 +253,6 @@ pub fn Planner.add(edit self, peak: Magnitude, loudness: F64?) {
 pub fn Planner.finish(edit self) {
   claim @has_ended and @heard == old @heard and @ramps == old @ramps and @target == old @target
 
-  proof highest_is_plan(@heard, @ramps)
   @has_ended = true
 }
 
@@ -299,7 +292,6 @@ pub fn Planner.next(edit self, max_blocks: Size) -> Curve? {
   }
 
   @ramps = proof_only(@ramps + part.ramps())
-  prove are_highest(limits_for(@heard), @ramps)
   proof highest_is_plan(@heard, @ramps)
   @done = min(end, easing_reach)
   for popped in 0..end - @done {

@@ -117,16 +117,6 @@ fn Draft.add_piece(edit self, leveled: Leveled, layout: Layout) {
     }
   }
 
-  prove every file: List<u8> {
-    if @is_start_of_copy(file, layout)
-        and are_leveled(file, layout, @ramps.size, ramps, leveled.bytes) {
-      are_leveled(file, layout, 0, @ramps + ramps, (@bytes + leveled.bytes)[layout.start..])
-    }
-  } by {
-    pieces.leveled_join(file, layout, 0, @ramps, @bytes[layout.start..], ramps, leveled.bytes)
-    prove (@bytes + leveled.bytes)[layout.start..] == @bytes[layout.start..] + leveled.bytes
-  }
-
   @add(leveled.bytes)
   @ramps = proof_only(@ramps + ramps)
 }

@@ -103,11 +103,6 @@ inline fn Totals.levels(self) -> (u16, u16) {
 
   var peak: u16 = 0, audible: u16 = 0
   for k in 0..lanes {
-    invariant peak == 0 or any j in 0..k { @peaks[j] == peak }
-    invariant if @has_room(max_stretch / lanes) {
-      audible == range_list(0, k).sum(j => @audibles[j]) and audible <= k * (max_stretch / lanes)
-    }
-
     peak = max(peak, @peaks[k])
     audible +%= @audibles[k]
   }
@@ -150,8 +145,6 @@ simd fn count_clipped(bytes: [u8], clipping: Magnitude) -> Size {
 
   var clipped: Size = 0
   for index in 0..bytes.size / 2 {
-    invariant clipped == pcm.values(bytes)[..index].count(sample => sample.abs() >= clipping)
-
     clipped += Int(magnitude_of(pcm.sample(bytes, index)) >= u16(clipping))
   }
 

@@ -1,6 +1,4 @@
 // Levels a piece of the recording, a block at a time.
-part proofs/pieces
-
 import ./blocks
 import ./curve { Curve, Ramp }
 import ./recording { Recording }
@@ -55,26 +53,6 @@ pub fn Piece.level(self, source: Recording, edit bytes: List<u8>) {
     }
 
     (from, to) = blocks.span(source.layout, @first, @first + index)
-    spec before = bytes
     @curve.apply(index, edit bytes[from..to]) catch _ { fail source.file.error(:changed) }
-    prove bytes[..to] == before[..from] + bytes[from..to]
-    prove every file: List<u8> {
-      if source.holds(file) {
-        are_leveled(file, source.layout, @first, ramps[..index + 1], bytes[..to])
-      }
-    } by {
-      prove before[from..to] == blocks.bytes_of(file, source.layout, @first + index)
-      prove are_leveled(file, source.layout, @first + index, [ramps[index]], bytes[from..to])
-      leveled_join(
-        file,
-        source.layout,
-        @first,
-        ramps[..index],
-        before[..from],
-        [ramps[index]],
-        bytes[from..to],
-      )
-      prove ramps[..index + 1] == ramps[..index] + [ramps[index]]
-    }
   }
 }

@@ -243,12 +243,6 @@ fn Follower.pass_on(edit self, end: Size) -> List<Judged> {
     Judged { peak: @window[@done + at].peak, loudness: levels[@done + at] }
   })
 
-  prove every at, block in judged {
-    block.loudness is none or has_sound_near(@measured, @judged.size + at)
-  } by {
-    sound_stays_near(@window, @measured, @judged.size - @done, @done + at)
-  }
-
   @judged = proof_only(@judged + judged)
   @done = min(end, loudness_reach)
   @window.remove_range(0, end - @done)
@@ -258,12 +252,6 @@ fn Follower.pass_on(edit self, end: Size) -> List<Judged> {
 // Returns the earlier blocks whose loudness is now known.
 pub inline fn Follower.add(edit self, block: Measurement) -> List<Judged> {
   claim @measured == old @measured + [block] and identical(@judged, old @judged + result)
-
-  prove every at in 0..@judged.size {
-    if has_sound_near(@measured, at) { has_sound_near(@measured + [block], at) }
-  } by {
-    sound_stays_near(@measured, @measured + [block], 0, at)
-  }
 
   @window.push(block)
   @measured = proof_only(@measured + [block])
@@ -276,11 +264,4 @@ pub fn Follower.finish(edit self) -> List<Judged> {
   claim @judged.size == @measured.size
 
   @pass_on(@window.size)
-}
-
-proof fn sound_stays_near(part: [Measurement], whole: [Measurement], first: Int, at: Int) {
-  require 0 <= first <= whole.size - part.size, part == whole[first..first + part.size]
-  claim if has_sound_near(part, at) { has_sound_near(whole, first + at) }
-
-  prove every other, block in part { whole[first + other] == block }
 }

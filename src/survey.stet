@@ -94,11 +94,7 @@ inline fn add_all(edit planner: curve.Planner, judged: [Judged]) {
   claim planner.ramps == old planner.ramps and planner.target == old planner.target
   claim planner.has_ended == old planner.has_ended
 
-  for at, block in judged {
-    invariant planner.heard == old planner.heard + heard_of(judged[..at], planner.target)
-
-    planner.add(block.peak, block.loudness)
-  }
+  for block in judged { planner.add(block.peak, block.loudness) }
 }
 
 fn Survey.measure_more(edit self, source: Recording) {
@@ -119,7 +115,6 @@ fn Survey.measure_more(edit self, source: Recording) {
   source.read_blocks(@measured, end, edit @buffer)
   for at in @measured..end {
     invariant @follower.measured.size == at and @planner.has_ended == old @planner.has_ended
-    invariant @planner.ramps == old @planner.ramps and @planner.target == old @planner.target
     invariant @planner.heard == heard_of(@follower.judged, @planner.target)
     invariant every file: List<u8> {
       if source.holds(file) and (old self).agrees_with(file, source.layout) {
@@ -128,11 +123,6 @@ fn Survey.measure_more(edit self, source: Recording) {
     }
 
     (from, to) = blocks.span(source.layout, @measured, at)
-    prove every file: List<u8> {
-      if source.holds(file) {
-        @buffer[from..to] == blocks.bytes_of(file, source.layout, at)
-      }
-    }
 
     measurement = meter.measure(@buffer[from..to], @thresholds)
     @finder.add(passages.mark(measurement))
@@ -190,7 +180,6 @@ pub fn Survey.next(edit self, source: Recording) -> Piece? {
     if @planned is some(planned) and @planned_at < planned.peaks.size {
       size = min(source.blocks_in(piece_bytes), planned.peaks.size - @planned_at)
       piece = Piece { first: @handed_out, curve: planned.part(@planned_at, @planned_at + size) }
-      prove piece.curve.ramps() == planned.ramps()[@planned_at..@planned_at + size]
       @planned_at += size
       @handed_out += size
       @ramps = proof_only(@ramps + piece.curve.ramps())

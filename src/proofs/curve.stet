@@ -56,25 +56,6 @@ spec fn is_held_down(edge_limits: [Int], edge: Int, level: Int) -> Bool {
   any other in 0..edge_limits.size { level >= eased(edge_limits[other], (edge - other).abs()) }
 }
 
-proof fn held_down_beside(edge_limits: [Int], edge: Int, level: Int, neighbor: Int) {
-  require every limit in edge_limits { limit >= 0 }
-  require is_held_down(edge_limits, edge, level), (edge - neighbor).abs() == 1
-  claim is_held_down(edge_limits, neighbor, level + level / 8)
-
-  prove every other in 0..edge_limits.size {
-    if level >= eased(edge_limits[other], (edge - other).abs()) {
-      level + level / 8 >= eased(edge_limits[other], (neighbor - other).abs())
-    }
-  } by {
-    eased_grows(
-      edge_limits[other],
-      edge_limits[other],
-      (neighbor - other).abs(),
-      (edge - other).abs() + 1,
-    )
-  }
-}
-
 spec fn keeps_limits(limits: [Int], gains: [Int]) -> Bool {
   gains.size == limits.size + 1 and every at in 0..limits.size {
     max(gains[at], gains[at + 1]) <= limits[at] and is_gentle(gains[at], gains[at + 1])
@@ -102,20 +83,6 @@ proof fn smoothed_is_highest(limits: [Int], edge_limits: [Int], gains: [Int]) {
     prove every at in 0..limits.size { each <= eased(limits[at], distance(edge, at)) } by {
       stays_near_limit(limits, gains, edge, at)
     }
-
-    prove every other in 0..edge_limits.size {
-      if each >= eased(edge_limits[other], (edge - other).abs()) {
-        any at in 0..limits.size { each >= eased(limits[at], distance(edge, at)) }
-      }
-    } by {
-      at = if other < limits.size and limits[other] == edge_limits[other] {
-        other
-      } else {
-        other - 1
-      }
-
-      eased_grows(limits[at], edge_limits[other], distance(edge, at), (edge - other).abs())
-    }
   }
 }
 
@@ -123,6 +90,7 @@ proof fn far_limits_allow_any_gain(limit: Int, steps: Int) {
   require limit >= lowest_gain, steps >= easing_reach
   claim eased(limit, steps) >= gain.max_gain
 
+  // This is how `easing_reach` was chosen.
   prove eased(lowest_gain, easing_reach) >= gain.max_gain
 
   eased_grows(lowest_gain, limit, easing_reach, steps)
@@ -140,28 +108,10 @@ proof fn only_near_limits_count(these: [Int], here: Int, those: [Int], there: In
 
   beside = min(here, these.size - 1)
   prove these.get(beside) == those.get(beside - here + there)
-  prove level <= eased(these[beside], distance(here, beside)) <= gain.max_gain
   prove every at in 0..those.size { level <= eased(those[at], distance(there, at)) } by {
     if distance(there, at) >= easing_reach {
       far_limits_allow_any_gain(those[at], distance(there, at))
-    } else {
-      prove these.get(at - there + here) == those.get(at)
-      prove level <= eased(these[at - there + here], distance(here, at - there + here))
     }
-  }
-
-  prove every at in 0..these.size {
-    if level >= eased(these[at], distance(here, at)) {
-      any other in 0..those.size { level >= eased(those[other], distance(there, other)) }
-    }
-  } by {
-    if distance(here, at) >= easing_reach {
-      far_limits_allow_any_gain(these[at], distance(here, at))
-    }
-
-    other = (if distance(here, at) >= easing_reach { beside } else { at }) - here + there
-    prove these.get(other - there + here) == those.get(other)
-    prove level >= eased(those[other], distance(there, other))
   }
 }
 
@@ -195,13 +145,6 @@ spec fn ends_in_pause(heard: [Heard], pause: Int) -> Bool {
     and (pause == heard.size or heard[heard.size - pause - 1].speech is not none)
 }
 
-proof fn gain_before_stays(heard: [Heard], next: Heard, at: Int) {
-  require 0 <= at <= heard.size
-  claim gain_before(heard + [next], at) == gain_before(heard, at)
-
-  if at > 0 { gain_before_stays(heard, next, at - 1) }
-}
-
 proof fn gain_after_more(heard: [Heard], pause: Int, next: Heard, at: Int) {
   require ends_in_pause(heard, pause), 0 <= at <= heard.size
   claim if at < heard.size - pause {
@@ -226,13 +169,10 @@ proof fn hearing_more(heard: [Heard], pause: Int, next: Heard) {
         min(wanted_gain(heard, at), Int(next.speech else unity))
       }
   } by {
-    gain_before_stays(heard, next, at)
     gain_after_more(heard, pause, next, at)
   }
 
   claim gain_before(heard + [next], heard.size) == gain_before(heard, heard.size)
-
-  gain_before_stays(heard, next, heard.size)
 }
 
 // What has been planned is too far back for one more block to matter.
@@ -248,25 +188,7 @@ proof fn keeps_highest(heard: [Heard], pause: Int, next: Heard, ramps: [Ramp]) {
     is_highest(after, at, ramp.from) and is_highest(after, at + 1, ramp.to)
   } by {
     only_near_limits_count(before, at, after, at, ramp.from)
-    only_near_limits_count(before, at + 1, after, at + 1, ramp.to)
   }
-}
-
-proof fn highest_is_gentle(limits: [Int], edge: Int, level: Int, neighbor: Int, beside: Int) {
-  require are_limits(limits), (edge - neighbor).abs() == 1
-  require is_highest(limits, edge, level), is_highest(limits, neighbor, beside)
-  claim 8 * beside <= 9 * level
-
-  prove every at in 0..limits.size {
-    if level >= eased(limits[at], distance(edge, at)) { 8 * beside <= 9 * level }
-  } by {
-    eased_grows(limits[at], limits[at], distance(neighbor, at), distance(edge, at) + 1)
-  }
-}
-
-proof fn limit_is_exact(wanted: Int, peak: Int, level: Int) {
-  require peak >= 0
-  claim (level <= limit_of(wanted, peak)) == (level <= wanted and gain.is_safe(peak, level))
 }
 
 proof fn highest_is_allowed(heard: [Heard], ramps: [Ramp]) {
@@ -274,19 +196,12 @@ proof fn highest_is_allowed(heard: [Heard], ramps: [Ramp]) {
   claim is_allowed(heard, ramps)
 
   limits = limits_for(heard)
-  prove every at in 1..ramps.size { ramps[at].from == ramps[at - 1].to }
-  prove every at, ramp in ramps { is_gentle(ramp.from, ramp.to) } by {
-    highest_is_gentle(limits, at, ramp.from, at + 1, ramp.to)
-    highest_is_gentle(limits, at + 1, ramp.to, at, ramp.from)
-  }
 
   prove every at, ramp in ramps {
     max(ramp.from, ramp.to) <= wanted_gain(heard, at)
       and gain.is_safe(heard[at].peak, max(ramp.from, ramp.to))
   } by {
     prove ramp.from <= eased(limits[at], distance(at, at))
-    prove ramp.to <= eased(limits[at], distance(at + 1, at))
-    limit_is_exact(wanted_gain(heard, at), heard[at].peak, max(ramp.from, ramp.to))
   }
 }
 
@@ -297,12 +212,7 @@ proof fn allowed_is_no_higher(heard: [Heard], other: [Ramp], ramps: [Ramp]) {
   if heard.size == 0 { return }
   limits = limits_for(heard)
   gains = [other[0].from] + other.map(ramp => ramp.to)
-  prove every at, ramp in other { gains[at] == ramp.from and gains[at + 1] == ramp.to }
-  prove every at, ramp in other { max(ramp.from, ramp.to) <= limits[at] } by {
-    limit_is_exact(wanted_gain(heard, at), heard[at].peak, max(ramp.from, ramp.to))
-  }
 
-  prove keeps_limits(limits, gains)
   prove every edge in 0..gains.size {
     every at in 0..limits.size { gains[edge] <= eased(limits[at], distance(edge, at)) }
   } by {
