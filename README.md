@@ -87,7 +87,7 @@ About the whole copy that `level` saves, if the recording has the same bytes at 
 - The volume never jumps. Each block begins at the gain where the last one ended, even between two
   batches, and the gain changes by at most an eighth, about 1 dB, from one end to the other.
 - A block that was found to be in a pause is never boosted, and gets no more gain than the speech on
-  either side of the pause. A block with only silence within 0.6 s of it is always in a pause.
+  either side of the pause calls for. A block with only silence within 0.6 s is always in a pause.
 - Speech gets no more gain than brings the loudness that was found for it to the target, and no more
   than 24 dB.
 - No gain is lower than those rules make it. The plan is the highest curve that keeps them all.
