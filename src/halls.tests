@@ -213,14 +213,15 @@ type PauseSeconds = Int where 3 <= it <= 6
 fn expect_no_boost_in_pause(
   seed: u32,
   echo_ms: EchoMs,
+  level: Int,
   noise: Noise,
   headroom: Headroom,
   seconds: PauseSeconds,
 ) {
   var rng = random.new(seed)
-  talk = hall_talk(edit rng, 4 * second, echo_ms, -32)
+  talk = hall_talk(edit rng, 4 * second, echo_ms, level)
 
-  var sound = noise.sound(edit rng, (10 + seconds) * second, -32 - headroom)
+  var sound = noise.sound(edit rng, (10 + seconds) * second, level - headroom)
   for start in [0, 4 + seconds] { mix_in(edit sound, start * second, talk) }
 
   // The echo takes half its time to sink into the quietest noise. The boost outlasts speech by
@@ -236,11 +237,15 @@ test "a pause in the talk gets no boost, whatever the echo and the noise" (
   headroom: Headroom,
   seconds: PauseSeconds,
 ) {
-  expect_no_boost_in_pause(seed, echo_ms, noise, headroom, seconds)
+  expect_no_boost_in_pause(seed, echo_ms, -32, noise, headroom, seconds)
 }
 
 test "a short pause that rumbles gets no boost" {
-  expect_no_boost_in_pause(3, 3, :rumble(300), 12, 3)
+  expect_no_boost_in_pause(3, 3, -32, :rumble(300), 12, 3)
+}
+
+test "a pause in a loud recording gets no boost" {
+  expect_no_boost_in_pause(1, 3, -15, :hiss, 14, 6)
 }
 
 // What may happen to the noise of an empty room.
