@@ -128,7 +128,7 @@ test "the demo's talk keeps its boost from across a hall" {
 const second = 8000
 
 type EchoMs = Int where 1 <= it <= 1500
-type TalkDbfs = Int where -42 <= it <= -32
+type TalkDbfs = Int where -42 <= it <= -10
 type Headroom = Int where 12 <= it <= 30  // How many dB the talk is above the noise.
 
 // A deeper rumble can peak 9 dB above its floor and pass for speech, as README.md says.
@@ -213,7 +213,7 @@ type PauseSeconds = Int where 3 <= it <= 6
 fn expect_no_boost_in_pause(
   seed: u32,
   echo_ms: EchoMs,
-  level: Int,
+  level: TalkDbfs,
   noise: Noise,
   headroom: Headroom,
   seconds: PauseSeconds,
@@ -230,14 +230,19 @@ fn expect_no_boost_in_pause(
   expect range(boosts(sound, second), from, to).1 <= 0.0
 }
 
-test "a pause in the talk gets no boost, whatever the echo and the noise" (
+test "a pause in the talk gets no boost, whatever the level, the echo and the noise" (
   seed: u32,
   echo_ms: EchoMs,
+  level: TalkDbfs,
   noise: Noise,
   headroom: Headroom,
   seconds: PauseSeconds,
 ) {
-  expect_no_boost_in_pause(seed, echo_ms, -32, noise, headroom, seconds)
+  expect_no_boost_in_pause(seed, echo_ms, level, noise, headroom, seconds)
+}
+
+test "a pause gets no boost at the loudest noise, for talk of every level" {
+  expect_no_boost_in_pause(1, 3, each(-42..=-10), each(Noise.hiss, :hum(true), :rumble(300)), 12, 4)
 }
 
 test "a short pause that rumbles gets no boost" {
@@ -263,7 +268,7 @@ fn Event.factor(self, since: Int) -> F64 {
   }
 }
 
-type NoiseDbfs = Int where -50 <= it <= -38
+type NoiseDbfs = Int where -50 <= it <= -10
 
 test "an empty room gets no boost, whatever its noise does" (
   seed: u32,
