@@ -23,8 +23,8 @@ None.
 - A pause is wherever less than 0.1 s of speech lies within 0.6 s. A shorter gap between words keeps
   the speech's gain, so its hiss is boosted with the speech.
 - A pause is turned down as far as the louder speech on either side of it.
-- Steady sound below -30 dBFS, such as hum or a quiet test tone, counts as a pause. Louder steady
-  sound is leveled like speech.
+- Steady sound below -20 dBFS, such as hum or a quiet test tone, counts as a pause. Louder steady
+  sound is leveled like speech, so it's boosted only if the target is raised.
 - Loudness is plain RMS about zero, with no frequency weighting, so a DC offset counts as sound.
 - All channels are measured together, and follow one gain curve.
 - A file is refused if it's cut short, has no samples, or has a rate under 1,000 Hz. If its header

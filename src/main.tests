@@ -19,7 +19,7 @@ fn square_wave(size: Size, height: i16) -> List<i16> {
 
 // At 1,000 Hz: 1 s of sound, 2.5 s of faint hiss, 0.1 s of clipping and 0.41 s of sound.
 fn short_talk() -> List<i16> {
-  square_wave(1000, 3000) + square_wave(2500, 50) + square_wave(100, 32_767) + square_wave(410, 900)
+  square_wave(1000, 4000) + square_wave(2500, 50) + square_wave(100, 32_767) + square_wave(410, 900)
 }
 
 const short_talk_timeline = """
@@ -166,7 +166,7 @@ test "only the samples differ, whatever surrounds them" (
 }
 
 test "so do they where what surrounds them is longer than a piece" with scenarios {
-  file = wav_file(1000, 1, square_wave(200, 3000))
+  file = wav_file(1000, 1, square_wave(200, 4000))
   notes = concat(["LIST", u32(150_000).le_bytes(), List.filled_by(150_000, at => u8(at % 251))])
   with_tool(() => {
     write_file("bare.wav", file)
@@ -245,7 +245,7 @@ test "so are those of a recording that's read in many pieces" with scenarios {
 
 test "so are those of a recording whose pause outlasts the measuring's lead" with scenarios {
   format = wav.Format { rate: 1000, channels: 1 }
-  (quiet, loud) = (square_wave(3000, 1500), square_wave(3000, 20_000))
+  (quiet, loud) = (square_wave(3000, 4000), square_wave(3000, 20_000))
   expect_plain_answers(Sound { format, samples: quiet + square_wave(80_000, 50) + loud })
   expect_plain_answers(Sound { format, samples: loud + square_wave(80_000, 50) })
 }
@@ -268,7 +268,7 @@ test "level won't replace the recording, or write a copy of one that it can't us
 
 test "whatever fails, the output is the old file or the whole copy" with scenarios {
   with_tool(() => {
-    write_file("in.wav", wav_file(1000, 1, square_wave(200, 3000)))
+    write_file("in.wav", wav_file(1000, 1, square_wave(200, 4000)))
     write_file("out.wav", "an earlier copy")
     check_all_or_nothing("level in.wav out.wav")
   })
@@ -277,7 +277,7 @@ test "whatever fails, the output is the old file or the whole copy" with scenari
 test "that's so too when several cores are leveling pieces" with scenarios {
   set_time_limit(120s)
   with_tool(() => {
-    write_file("in.wav", wav_file(8000, 255, square_wave(3 * 160 * 255, 3000)))
+    write_file("in.wav", wav_file(8000, 255, square_wave(3 * 160 * 255, 4000)))
     write_file("out.wav", "an earlier copy")
     check_all_or_nothing("level in.wav out.wav")
   })
@@ -285,7 +285,7 @@ test "that's so too when several cores are leveling pieces" with scenarios {
 
 test "two runs that write one file act as if one ran after the other" with scenarios {
   with_tool(() => {
-    write_file("in.wav", wav_file(1000, 1, square_wave(200, 3000)))
+    write_file("in.wav", wav_file(1000, 1, square_wave(200, 4000)))
     check_concurrent("level in.wav out.wav", "level in.wav out.wav --target -30")
   })
 }
@@ -299,7 +299,7 @@ fn long_file(height: i16) -> List<u8> {
 }
 
 fn Edit.edited_file(self) -> List<u8> {
-  var file = long_file(3000)
+  var file = long_file(4000)
   match self {
     :quieter => file = long_file(30)
     :louder => file = long_file(32_767)
@@ -325,7 +325,7 @@ fn outcome(recording: [u8], command: Str) -> Outcome {
 // outcome is left out if it's the same as the one before.
 fn outcomes_with_edit(command: Str, edited: [u8]) -> List<Outcome> {
   var outcomes = List<Outcome>(), operation = 1
-  original = long_file(3000)
+  original = long_file(4000)
   loop {
     (run, edit_made) = sim.pause_at_file_operation(
       operation,
@@ -352,7 +352,7 @@ test "a recording that changes during a run is refused, and nothing is saved" wi
   with_tool(() => {
     // An edit can also come before the first read, or while a finished copy is put in its place.
     var expected: List<Outcome> = [outcome(edited, command), refused]
-    if command.ends_with("out.wav") { expected.push(outcome(long_file(3000), command)) }
+    if command.ends_with("out.wav") { expected.push(outcome(long_file(4000), command)) }
     expect outcomes_with_edit(command, edited) == expected
   })
 }

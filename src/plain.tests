@@ -45,7 +45,7 @@ fn is_among_syllables(powers: [Int], swing: [F64], at: Size) -> Bool {
 }
 
 fn stands_out(powers: [Int], swing: [F64], at: Size) -> Bool {
-  if powers[at] >= 32_768 * 32_768 / 1000 { return true }
+  if powers[at] >= 32_768 * 32_768 / 100 { return true }
   floor = max(least(powers[..at + 1].last_items(50)), least(powers[at..].first_items(50)))
   powers[at] > 8 * floor or (powers[at] > 2 * floor and is_among_syllables(powers, swing, at))
 }

@@ -22,8 +22,9 @@ const syllable_reach = 2 * blocks.per_second
 const min_swing = 1.4
 const max_change = 0.3
 
-// Sound of -30 dBFS or more is leveled even if it's steady, as applause or music may be.
-const loud_power = pcm.full_scale * pcm.full_scale / 1000
+// Sound of -20 dBFS or more is leveled even if it's steady, as applause or music may be. That's the
+// default target, so noise doesn't earn a boost by being loud.
+const loud_power = pcm.full_scale * pcm.full_scale / 100
 
 // A block is in a pause unless a tenth of a second of speech lies within this reach, so a click or
 // a footstep doesn't interrupt one.

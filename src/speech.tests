@@ -41,7 +41,10 @@ test "a click or a murmur below the silence threshold doesn't interrupt a pause"
   expect is_all_pause(words(20, 90, 1))
 }
 
-test "loud steady sound is leveled" { expect loudness(steady(200, 2000))[100] == 4_000_000.0 }
+test "steady sound is leveled from -20 dBFS up" {
+  expect loudness(steady(200, 3277))[100] == 3277.0 * 3277.0
+  expect is_all_pause(steady(200, 3276))
+}
 
 // Sound that moves between two levels five times a second.
 fn throbbing(count: Size, high: pcm.Magnitude, low: pcm.Magnitude) -> List<Measurement> {
