@@ -208,6 +208,22 @@ test "a run of weak syllables among strong ones keeps its boost" {
   expect_boost(8, 6, -32, :hiss, 12)
 }
 
+type KnockMs = Int where 1 <= it <= 60
+
+fn knock(edit rng: Rng, length_ms: KnockMs, level: Int) -> List<F64> {
+  at_level(hiss(edit rng, length_ms * second / 1000), level)
+}
+
+test "a knock on the microphone doesn't take the boost from the talk around it" {
+  var rng = random.new(1)
+  var sound = at_level(dry_talk(edit rng, 10 * second), -40)
+  mix_in(edit sound, 5 * second, knock(edit rng, 20, -6))
+
+  // The gain needs 0.4 s to ease down to the knock's peak, and as long to come back.
+  gains = boosts(sound, second)
+  expect range(gains, 1s, 4600ms).0 > 15.0 and range(gains, 5420ms, 9s).0 > 15.0
+}
+
 type PauseSeconds = Int where 3 <= it <= 6
 
 fn expect_no_boost_in_pause(
