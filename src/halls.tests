@@ -224,6 +224,35 @@ test "a knock on the microphone doesn't take the boost from the talk around it" 
   expect range(gains, 1s, 4600ms).0 > 15.0 and range(gains, 5420ms, 9s).0 > 15.0
 }
 
+// Tries a knock of every loudness, and compares the gains with those of the undisturbed talk.
+fn expect_boost_around_knocks(seed: u32, echo_ms: EchoMs, level: TalkDbfs, length_ms: KnockMs) {
+  var rng = random.new(seed)
+  talk = hall_talk(edit rng, 8 * second, echo_ms, level)
+  undisturbed = boosts(talk, second)
+  start = rng.between(3 * second, 5 * second)
+  for knock_level in level..=0 {
+    var sound = copy talk
+    mix_in(edit sound, start, knock(edit rng, length_ms, knock_level))
+    for at, boost in boosts(sound, second) {
+      since = at * 1s / blocks.per_second - start * 1s / second
+      if since < -500ms or since > 500ms + length_ms * 1ms { expect boost > undisturbed[at] - 5.0 }
+    }
+  }
+}
+
+test "talk keeps its boost half a second from any knock" (
+  seed: u32,
+  echo_ms: EchoMs,
+  level: TalkDbfs,
+  length_ms: KnockMs,
+) {
+  expect_boost_around_knocks(seed, echo_ms, level, length_ms)
+}
+
+test "so does faint talk at the longest echo" {
+  expect_boost_around_knocks(each(1, 2, 3), 1500, -42, each(1, 20, 60))
+}
+
 type PauseSeconds = Int where 3 <= it <= 6
 
 fn expect_no_boost_in_pause(
