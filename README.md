@@ -32,7 +32,7 @@ The exit code is 1 if a file can't be used, and 2 for a wrong command line.
    block's sum of squares, its peak, and how many of its samples cross each threshold.
 2. **Find the speech** (src/speech.stet). That's what stands out from the quietest sound within a
    second: by 9 dB, or by 3 dB where the sound rises and falls in syllables, as talk still does when
-   an echo fills its gaps. Its power is averaged over about three seconds.
+   an echo fills its gaps. Its power is averaged over about three seconds, leaving out knocks.
 3. **Plan** (src/curve.stet). The gain brings speech to the target, with a boost of at most 24 dB.
    It eases down ahead of any peak that would pass -1 dBFS, and a pause gets no boost.
 4. **Apply** (src/gain.stet). Each block is read again, and the gain ramps across it.
@@ -117,6 +117,7 @@ cover a run whose output is /dev/null.
   ends up near the target. In the demo, a range of over 30 dB shrinks to under 5 dB.
 - Steady talk keeps its boost in drawn halls and noises. Hiss, hum, rumble, a click, a fan that comes
   on, noise beside a muted stretch and noise that throbs by 0.5 dB get none.
+- A knock of up to 60 ms costs the talk under 5 dB of its boost, from half a second away.
 - The gain moves evenly across a block.
 - The silences and clipped passages are listed at the right times.
 - The header and the options are read rightly, and a good recording isn't refused.

@@ -37,33 +37,52 @@ fn total_swing(swing: [F64], at: Size, reach: Size) -> F64 {
   min(swing[..at].last_items(reach).sum(), swing[at..].first_items(reach).sum())
 }
 
-fn is_among_syllables(powers: [Int], swing: [F64], at: Size) -> Bool {
-  around = powers[max(at - 100, 0)..min(at + 100, powers.size)]
+// A block's power, or for a knock, the most that five blocks in a row around it all have.
+fn without_knock(powers: [Int], at: Size) -> Int {
+  var held = 0
+  for first in max(at - 4, 0)..=at {
+    if first + 5 <= powers.size { held = max(held, least(powers[first..first + 5])) }
+  }
+
+  if powers[at] > 8 * held { held } else { powers[at] }
+}
+
+fn is_among_syllables(powers: [Int], flattened: [Int], swing: [F64], at: Size) -> Bool {
+  around = flattened[max(at - 100, 0)..min(at + 100, powers.size)]
+  quieter_side = min(powers[..at + 1].last_items(100).sum(), powers[at..].first_items(100).sum())
   3 * powers[at] > around.sum() / around.size
+    and 3 * powers[at] > quieter_side / 100
     and total_swing(swing, at, 100) > 1.4
     and total_swing(swing, at, 50) > 0.0
 }
 
-fn stands_out(powers: [Int], swing: [F64], at: Size) -> Bool {
+fn stands_out(powers: [Int], flattened: [Int], swing: [F64], at: Size) -> Bool {
   if powers[at] >= 32_768 * 32_768 / 100 { return true }
   floor = max(least(powers[..at + 1].last_items(50)), least(powers[at..].first_items(50)))
-  powers[at] > 8 * floor or (powers[at] > 2 * floor and is_among_syllables(powers, swing, at))
+  powers[at] > 8 * floor
+    or (powers[at] > 2 * floor and is_among_syllables(powers, flattened, swing, at))
 }
 
 // For each block, the mean power of the speech around it, or none if it's in a pause.
 pub fn loudness(measured: [Measurement]) -> List<F64?> {
   powers = measured.map(block => block.energy / block.samples)
   swing = List.filled_by(powers.size, at => change(powers, at, 5) - 1.25 * change(powers, at, 1))
-  var speech_blocks = List<Int>(), speech_powers = List<Int>()
+  flattened = List.filled_by(powers.size, at => without_knock(powers, at))
+  var sounds = List<Int>()
+  var speech_blocks = List<Int>(), counted = List<Int>(), counted_powers = List<Int>()
   for at, block in measured {
-    is_speech = not is_silent(block) and stands_out(powers, swing, at)
+    is_sound = not is_silent(block) and stands_out(powers, flattened, swing, at)
+    is_speech = is_sound and flattened[at] == powers[at]
+    sounds.push(Int(is_sound))
     speech_blocks.push(Int(is_speech))
-    speech_powers.push(if is_speech { powers[at] } else { 0 })
+    counts = is_speech or (is_sound and speech_blocks.last_items(51).sum() < 5)
+    counted.push(Int(counts))
+    counted_powers.push(if counts { powers[at] } else { 0 })
   }
 
-  nearby = nearby_sums(speech_blocks, 30)
-  weights = nearby_sums(nearby_sums(speech_blocks, 40), 40)
-  totals = nearby_sums(nearby_sums(speech_powers, 40), 40)
+  nearby = nearby_sums(sounds, 30)
+  weights = nearby_sums(nearby_sums(counted, 40), 40)
+  totals = nearby_sums(nearby_sums(counted_powers, 40), 40)
   List.filled_by(measured.size, at => {
     if nearby[at] < 5 { none } else { F64(totals[at]) / F64(weights[at]) }
   })

@@ -31,6 +31,13 @@ const loud_power = pcm.full_scale * pcm.full_scale / 100
 pub const pause_reach = 30
 const min_speech_blocks = 5
 
+// A knock is 9 dB above any level that's held for a tenth of a second around it, as a vowel's is.
+const knock_margin = 8
+const hold_blocks = blocks.per_second / 10
+
+// A knock interrupts talk if there's speech within this reach before it.
+const talk_reach = blocks.per_second
+
 // Loudness is averaged twice over this reach. That weighs the nearest speech most, and gives no
 // weight to what's more than 1.6 s away.
 const smoothing_reach = 40
@@ -142,21 +149,51 @@ inline fn SwingTotals.has_syllables_around(self, at: Size) -> Bool {
     & (@short[at + syllable_reach] > 0.0)
 }
 
-// 1 for each block that's speech, and 0 for the others. Every test is made for every block, since
-// branches on them would be hard to predict.
-fn find_speech(measured: [Measurement], powers: [i32]) -> List<Int> {
+// For each block, the highest power that's held throughout some `hold_blocks` that include it.
+simd fn held_powers(powers: [i32]) -> List<i32> {
+  margin = hold_blocks - 1
+  var held = List.filled(powers.size + 2 * margin, i32(0))
+  held[margin..margin + powers.size].copy_from(powers)
+
+  // Each pass widens the windows by a block.
+  for _ in 0..margin {
+    held = List.filled_by(held.size - 1, at => min(held[at], held[at + 1]))
+  }
+
+  for _ in 0..margin {
+    held = List.filled_by(held.size - 1, at => max(held[at], held[at + 1]))
+  }
+
+  held
+}
+
+inline fn is_knock(own: Int, held: Int) -> Bool { own > knock_margin * held }
+
+// 1 for each block that stands out from the noise, and 0 for the others. Every test is made for
+// every block, since branches on them would be hard to predict.
+fn find_sounds(measured: [Measurement], powers: [i32], held: [i32]) -> List<Int> {
   claim result.size == measured.size
   claim every at, block in measured { result[at] == 0 or not blocks.is_silent(block) }
 
   floors = noise_floors(powers)
   totals = swing_totals(swings(powers))
-  around = window_sums(powers.map(each => Int(each)), syllable_reach, syllable_reach - 1)
+  without_knocks = List.filled_by(powers.size, at => {
+    Int(if is_knock(powers[at], held[at]) { held[at] } else { powers[at] })
+  })
+
+  around = window_sums(without_knocks, syllable_reach, syllable_reach - 1)
+  with_knocks = powers.map(each => Int(each))
+  before = window_sums(with_knocks, syllable_reach - 1, 0)
+  after = window_sums(with_knocks, 0, syllable_reach - 1)
   List.filled_by(measured.size, at => {
     (own, floor) = (Int(powers[at]), Int(floors[at]))
     neighbors = min(at + syllable_reach, measured.size) - max(at - syllable_reach, 0)
 
-    // A short pause has syllables on both sides too, but it's far quieter than they are.
-    is_among_syllables = (3 * own * neighbors > around[at]) & totals.has_syllables_around(at)
+    // A short pause has syllables on both sides too, but it's far quieter than they are. The same
+    // goes for one between taps, though a knock on just one side says nothing about it.
+    is_among_syllables = (3 * own * neighbors > around[at])
+      & (3 * own * syllable_reach > min(before[at], after[at]))
+      & totals.has_syllables_around(at)
     stands_out = (own >= loud_power)
       | (own > floor_margin * floor)
       | ((own > echo_margin * floor) & is_among_syllables)
@@ -175,23 +212,29 @@ pub fn loudness(measured: [Measurement]) -> List<F64?> {
   claim every at, level in result { level is none or has_sound_near(measured, at) }
 
   powers = measured.map(power)
-  speech_blocks = find_speech(measured, powers)
-  speech_powers = List.filled_by(powers.size, at => speech_blocks[at] * powers[at])
+  held = held_powers(powers)
+  sounds = find_sounds(measured, powers, held)
+  speech_blocks = List.filled_by(powers.size, at => {
+    if is_knock(powers[at], held[at]) { 0 } else { sounds[at] }
+  })
 
-  nearby = nearby_sums(speech_blocks, pause_reach)
+  nearby = nearby_sums(sounds, pause_reach)
   prove every at in 0..measured.size { nearby[at] == 0 or has_sound_near(measured, at) } by {
     if not has_sound_near(measured, at) {
-      sum_bounds(
-        window_of(speech_blocks, at - pause_reach, at + pause_reach + 1),
-        each => each,
-        0,
-        0,
-      )
+      sum_bounds(window_of(sounds, at - pause_reach, at + pause_reach + 1), each => each, 0, 0)
     }
   }
 
-  weights = nearby_sums(nearby_sums(speech_blocks, smoothing_reach), smoothing_reach)
-  totals = nearby_sums(nearby_sums(speech_powers, smoothing_reach), smoothing_reach)
+  // A knock that interrupts talk is no part of its loudness. One in a pause counts, or its faint
+  // echo would be boosted by itself.
+  earlier = window_sums(speech_blocks, talk_reach, 0)
+  counted = List.filled_by(powers.size, at => {
+    if earlier[at] < min_speech_blocks { sounds[at] } else { speech_blocks[at] }
+  })
+
+  counted_powers = List.filled_by(powers.size, at => counted[at] * powers[at])
+  weights = nearby_sums(nearby_sums(counted, smoothing_reach), smoothing_reach)
+  totals = nearby_sums(nearby_sums(counted_powers, smoothing_reach), smoothing_reach)
   List.filled_by(measured.size, at => {
     if nearby[at] < min_speech_blocks { none } else { F64(totals[at]) / F64(weights[at]) }
   })

@@ -41,6 +41,13 @@ test "a click or a murmur below the silence threshold doesn't interrupt a pause"
   expect is_all_pause(words(20, 90, 1))
 }
 
+test "a knock counts toward the loudness of its own echo, and not toward that of talk" {
+  (knock, talk) = (steady(1, 9000), words(10, 300, 20))
+  expect loudness(talk + knock + talk)[100] == 90_000.0
+  echoing = loudness(steady(100, 20) + knock + steady(6, 300) + steady(100, 20))
+  expect echoing[100] is some(power) and power > 9000.0 * 9000.0 / 8.0
+}
+
 test "steady sound is leveled from -20 dBFS up" {
   expect loudness(steady(200, 3277))[100] == 3277.0 * 3277.0
   expect is_all_pause(steady(200, 3276))
