@@ -332,6 +332,31 @@ test "an empty room gets no boost, whatever its noise does" (
   expect range(boosts(sound, second), 0s, 12s).1 <= 0.0
 }
 
+type TapGapMs = Int where 250 <= it <= 1000
+
+// The highest boost for 8 s of noise with taps in it, as of chalk on a board.
+fn boost_of_tapping(
+  seed: u32,
+  noise: Noise,
+  length_ms: KnockMs,
+  gap_ms: TapGapMs,
+  level: Int,
+) -> F64 {
+  var rng = random.new(seed)
+  var sound = noise.sound(edit rng, 8 * second, -56), start = second
+  while start < 7 * second {
+    mix_in(edit sound, start, knock(edit rng, length_ms, level))
+    start += (length_ms + gap_ms) * second / 1000
+  }
+
+  range(boosts(sound, second), 0s, 8s).1
+}
+
+test "a pause for writing on the board gets no boost" {
+  expect boost_of_tapping(1, :hiss, 25, 300, -35) <= 0.0
+  expect boost_of_tapping(0, :hiss, 2, 251, -38) <= 0.0
+}
+
 type ThrobsPerMinute = Int where 30 <= it <= 600
 
 // The highest boost for 26 s of noise that switches between two levels, `depth` dB apart.
