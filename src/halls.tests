@@ -357,6 +357,18 @@ test "a pause for writing on the board gets no boost" {
   expect boost_of_tapping(0, :hiss, 2, 251, -38) <= 0.0
 }
 
+type KnockDbfs = Int where -40 <= it <= 0
+
+test "an empty room gets no boost, whatever taps in it" (
+  seed: u32,
+  noise: Noise,
+  length_ms: KnockMs,
+  gap_ms: TapGapMs,
+  level: KnockDbfs,
+) {
+  expect boost_of_tapping(seed, noise, length_ms, gap_ms, level) <= 0.0
+}
+
 type ThrobsPerMinute = Int where 30 <= it <= 600
 
 // The highest boost for 26 s of noise that switches between two levels, `depth` dB apart.
