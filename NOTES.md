@@ -21,7 +21,7 @@ None.
 - Clipping that comes back within half a second is one passage. Leveling doesn't repair it.
 - The list describes the original. Its times are those of block edges.
 - A pause is wherever less than 0.1 s of speech lies within 0.6 s. A shorter gap between words keeps
-  the speech's gain, so its hiss is boosted with the speech.
+  the speech's gain, so its hiss is boosted with the speech. Knocks and taps aren't speech.
 - A pause is turned down as far as the louder speech on either side of it.
 - Steady sound below -20 dBFS, such as hum or a quiet test tone, counts as a pause. Louder steady
   sound is leveled like speech, so it's boosted only if the target is raised.

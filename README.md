@@ -115,8 +115,8 @@ cover a run whose output is /dev/null.
 
 - Telling speech from noise, and how loud the speech is found to be. So it's only tested that speech
   ends up near the target. In the demo, a range of over 30 dB shrinks to under 5 dB.
-- Steady talk keeps its boost in drawn halls and noises. Hiss, hum, rumble, a click, a fan that comes
-  on, noise beside a muted stretch and noise that throbs by 0.5 dB get none.
+- Steady talk keeps its boost in drawn halls and noises. Hiss, hum, rumble, a click, tapping, a fan
+  that comes on, noise beside a muted stretch and noise that throbs by 0.5 dB get none.
 - A knock of up to 60 ms costs the talk under 5 dB of its boost, from half a second away.
 - The gain moves evenly across a block.
 - The silences and clipped passages are listed at the right times.

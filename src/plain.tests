@@ -37,13 +37,18 @@ fn total_swing(swing: [F64], at: Size, reach: Size) -> F64 {
   min(swing[..at].last_items(reach).sum(), swing[at..].first_items(reach).sum())
 }
 
-// A block's power, or for a knock, the most that five blocks in a row around it all have.
-fn without_knock(powers: [Int], at: Size) -> Int {
+// The most power that five blocks in a row all have, with this one among them.
+fn held_power(powers: [Int], at: Size) -> Int {
   var held = 0
   for first in max(at - 4, 0)..=at {
     if first + 5 <= powers.size { held = max(held, least(powers[first..first + 5])) }
   }
 
+  held
+}
+
+fn without_knock(powers: [Int], at: Size) -> Int {
+  held = held_power(powers, at)
   if powers[at] > 8 * held { held } else { powers[at] }
 }
 
@@ -59,7 +64,7 @@ fn is_among_syllables(powers: [Int], flattened: [Int], swing: [F64], at: Size) -
 fn stands_out(powers: [Int], flattened: [Int], swing: [F64], at: Size) -> Bool {
   if powers[at] >= 32_768 * 32_768 / 100 { return true }
   floor = max(least(powers[..at + 1].last_items(50)), least(powers[at..].first_items(50)))
-  powers[at] > 8 * floor
+  (powers[at] > 8 * floor and held_power(powers, at) > 4 * floor)
     or (powers[at] > 2 * floor and is_among_syllables(powers, flattened, swing, at))
 }
 
@@ -68,19 +73,17 @@ pub fn loudness(measured: [Measurement]) -> List<F64?> {
   powers = measured.map(block => block.energy / block.samples)
   swing = List.filled_by(powers.size, at => change(powers, at, 5) - 1.25 * change(powers, at, 1))
   flattened = List.filled_by(powers.size, at => without_knock(powers, at))
-  var sounds = List<Int>()
   var speech_blocks = List<Int>(), counted = List<Int>(), counted_powers = List<Int>()
   for at, block in measured {
     is_sound = not is_silent(block) and stands_out(powers, flattened, swing, at)
     is_speech = is_sound and flattened[at] == powers[at]
-    sounds.push(Int(is_sound))
     speech_blocks.push(Int(is_speech))
     counts = is_speech or (is_sound and speech_blocks.last_items(51).sum() < 5)
     counted.push(Int(counts))
     counted_powers.push(if counts { powers[at] } else { 0 })
   }
 
-  nearby = nearby_sums(sounds, 30)
+  nearby = nearby_sums(speech_blocks, 30)
   weights = nearby_sums(nearby_sums(counted, 40), 40)
   totals = nearby_sums(nearby_sums(counted_powers, 40), 40)
   List.filled_by(measured.size, at => {

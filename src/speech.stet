@@ -8,8 +8,10 @@ import ./pcm
 // The noise floor is the quietest block within this reach, since speech dips between its words.
 const floor_reach = blocks.per_second
 
-// Speech has at least this many times the power of the noise floor, which is 9 dB.
+// Speech has at least this many times the power of the noise floor, which is 9 dB. Unlike a tap,
+// it also holds a level that's 6 dB above the floor.
 const floor_margin = 8
+const held_margin = 4
 
 // An echo fills in those dips. So 3 dB is enough where the sound moves in syllables, which take
 // about a tenth of a second to rise or fall.
@@ -195,7 +197,7 @@ fn find_sounds(measured: [Measurement], powers: [i32], held: [i32]) -> List<Int>
       & (3 * own * syllable_reach > min(before[at], after[at]))
       & totals.has_syllables_around(at)
     stands_out = (own >= loud_power)
-      | (own > floor_margin * floor)
+      | ((own > floor_margin * floor) & (held[at] > held_margin * floor))
       | ((own > echo_margin * floor) & is_among_syllables)
     Int(stands_out & (not blocks.is_silent(measured[at])))
   })
@@ -218,10 +220,15 @@ pub fn loudness(measured: [Measurement]) -> List<F64?> {
     if is_knock(powers[at], held[at]) { 0 } else { sounds[at] }
   })
 
-  nearby = nearby_sums(sounds, pause_reach)
+  nearby = nearby_sums(speech_blocks, pause_reach)
   prove every at in 0..measured.size { nearby[at] == 0 or has_sound_near(measured, at) } by {
     if not has_sound_near(measured, at) {
-      sum_bounds(window_of(sounds, at - pause_reach, at + pause_reach + 1), each => each, 0, 0)
+      sum_bounds(
+        window_of(speech_blocks, at - pause_reach, at + pause_reach + 1),
+        each => each,
+        0,
+        0,
+      )
     }
   }
 
