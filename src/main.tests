@@ -1,8 +1,10 @@
 // These tests run the real main on a simulated machine.
 import server/scenarios {
-  CommandResult, check_all_or_nothing, check_concurrent, read_file_bytes, run_command, write_file,
+  CommandResult, check_all_or_nothing, check_concurrent, read_file_bytes, run_command,
+  start_command, write_file,
 }
 import sim
+import unix
 import ./drawn
 import ./passages
 import ./plain { Sound }
@@ -280,6 +282,40 @@ test "that's so too when several cores are leveling pieces" with scenarios {
     write_file("in.wav", wav_file(8000, 255, square_wave(3 * 160 * 255, 4000)))
     write_file("out.wav", "an earlier copy")
     check_all_or_nothing("level in.wav out.wav")
+  })
+}
+
+test "whenever a run is interrupted, it leaves the whole output or nothing" with scenarios {
+  command = each("level in.wav saved/out.wav", "demo saved/out.wav --length 1s")
+  signal = each(unix.SignalKind.int, :term, :hup)
+  with_tool(() => {
+    write_file("in.wav", long_file(4000))
+    io.make_folders("saved")
+    finished = run_command(command)
+    whole = saved("saved/out.wav")
+
+    var operation = 1
+    loop {
+      io.remove("saved/out.wav")
+      process = start_command(command)
+      (exit_code, signaled) = sim.pause_at_file_operation(
+        operation,
+        1m,
+        () => process.wait_for_exit(1m),
+        _ => process.signal(signal),
+      )
+
+      expect process.stdout().is_empty() or process.stdout() == finished.stdout
+      left = io.list_names("saved")
+      if exit_code == 0 or not left.is_empty() {
+        expect left == ["out.wav"] and saved("saved/out.wav") == whole
+      }
+
+      if signaled is none { break }
+      operation += 1
+    }
+
+    expect operation > 1
   })
 }
 
