@@ -33,6 +33,8 @@ None.
   says that the size is unknown, its samples run to the end of the file.
 - The recording and the copy have to be ordinary files, and not pipes. An existing output is
   replaced, unless it's the recording.
+- Ctrl-C, SIGTERM and SIGHUP stop a run, and remove its unfinished file. After SIGKILL or a power
+  cut, that file stays beside the output under a hidden name, until the output is next saved.
 - If the recording changes during a run, nothing is saved or listed. A change is seen by the file's
   size and its time of modification, so one that keeps both is missed, unless it makes a block louder
   between its measuring and its leveling. If another file is renamed over the recording, the run

@@ -125,6 +125,7 @@ cover a run whose output is /dev/null.
   one sample at a time (src/plain.tests).
 - A recording that's changed, shortened or lengthened during `level` or `check` is refused, at
   whichever file operation that happens, and nothing is saved.
-- A kill, a power cut or a failing disk never leaves half a copy.
+- A kill, a power cut or a failing disk never leaves half a copy under the output's name. Ctrl-C
+  leaves none under any name.
 
 The tests use made-up sound, and no recording of a real voice.

@@ -1,5 +1,7 @@
 import cli
 import io
+import sockets
+import tasks
 import ./checking
 import ./dbfs
 import ./demo
@@ -88,7 +90,13 @@ fn level(input: Path, output: Path, options: Leveling) {
 
 fn write_demo(path: Path, options: Demo) {
   frames = options.length.ms() * demo_rate / 1000
-  io.save_with(path, add => demo.generate(demo_rate, frames, options.seed, add))
+  io.save_with(path, add => {
+    demo.generate(demo_rate, frames, options.seed, bytes => {
+      // Nothing else here would notice Ctrl-C.
+      if not tasks.yield_now() { fail io.error(path, :canceled) }
+      add(bytes)
+    })
+  })
 }
 
 fn run(command: Command) {
@@ -99,15 +107,26 @@ fn run(command: Command) {
   }
 }
 
-fn main() -> u8 {
-  leveler = cli.read<Leveler>("leveler") catch e { return cli.report(e) }
-  run(leveler.command) catch e {
+fn run_and_report(command: Command) -> u8 {
+  run(command) catch e {
     return match e {
       wav.Problem(problem) => io.report(1, "leveler: can't use the recording: {problem.message}")
       SameFile(_) => io.report(2, "leveler: the output is the recording itself")
+      io.Error(error) if error.reason is :canceled => 1
       io.Error(error) => io.report(1, "leveler: {error}")
     }
   }
 
   0
+}
+
+fn main() -> u8 {
+  leveler = cli.read<Leveler>("leveler") catch e { return cli.report(e) }
+
+  // A save that's canceled removes its unfinished file, which one that's killed can't.
+  (exit_code, received) =
+    sockets.until_signal([:int, :term, :hup], 5s, () => run_and_report(leveler.command))
+
+  if received is some(signal) { Signals.exit_with_signal(signal) }
+  exit_code
 }
