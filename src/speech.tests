@@ -48,6 +48,13 @@ test "a knock counts toward the loudness of its own echo, and not toward that of
   expect echoing[100] is some(power) and power > 9000.0 * 9000.0 / 8.0
 }
 
+test "footsteps aren't knocks in the talk that their own echoes make" {
+  step = steady(1, 9000) + steady(6, 300) + steady(each(5..120), 20)
+  for level in loudness(steady(100, 20) + List.filled(6, step).flatten()) {
+    if level is some(power) { expect power > 9000.0 * 9000.0 / 8.0 }
+  }
+}
+
 test "steady sound is leveled from -20 dBFS up" {
   expect loudness(steady(200, 3277))[100] == 3277.0 * 3277.0
   expect is_all_pause(steady(200, 3276))
@@ -118,7 +125,7 @@ test "a block's loudness is the same at either edge of a batch" {
 
 // Block 164 has just enough swing before it to be speech, thanks to the step down after block 59.
 // It's the furthest speech that counts toward block 244's loudness.
-test "a batch keeps the furthest block that can change a loudness" {
+test "a batch keeps the furthest block that can decide what's speech" {
   rest = steady(94, 200) + steady(16, 400) + steady(5, 200) + throbbing(40, 450, 200)
   measured = steady(60, 400) + rest
   expect plain.loudness(measured)[244] != plain.loudness(rest)[244 - 60]
