@@ -26,7 +26,8 @@ None.
 - Steady sound below -20 dBFS, such as hum or a quiet test tone, counts as a pause. Louder steady
   sound is leveled like speech, so it's boosted only if the target is raised.
 - A knock is a sound of up to 60 ms that's 9 dB above what's around it. One that interrupts talk
-  doesn't count toward its loudness, so the gain dips only as far as the knock's peak needs.
+  doesn't count toward its loudness, so the gain dips only as far as the knock's peak needs. It does
+  count if there was more knocking than speech, by power, in the two seconds before it.
 - Loudness is plain RMS about zero, with no frequency weighting, so a DC offset counts as sound.
 - All channels are measured together, and follow one gain curve.
 - A file is refused if it's cut short, has no samples, or has a rate under 1,000 Hz. If its header

@@ -74,11 +74,15 @@ pub fn loudness(measured: [Measurement]) -> List<F64?> {
   swing = List.filled_by(powers.size, at => change(powers, at, 5) - 1.25 * change(powers, at, 1))
   flattened = List.filled_by(powers.size, at => without_knock(powers, at))
   var speech_blocks = List<Int>(), counted = List<Int>(), counted_powers = List<Int>()
+  var balance = List<Int>()
   for at, block in measured {
     is_sound = not is_silent(block) and stands_out(powers, flattened, swing, at)
     is_speech = is_sound and flattened[at] == powers[at]
     speech_blocks.push(Int(is_speech))
-    counts = is_speech or (is_sound and speech_blocks.last_items(51).sum() < 5)
+    balance.push(if flattened[at] < powers[at] { -powers[at] } else { Int(is_speech) * powers[at] })
+    follows_talk = speech_blocks.last_items(51).sum() >= 5
+      and balance[max(at - 100, 0)..max(at - 4, 0)].sum() > 0
+    counts = is_speech or (is_sound and not follows_talk)
     counted.push(Int(counts))
     counted_powers.push(if counts { powers[at] } else { 0 })
   }

@@ -37,8 +37,10 @@ const min_speech_blocks = 5
 const knock_margin = 8
 const hold_blocks = blocks.per_second / 10
 
-// A knock interrupts talk if there's speech within this reach before it.
+// A knock interrupts talk if there's speech in the second before it, and more speech than knocking
+// in the two seconds before it.
 const talk_reach = blocks.per_second
+const knocking_reach = 2 * blocks.per_second
 
 // Loudness is averaged twice over this reach. That weighs the nearest speech most, and gives no
 // weight to what's more than 1.6 s away.
@@ -203,6 +205,24 @@ fn find_sounds(measured: [Measurement], powers: [i32], held: [i32]) -> List<Int>
   })
 }
 
+// 1 for each sound that counts toward loudness. A knock that interrupts talk doesn't. Any other
+// does, or its faint echo would be boosted by itself.
+fn counted_blocks(sounds: [Int], speech_blocks: [Int], powers: [i32], held: [i32]) -> List<Int> {
+  talk = window_sums(speech_blocks, talk_reach, 0)
+
+  // The power of speech, less that of knocks. The nearest blocks may be part of the same knock.
+  balance = List.filled_by(powers.size, at => {
+    (if is_knock(powers[at], held[at]) { -1 } else { speech_blocks[at] }) * powers[at]
+  })
+
+  recent = window_sums(balance, knocking_reach, 0)
+  nearest = window_sums(balance, hold_blocks - 1, 0)
+  List.filled_by(powers.size, at => {
+    follows_talk = talk[at] >= min_speech_blocks and recent[at] > nearest[at]
+    if follows_talk { speech_blocks[at] } else { sounds[at] }
+  })
+}
+
 // Whether some block within 0.6 s of this one isn't silent.
 pub spec fn has_sound_near(measured: [Measurement], at: Int) -> Bool {
   any other, block in measured { (other - at).abs() <= 30 and not blocks.is_silent(block) }
@@ -232,13 +252,7 @@ pub fn loudness(measured: [Measurement]) -> List<F64?> {
     }
   }
 
-  // A knock that interrupts talk is no part of its loudness. One in a pause counts, or its faint
-  // echo would be boosted by itself.
-  earlier = window_sums(speech_blocks, talk_reach, 0)
-  counted = List.filled_by(powers.size, at => {
-    if earlier[at] < min_speech_blocks { sounds[at] } else { speech_blocks[at] }
-  })
-
+  counted = counted_blocks(sounds, speech_blocks, powers, held)
   counted_powers = List.filled_by(powers.size, at => counted[at] * powers[at])
   weights = nearby_sums(nearby_sums(counted, smoothing_reach), smoothing_reach)
   totals = nearby_sums(nearby_sums(counted_powers, smoothing_reach), smoothing_reach)
@@ -248,7 +262,7 @@ pub fn loudness(measured: [Measurement]) -> List<F64?> {
 }
 
 // A block's loudness depends only on the blocks within this reach of it.
-const loudness_reach = 2 * smoothing_reach + syllable_reach + syllable_slope
+const loudness_reach = 2 * smoothing_reach + knocking_reach + syllable_reach + syllable_slope
 
 // A block's peak, and the power of the speech around it, or none if it's in a pause.
 pub data Judged { peak: pcm.Magnitude, loudness: F64? }

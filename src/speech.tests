@@ -131,3 +131,18 @@ test "a batch keeps the furthest block that can decide what's speech" {
   expect plain.loudness(measured)[244] != plain.loudness(rest)[244 - 60]
   expect followed(measured, 1) == plain.loudness(measured)
 }
+
+// The speech needs block 164 to outweigh the knock at 200, and so to leave out the one at 264.
+test "a batch keeps the furthest block that can decide whether a knock interrupts talk" {
+  var measured = steady(60, 400) + steady(94, 200) + steady(16, 400) + steady(5, 200)
+  measured.append(throbbing(60, 450, 200))
+  for at in 0..330 {
+    if at is not 164 | 200 | 255..=259 | 264 { measured[at].audible = 0 }
+  }
+
+  measured[200].energy = 20 * (5 * 450 * 450 + 1)
+  measured[199].energy = 20 * 200 * 200
+  measured[264].energy = 20 * 9000 * 9000
+  expect plain.loudness(measured)[344] != plain.loudness(measured[60..])[344 - 60]
+  expect followed(measured, 1) == plain.loudness(measured)
+}
