@@ -13,8 +13,8 @@ import ./report
 import ./survey
 import ./wav
 
-// Nothing is written but the leveled copy and the demo.
-claim never uses files except [files.read, level, write_demo]
+// Nothing is written but what the claims of `run` allow.
+claim never uses files except [files.read, run]
 
 // Evens out the volume of a recorded lecture, and lists where it goes silent or clips.
 data Leveler { command: Command }
@@ -75,7 +75,11 @@ fn check(path: Path, listing: Listing) {
 fn level(input: Path, output: Path, options: Leveling) {
   // The copy is never saved over the recording.
   claim never uses files except [files.read, leveling.save_copy]
-  claim before leveling.save_copy(_, path, _) { io.is_same_file(input, path) returned false }
+  claim before leveling.save_copy(_, path, _) {
+    path == output and io.is_same_file(input, path) returned false
+  }
+
+  claim before io.open(path) { path == input }
 
   if io.is_same_file(input, output) { fail SameFile {} }
   file = io.open(input)
@@ -89,6 +93,9 @@ fn level(input: Path, output: Path, options: Leveling) {
 }
 
 fn write_demo(path: Path, options: Demo) {
+  claim never uses files except [io.save_with]
+  claim before io.save_with(saved, _, _) { saved == path }
+
   frames = options.length.ms() * demo_rate / 1000
   io.save_with(path, add => {
     demo.generate(demo_rate, frames, options.seed, bytes => {
@@ -100,6 +107,14 @@ fn write_demo(path: Path, options: Demo) {
 }
 
 fn run(command: Command) {
+  // Each command writes only the output that it was given, so `check` writes nothing.
+  claim never uses files except [files.read, level, write_demo]
+  claim before level(from, to, _) {
+    command is :level(input, output, _) and from == input.path() and to == output.path()
+  }
+
+  claim before write_demo(path, _) { command is :demo(output, _) and path == output.path() }
+
   match command {
     :level(input, output, options) => level(input.path(), output.path(), options)
     :check(input, listing) => check(input.path(), listing)
