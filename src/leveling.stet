@@ -65,6 +65,7 @@ fn Draft.add(edit self, bytes: [u8]) {
 
   // The writer gets just those bytes, in order.
   claim if succeeds { @writer.position() == start + bytes.size }
+  claim never uses Writer.add except [writing.append]
   claim before writing.append(writer, part) { appears_at(bytes, part, writer.position() - start) }
 
   writing.write(edit @writer, bytes)
@@ -196,6 +197,10 @@ data Copied { timeline: Timeline, account: ProofOnly<Account> }
 fn copy_on_several_cores(source: Recording, settings: Settings, edit writer: Writer) -> Copied {
   require writer.position() == 0
 
+  // Every byte goes through the draft, and none is written twice.
+  claim never uses files except [files.read, Writer.add, Writer.flush, Writer.sync]
+  claim never uses Writer.add except [Draft.add]
+
   // The copy is exactly as long as the recording.
   claim if succeeds { writer.position() == source.size }
   claim every file: List<u8> {
@@ -226,17 +231,18 @@ fn copy_on_several_cores(source: Recording, settings: Settings, edit writer: Wri
 }
 
 pub fn save_copy(file: io.File, output: Path, settings: Settings) -> Timeline {
-  // Only the output is written, by one save that's all or nothing, and no byte of it twice.
+  // Only the output is written, by one save that's all or nothing, and it holds only the copy.
   claim never uses files except [
     files.read,
     io.save_with,
     file_changes.save_by_writer,
-    Writer.add,
-    Writer.flush,
-    Writer.sync,
+    copy_on_several_cores,
   ]
   claim before io.save_with(path, _, _) { path == output }
   claim before file_changes.save_by_writer(path, durable, _) { path == output and durable }
+
+  // The copy is made with the settings that were asked for.
+  claim before copy_on_several_cores(_, used, _) { used == settings }
 
   // It succeeds only if a whole copy was made, and the recording wasn't seen to change.
   claim if succeeds {

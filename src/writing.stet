@@ -32,6 +32,7 @@ const sync_interval = 16 * write_bytes
 // A claim about the calls of `Writer.add` would hide what they do to its position.
 fn append(edit writer: Writer, bytes: [u8]) {
   claim if succeeds { writer.position() == (old writer).position() + bytes.size }
+  claim before Writer.add(_, added) { added == bytes }
 
   writer.add(bytes)
 }
