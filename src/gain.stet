@@ -13,7 +13,7 @@ pub type Gain = Int where 1 <= it <= max_gain
 // the overshoot that encoding to MP3 or AAC adds.
 pub const ceiling = 29_204
 
-pub spec fn is_safe(peak: Int, gain: Int) -> Bool { peak * gain <= ceiling * unity }
+pub spec fn is_safe(peak: Int, gain: Int) -> Bool { peak * gain <= 29_204 * unity }
 
 // Whether `after` is `before` times some gain from `a` to `b`, rounded to the nearest integer.
 pub spec fn is_scaled(before: Int, after: Int, a: Int, b: Int) -> Bool {
