@@ -1,7 +1,19 @@
 # Notes
 
 ## Open questions about the spec
-None.
+1. Is it enough to tell talk from noise by volume alone? Throbbing noise, a rustle and hiss between
+   dropouts are boosted, a long bang takes the boost from the talk around it, and talk that's barely
+   above the noise now and then loses it. README.md has the figures. Looking at pitch or spectrum
+   could do better, and would be slower.
+2. Should a DC offset be taken out before measuring? Today it counts as sound, and can hide every
+   silence. Taking it out would change the list, and what a silence threshold means.
+3. Should the boost end sooner after speech? It lasts 0.6 s into each end of a pause, so half of a
+   two-second silence has boosted hiss. With less, the hiss would come and go between phrases.
+4. Should unused channels be left out? They now dilute the others. One live channel of two comes out
+   3 dB above the target, and one of 50 or more is listed as silence and not leveled.
+5. Should a header that a recorder never finished be repaired? Today its size is believed. So a size
+   of 0, or one that's too large, is refused. With one that's too small, the rest of the sound is
+   copied unleveled and unlisted, with no warning.
 
 ## Rules that must always hold
 1. Leveling never makes my recording clip: no sample is pushed past full scale.

@@ -72,7 +72,15 @@ goes only by how the volume moves, so it has limits:
 - A rumble that's all below about 300 Hz can be boosted too, or one that's as loud as the talk in a
   short pause.
 - Talk that echoes may take a second to get its boost. With more echo or more noise it may lose it.
-  Right at both limits, about one made-up passage in 1,000, each of 14 s, still loses it briefly.
+- At just 12 dB above the noise, up to 3 made-up passages in 1,000, each of 14 s, lose their boost
+  briefly, with or without an echo.
+- Hiss above the silence threshold is boosted, by up to 24 dB, between two dropouts that are less
+  than about a second apart.
+- A sound of a tenth of a second or more, counting its echo, passes for speech. So a rustle in a pause
+  can boost a second of hiss by 20 dB, and a long bang can take as much from three seconds of faint
+  talk. So can a second knock soon after the first. Faint taps over a rumble are now and then boosted.
+- A DC offset counts as noise. One of 0.6% of full scale hides every silence at the default threshold,
+  and one of 4% leaves talk at -40 dBFS with no boost.
 
 ## What's proved
 
@@ -96,8 +104,8 @@ About the rest:
 
 - The vector code's sum of squares, peak and counts are exactly those of the block's samples, taken
   one at a time. They're all integers.
-- `check` writes no file. `level` writes only its output, and only once it has found that this isn't
-  the recording.
+- `check` writes no file. `level` and `demo` write only their output, and `level` only once it has
+  found that this isn't the recording.
 - No header can crash the WAV parser, and the samples that it finds are inside the file.
 
 The proofs are about runs that succeed. Apart from the parser's, they don't rule out a panic or a
@@ -117,7 +125,7 @@ cover a run whose output is /dev/null.
   ends up near the target. In the demo, a range of over 30 dB shrinks to under 5 dB.
 - Steady talk keeps its boost in drawn halls and noises. Hiss, hum, rumble, a click, tapping, a fan
   that comes on, noise beside a muted stretch and noise that throbs by 0.5 dB get none.
-- A knock of up to 60 ms costs the talk under 5 dB of its boost, from half a second away.
+- A single knock of up to 60 ms costs the talk under 5 dB of its boost, from half a second away.
 - The gain moves evenly across a block.
 - The silences and clipped passages are listed at the right times.
 - The header and the options are read rightly, and a good recording isn't refused.

@@ -208,6 +208,15 @@ test "a run of weak syllables among strong ones keeps its boost" {
   expect_boost(8, 6, -32, :hiss, 12)
 }
 
+// This isn't wanted. It keeps the limits in README.md true.
+test "talk that's just 12 dB above the noise now and then loses its boost" {
+  (seed, echo_ms, noise) = each((177, 5, Noise.hiss), (60, 1500, Noise.rumble(300)))
+  var rng = random.new(seed)
+  var sound = noise.sound(edit rng, 20 * second, -46)
+  mix_in(edit sound, 3 * second, hall_talk(edit rng, 14 * second, echo_ms, -34))
+  expect range(boosts(sound, second), 4s, 16s).0 < 6.0
+}
+
 type KnockMs = Int where 1 <= it <= 60
 
 fn knock(edit rng: Rng, length_ms: KnockMs, level: Int) -> List<F64> {
