@@ -178,6 +178,46 @@ test "so do they where what surrounds them is longer than a piece" with scenario
   })
 }
 
+// A file at 1,050 Hz, where a second is 2,100 bytes. Its header counts `declared` bytes of sound.
+fn file_declaring(declared: u32, seconds: Size) -> List<u8> {
+  wav.header(1050, 1, declared) + pcm.encode(square_wave(1050 * seconds, 4000))
+}
+
+test "a recording whose header is unfinished gets no list and no copy" with scenarios {
+  refused =
+    failure("can't use the recording: it's unfinished, and holds more sound than its header counts")
+
+  with_tool(() => {
+    io.make_folders("saved")
+    write_file("saved/old.wav", "an earlier copy")
+    for file in [file_declaring(2100, 6), file_declaring(0, 1)] {
+      write_file("in.wav", file)
+      expect run_command("check in.wav") == refused
+      for output in ["saved/new.wav", "saved/old.wav", "/dev/null"] {
+        expect run_command("level in.wav {output}") == refused
+      }
+
+      expect io.list_names("saved") == ["old.wav"]
+      expect saved("saved/old.wav") == "an earlier copy".bytes and saved("in.wav") == file
+    }
+  })
+}
+
+test "a long chunk, an ID3 tag or under a second of anything is copied as it is" with scenarios {
+  trailer = each(
+    concat(["iXML", u32(2305).le_bytes(), " ".repeat(2305), [0], List.filled(2099, u8(0))]),
+    concat(["ID3", [3, 0, 0, 0, 0, 17, 0], List.filled(2176, u8(0))]),
+  )
+
+  listed = CommandResult { stdout: "0 silences and 0 clipped passages in 0:00:01.00\n" }
+  with_tool(() => {
+    write_file("in.wav", file_declaring(2100, 1) + trailer)
+    expect run_command("check in.wav") == listed
+    expect run_command("level in.wav out.wav") == listed
+    expect saved("out.wav")[44 + 2100..] == trailer
+  })
+}
+
 fn Sound.file(self, samples: [i16]) -> List<u8> {
   wav_file(u16(@format.rate), u8(@format.channels), samples)
 }
