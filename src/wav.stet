@@ -28,6 +28,7 @@ pub table Problem | message: LogLine {
   rate_too_low    | "it has fewer than 1,000 samples a second"
   damaged         | "its header is damaged"
   cut_short       | "it's cut short"
+  unfinished      | "it's unfinished, and holds more sound than its header counts"
   no_samples      | "it has no samples"
 }
 

@@ -1,4 +1,5 @@
 import codec
+import ./drawn
 
 fn layout_of(file: [u8]) -> Layout {
   find_samples(file.size, (at, size) => file.slice(at, at + size).map(part => copy part))
@@ -59,4 +60,99 @@ test "each problem is named" {
   expect layout_of(patched(36, [0; 4])) fails Problem.damaged
   expect layout_of(patched(40, [0])) fails Problem.no_samples
   expect layout_of(small_file()[..each(12..52)]) fails Problem.cut_short
+}
+
+fn chunk(name: [u8], size: Size) -> List<u8> {
+  concat([name, u32(size).le_bytes(), List.filled(size, u8(0))])
+}
+
+type DrawnRate = Int where 1000 <= it <= 1200
+type DrawnChannels = Int where 1 <= it <= 3
+type DrawnBytes = Int where 0 <= it <= 10_000
+type Printable = u8 where 32 <= it <= 126
+
+// A finished file, with the name and size of each chunk that follows its samples.
+data Finished {
+  rate: DrawnRate,
+  channels: DrawnChannels,
+  declared: DrawnBytes,
+  chunks: List<([Printable; 4], DrawnBytes)>,
+}
+
+fn Finished.format(self) -> Format { Format { rate: @rate, channels: @channels } }
+
+// `pad` follows anything of an odd size. Some writers leave it out.
+fn Finished.bytes(self, pad: u8?) -> List<u8> {
+  samples = header(u16(@rate), u8(@channels), u32(@declared)) + List.filled(@declared, u8(7))
+  var parts: List<List<u8>> = [samples]
+  for (name, size) in @chunks { parts.push(chunk(name, size)) }
+  for edit each in parts {
+    if each.size % 2 == 1 and pad is some(byte) { each.push(byte) }
+  }
+
+  parts.flatten()
+}
+
+fn Finished.expect_read_with(self, pad: u8?, rest: [u8]) {
+  file = concat([@bytes(pad), rest])
+  frames = @declared / (2 * @channels)
+  if frames == 0 {
+    expect layout_of(file) fails Problem.no_samples
+  } else {
+    expect layout_of(file) == Layout { format: @format(), start: 44, frames }
+  }
+}
+
+test "a second of uncounted sound is noticed after any samples and chunks, and less isn't" (
+  file: Finished,
+  pad: u8,
+  seed: u32,
+  more: DrawnBytes,
+) {
+  second = 2 * file.channels * file.rate
+  sound = pcm.encode(drawn.lecture(seed, file.format(), 310).samples)
+  for size in [second, second + more] {
+    expect layout_of(concat([file.bytes(pad), sound[..size]])) fails Problem.unfinished
+  }
+
+  for size in [0, more % second, second - 1] { file.expect_read_with(pad, sound[..size]) }
+}
+
+test "no finished file is refused for its chunks or its ID3 tag" (
+  file: Finished,
+  pad: u8?,
+  size: DrawnBytes,
+) {
+  file.expect_read_with(pad, [])
+  file.expect_read_with(pad, concat(["ID3", [3], List.filled(size, u8(0))]))
+}
+
+// The bytes in a second of `small_file`.
+const one_second = 32_000
+
+test "a chunk needs four printable characters and a size that fits" {
+  for name in [" ~ ~", "ID3 ", "data"] {
+    expect layout_of(small_file() + chunk(name, one_second + 1)).frames == 2
+  }
+
+  for name in [[31, 65, 65, 65], [65, 65, 65, u8(127)]] {
+    expect layout_of(small_file() + chunk(name, one_second)) fails Problem.unfinished
+  }
+
+  cut = chunk("LIST", one_second - 7)[..one_second]
+  expect layout_of(concat([small_file(), cut])) fails Problem.unfinished
+}
+
+test "a whole chunk that's named ID3 doesn't hide the sound after it" {
+  file = concat([small_file(), chunk("ID3 ", 10), List.filled(one_second, u8(0))])
+  expect layout_of(file) fails Problem.unfinished
+}
+
+test "a pad byte may have any value, or be missing" {
+  for pad in [copy "\0".bytes, copy " ".bytes, []] {
+    for last in [chunk("JUNK", 9 * one_second), concat(["ID3", List.filled(one_second, u8(3))])] {
+      file = concat([small_file(), chunk("iXML", 3), pad, chunk("LIST", 66), last])
+      expect layout_of(file).frames == 2
+    }
+  }
 }
