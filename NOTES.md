@@ -11,9 +11,6 @@
    two-second silence has boosted hiss. With less, the hiss would come and go between phrases.
 4. Should unused channels be left out? They now dilute the others. One live channel of two comes out
    3 dB above the target, and one of 50 or more is listed as silence and not leveled.
-5. Should a header that a recorder never finished be repaired? Today its size is believed. So a size
-   of 0, or one that's too large, is refused. With one that's too small, the rest of the sound is
-   copied unleveled and unlisted, with no warning.
 
 ## Rules that must always hold
 1. Leveling never makes my recording clip: no sample is pushed past full scale.
@@ -24,6 +21,8 @@
 5. Pauses don't swell into hiss.
 6. Every long silence and every clipped passage is listed, at the right time.
 7. My original is never changed, and I never get half a copy.
+8. I never get a list or a copy of a recording whose header is unfinished, and a finished one isn't
+   refused for its chunks or its ID3 tag.
 
 ## Other rules that a user would notice
 - A block is silent if at most 1 in 50 of its samples is above the silence threshold. One block that
@@ -44,6 +43,11 @@
 - All channels are measured together, and follow one gain curve.
 - A file is refused if it's cut short, has no samples, or has a rate under 1,000 Hz. If its header
   says that the size is unknown, its samples run to the end of the file.
+- A header is never repaired. One that declares too much is refused as cut short. One that declares
+  no samples is refused as unfinished if a second of sound follows, and else as having no samples.
+- The byte after samples or a chunk of an odd size is padding, whatever its value. A file whose writer
+  left out those bytes after its samples is finished too, if its chunks then lead exactly to its end
+  or to an ID3 tag.
 - The recording and the copy have to be ordinary files, and not pipes. An existing output is
   replaced, unless it's the recording.
 - Ctrl-C, SIGTERM and SIGHUP stop a run, and remove its unfinished file. After SIGKILL or a power

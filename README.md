@@ -26,6 +26,11 @@ clips. It reads 16-bit PCM WAV files, with any number of channels.
 
 The exit code is 1 if a file can't be used, and 2 for a wrong command line.
 
+A recorder that loses power can leave a header that counts only part of the sound. `level` and `check`
+refuse such a file as unfinished, and list and save nothing. They do that if the samples, and any whole
+chunks after them, are followed by at least a second's worth of bytes that don't begin with `ID3`, as a
+tag does. So less than a second of uncounted sound goes unnoticed, and is copied unleveled.
+
 ## How it works
 
 1. **Measure** (src/meter.stet). Vector code takes 32 samples at a time, and finds each 20 ms
@@ -129,6 +134,7 @@ cover a run whose output is /dev/null.
 - The gain moves evenly across a block.
 - The silences and clipped passages are listed at the right times.
 - The header and the options are read rightly, and a good recording isn't refused.
+- An unfinished header is refused, and a finished one isn't refused for its chunks or its ID3 tag.
 - The list and the copy are exactly those of a plain leveler, which holds a whole recording and takes
   one sample at a time (src/plain.tests).
 - A recording that's changed, shortened or lengthened during `level` or `check` is refused, at

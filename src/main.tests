@@ -152,9 +152,12 @@ test "talk that echoes is boosted, and a fan that's as loud isn't" with scenario
 test "only the samples differ, whatever surrounds them" (
   samples: List<i16>,
   is_stereo: Bool,
-  trailer: List<u8>,
+  extra: List<u8>,
 ) with scenarios {
   channels: u8 = if is_stereo { 2 } else { 1 }
+
+  // A second's worth has to be in a tag, or the header is unfinished.
+  trailer = if extra.size < 2000 * Int(channels) { copy extra } else { concat(["ID3", [3], extra]) }
   file = wav_file(1000, channels, samples + [1, 1])
   head = concat([file[..36], "LIST", u32(2).le_bytes(), "hi", file[36..44]])
   original = concat([head, file[44..], trailer])

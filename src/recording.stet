@@ -22,7 +22,12 @@ pub fn Recording.new(file: io.File) -> Recording {
   }
 
   size = file.size()
-  layout = wav.find_samples(size, (at, count) => file.read_exact(at, count))
+  layout = wav.find_samples(size, (at, count) => {
+    bytes = file.read_exact(at, count)
+    if bytes is none and at + count <= size { fail file.error(:changed) }
+    bytes
+  })
+
   Recording { file, size, layout }
 }
 

@@ -34,6 +34,8 @@ pub table Problem | message: LogLine {
 
 pub fn Format.frame_bytes(self) -> Size { 2 * @channels }
 
+fn Format.second_bytes(self) -> Size { @rate * @frame_bytes() }
+
 fn parse_format(chunk: [u8]) -> Format {
   if chunk.size < 16 { fail Problem.damaged }
   tag = chunk.load_le16(0)
@@ -46,12 +48,37 @@ fn parse_format(chunk: [u8]) -> Format {
 
   // The header gives the bytes in a frame and in a second too, so both have to fit their fields.
   if chunk.load_le16(12) != format.frame_bytes() { fail Problem.damaged }
-  if rate * format.frame_bytes() >= pcm.max_bytes { fail Problem.damaged }
+  if format.second_bytes() >= pcm.max_bytes { fail Problem.damaged }
   format
 }
 
-// Walks the file's chunks as far as its samples. `read_at(at, size)` returns those bytes of the
-// file, or none if it ends first.
+fn is_chunk_name(name: [u8]) -> Bool { name.all(byte => byte is ' '..='~') }
+
+// How many bytes are left after the chunk at `first` and each whole chunk that follows it. An ID3
+// tag there counts for none.
+fn uncounted_bytes<E>(
+  first: Size,
+  is_padded: Bool,
+  file_size: Size,
+  read_at: fn(Size, Size) -> List<u8>? fails E | Problem,
+) -> Size {
+  var at = first
+  while at < file_size {
+    left = file_size - at
+    head = read_at(at, min(left, 8)) else fail Problem.cut_short
+    if head.le32(4) is some(size) and is_chunk_name(head[..4]) and size <= left - 8 {
+      at += 8 + Int(size)
+      if is_padded and size % 2 == 1 and at < file_size { at += 1 }
+    } else {
+      return if head.starts_with("ID3") { 0 } else { left }
+    }
+  }
+
+  0
+}
+
+// Walks the file's chunks to find its samples. `read_at(at, size)` returns those bytes of the file,
+// or none if it ends first.
 pub fn find_samples<E>(
   file_size: Size,
   read_at: fn(Size, Size) -> List<u8>? fails E | Problem,
@@ -71,12 +98,19 @@ pub fn find_samples<E>(
     name = head[..4]
     body = at + 8
     left = file_size - body
-    if not name.all(byte => byte is ' '..='~') { fail Problem.damaged }
+    if not is_chunk_name(name) { fail Problem.damaged }
 
     if name == "data".bytes {
       format = found else fail Problem.damaged
       data_size = if size == unknown_size { left } else { size }
       if data_size > left { fail Problem.cut_short }
+
+      // Some writers leave out pad bytes, so a file is also finished if it adds up without them.
+      is_unfinished = size != unknown_size
+        and uncounted_bytes(at, is_padded: true, file_size, read_at) >= format.second_bytes()
+        and uncounted_bytes(at, is_padded: false, file_size, read_at) > 0
+      if is_unfinished { fail Problem.unfinished }
+
       frames = data_size / format.frame_bytes()
       if frames == 0 { fail Problem.no_samples }
       return Layout { format, start: body, frames }
