@@ -380,15 +380,18 @@ test "an empty room gets no boost, whatever taps in it" (
 
 type ThrobsPerMinute = Int where 30 <= it <= 600
 
-// The highest boost for 26 s of noise that switches between two levels, `depth` dB apart.
+// Switches the sound between its own level and one that's `depth` dB higher.
+fn throbbing(sound: [F64], depth: F64, per_minute: ThrobsPerMinute) -> List<F64> {
+  factor = F64(10).pow(depth / 20.0)
+  List.filled_by(sound.size, at => {
+    if 2 * at * per_minute / (60 * second) % 2 == 0 { sound[at] * factor } else { sound[at] }
+  })
+}
+
+// The highest boost for 26 s of throbbing noise.
 fn boost_of_throbbing(seed: u32, noise: Noise, depth: F64, per_minute: ThrobsPerMinute) -> F64 {
   var rng = random.new(seed)
-  var sound = noise.sound(edit rng, 26 * second, -44)
-  factor = F64(10).pow(depth / 20.0)
-  for at in 0..sound.size {
-    if 2 * at * per_minute / (60 * second) % 2 == 0 { sound[at] *= factor }
-  }
-
+  sound = throbbing(noise.sound(edit rng, 26 * second, -44), depth, per_minute)
   range(boosts(sound, second), 0s, 26s).1
 }
 
@@ -405,4 +408,29 @@ test "hiss can throb by 1 dB unboosted, and passes for talk at 2 dB" {
   per_minute = each(240, 300)
   expect boost_of_throbbing(1, :hiss, 1.0, per_minute) <= 0.0
   expect boost_of_throbbing(1, :hiss, 2.0, per_minute) > 20.0
+}
+
+// The boosts for 8 s of talk at -30 dBFS at each end of a fan's sound, which is at -45 dBFS.
+fn boosts_under_fan(edit rng: Rng, fan: [F64]) -> List<F64> {
+  var sound = at_level(fan, -45)
+  for start in [0, sound.size - 8 * second] {
+    mix_in(edit sound, start, at_level(dry_talk(edit rng, 8 * second), -30))
+  }
+
+  boosts(sound, second)
+}
+
+test "a pause under a ceiling fan, or between two fans that beat, gets no boost" {
+  var rng = random.new(1)
+  ceiling_fan = throbbing(hiss(edit rng, 46 * second), 5.0, 240)
+  two_fans = List.filled_by(46 * second, at => {
+    turns = 2.0 * pi * F64(at) / F64(second)
+    (118.0 * turns).sin() + 0.316 * (120.0 * turns).sin()
+  })
+
+  for fan in [ceiling_fan, two_fans] {
+    gains = boosts_under_fan(edit rng, fan)
+    expect range(gains, 8600ms, 37_400ms).1 <= 0.0
+    expect range(gains, 1s, 7s).0 > 5.0 and range(gains, 39s, 45s).0 > 5.0
+  }
 }

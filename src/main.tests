@@ -149,6 +149,25 @@ test "talk that echoes is boosted, and a fan that's as loud isn't" with scenario
   })
 }
 
+// The RMS of each block in half a second of a fan that throbs four times a second.
+const throb: List<i16> = [
+  328, 376, 413, 437, 429, 391, 336, 296, 266, 242, 245, 277, 301, 352, 402, 428, 436, 403, 369,
+  317, 280, 245, 255, 256, 279,
+]
+
+test "ten seconds of a throbbing fan aren't boosted" with scenarios {
+  heights = List.filled_by(500, block => throb[block % throb.size])
+  with_tool(() => {
+    write_file("in.wav", wav_file(1050, 1, heights.flat_map(height => square_wave(21, height))))
+    expect run_command("level in.wav out.wav")
+      == CommandResult { stdout: "0 silences and 0 clipped passages in 0:00:10.00\n" }
+    expect run_command("check out.wav --silence -30").stdout
+      == "0:00:00.00 - 0:00:10.00  silence   10.00 s\n"
+        + "1 silence and 0 clipped passages in 0:00:10.00\n"
+    expect saved("out.wav") == saved("in.wav")
+  })
+}
+
 test "only the samples differ, whatever surrounds them" (
   samples: List<i16>,
   is_stereo: Bool,
