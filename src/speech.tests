@@ -1,3 +1,4 @@
+import random
 import ./drawn
 import ./plain
 
@@ -145,4 +146,58 @@ test "a batch keeps the furthest block that can decide whether a knock interrupt
   measured[264].energy = 20 * 9000 * 9000
   expect plain.loudness(measured)[344] != plain.loudness(measured[60..])[344 - 60]
   expect followed(measured, 1) == plain.loudness(measured)
+}
+
+// Six times the highest of these is just under -20 dBFS.
+type TroughPower = Int where 1 <= it <= 1_789_569
+type EvenBlocks = Int where 250 <= it <= 700
+type HoldBlocks = Int where 1 <= it <= 50
+
+// Audible noise that jumps among powers from `trough` to six times that, and often to those two.
+fn even_noise(
+  seed: u32,
+  trough: TroughPower,
+  size: Size,
+  max_hold: HoldBlocks,
+) -> List<Measurement> {
+  var rng = random.new(seed), noise = List<Measurement>()
+  while noise.size < size {
+    energy = [trough, 6 * trough, rng.between(trough, 6 * trough)][rng.below(3)]
+    noise.grow_by(rng.between(1, max_hold), Measurement { samples: 1, energy, audible: 1 })
+  }
+
+  noise.truncate(size)
+  noise
+}
+
+type NeighborBlocks = Int where 0 <= it <= 400
+
+test "five even seconds are a pause, however they throb and whatever is around them" (
+  seed: u32,
+  trough: TroughPower,
+  size: EvenBlocks,
+  max_hold: HoldBlocks,
+  before: NeighborBlocks,
+  after: NeighborBlocks,
+  batch: Batch,
+) {
+  lecture = drawn.measured(seed, 800)
+  measured = lecture[..before] + even_noise(seed, trough, size, max_hold) + lecture[800 - after..]
+  (from, to) = (if before == 0 { 0 } else { 30 }, if after == 0 { size } else { size - 30 })
+  for level in followed(measured, batch)[before + from..before + to] { expect level is none }
+}
+
+test "an even stretch has at least 250 blocks, within a factor of six" {
+  var noise = throbbing(25, 600, 300)
+  noise[2].energy = 20 * 6 * 300 * 300
+  expect is_all_pause(noise)
+  expect not is_all_pause(noise[..249]) and not is_all_pause(noise[1..])
+
+  noise[each(0, 124, 249)].energy = 20 * (6 * 300 * 300 + 1)
+  expect not is_all_pause(noise)
+}
+
+test "its blocks of -20 dBFS or more are still leveled" {
+  expect loudness(throbbing(40, 3277, 2000))[200] == 3277.0 * 3277.0
+  expect is_all_pause(throbbing(40, 3276, 2000))
 }
