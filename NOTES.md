@@ -1,16 +1,7 @@
 # Notes
 
 ## Open questions about the spec
-1. Is it enough to tell talk from noise by volume alone? Throbbing noise, a rustle and hiss between
-   dropouts are boosted, a long bang takes the boost from the talk around it, and talk that's barely
-   above the noise now and then loses it. README.md has the figures. Looking at pitch or spectrum
-   could do better, and would be slower.
-2. Should a DC offset be taken out before measuring? Today it counts as sound, and can hide every
-   silence. Taking it out would change the list, and what a silence threshold means.
-3. Should the boost end sooner after speech? It lasts 0.6 s into each end of a pause, so half of a
-   two-second silence has boosted hiss. With less, the hiss would come and go between phrases.
-4. Should unused channels be left out? They now dilute the others. One live channel of two comes out
-   3 dB above the target, and one of 50 or more is listed as silence and not leveled.
+None.
 
 ## Rules that must always hold
 1. Leveling never makes my recording clip: no sample is pushed past full scale.
@@ -18,7 +9,8 @@
 3. The fast measurements are exactly those of a plain loop that takes one sample at a time.
 4. Quiet and loud speech come out about equally loud, and the volume never jumps. Steady talk
    keeps its boost, whether or not the room echoes.
-5. Pauses don't swell into hiss.
+5. Pauses don't swell into hiss. Noise below -20 dBFS that stays within about 8 dB for five seconds
+   gets no boost, except within 0.6 s of speech.
 6. Every long silence and every clipped passage is listed, at the right time.
 7. My original is never changed, and I never get half a copy.
 8. I never get a list or a copy of a recording whose header is unfinished, and a finished one isn't
@@ -36,6 +28,8 @@
 - A pause is turned down as far as the louder speech on either side of it.
 - Steady sound below -20 dBFS, such as hum or a quiet test tone, counts as a pause. Louder steady
   sound is leveled like speech, so it's boosted only if the target is raised.
+- An even stretch needs all 250 of its blocks, so a recording with fewer has none. One block that's out
+  of range, such as a click or a dropout, ends it.
 - A knock is a sound of up to 60 ms that's 9 dB above what's around it. One that interrupts talk
   doesn't count toward its loudness, so the gain dips only as far as the knock's peak needs. It does
   count if there was more knocking than speech, by power, in the two seconds before it.

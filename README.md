@@ -37,7 +37,8 @@ tag does. So less than a second of uncounted sound goes unnoticed, and is copied
    block's sum of squares, its peak, and how many of its samples cross each threshold.
 2. **Find the speech** (src/speech.stet). That's what stands out from the quietest sound within a
    second: by 9 dB, or by 3 dB where the sound rises and falls in syllables, as talk still does when
-   an echo fills its gaps. Its power is averaged over about three seconds, leaving out knocks.
+   an echo fills its gaps. Five seconds that stay within about 8 dB are noise, however they throb.
+   The speech's power is averaged over about three seconds, leaving out knocks.
 3. **Plan** (src/curve.stet). The gain brings speech to the target, with a boost of at most 24 dB.
    It eases down ahead of any peak that would pass -1 dBFS, and a pause gets no boost.
 4. **Apply** (src/gain.stet). Each block is read again, and the gain ramps across it.
@@ -66,14 +67,17 @@ a run to one core, and gives the same answers.
 
 ## Telling talk from noise
 
-Talk is leveled if it's at least 12 dB above the room's noise, with an echo of up to 1.5 s. The rule
-goes only by how the volume moves, so it has limits:
+Talk is leveled if it's at least 12 dB above the room's noise, with an echo of up to 1.5 s. A fan is
+told from it by being even. An *even stretch* is 250 blocks in a row (five seconds) whose loudest has at
+most six times the power of the quietest (about 8 dB). None of its blocks is speech, except those of
+-20 dBFS or more.
 
-- Noise that throbs by about 1 dB or more from trough to crest, up to several times a second, can be
-  boosted like talk, by up to 24 dB. The rule's 3 dB is between single blocks, and the noise's own
-  flutter makes up the rest. The narrower its band, the more it flutters. In trials of an hour,
-  white hiss was first boosted at a throb of 1 dB with a rate of 1 or 2 kHz, 1.25 dB with 8 kHz and
-  1.5 dB with 16 kHz, and never at 0.75 dB. With 44.1 kHz it took between 2 and 2.5 dB.
+The rules go only by how the volume moves, so they have limits:
+
+- A deeper throb, or one in a shorter pause, may still be boosted like talk, by up to 24 dB. So may
+  one between clicks that are less than five seconds apart. The 8 dB is between single blocks, so the
+  noise's own flutter uses up some of it, and the narrower its band, the more it flutters. Outside an
+  even stretch, a throb of 1 or 2 dB from trough to crest can be enough to pass for talk.
 - A rumble that's all below about 300 Hz can be boosted too, or one that's as loud as the talk in a
   short pause.
 - Talk that echoes may take a second to get its boost. With more echo or more noise it may lose it.

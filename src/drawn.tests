@@ -4,7 +4,7 @@ import ./meter { Measurement, Thresholds }
 import ./plain { Sound }
 import ./wav
 
-type Scene = talk | echoing_talk | hiss | muted | bang | overload
+type Scene = talk | echoing_talk | hiss | fan | muted | bang | overload
 
 fn Scene.heights(self, edit rng: Rng) -> List<Int> {
   level = 100 << rng.below(7)
@@ -16,6 +16,7 @@ fn Scene.heights(self, edit rng: Rng) -> List<Int> {
       List.filled_by(size, at => if at / syllable % 2 == 0 { level } else { level / depth })
     }
     :hiss => List.filled(size, level / 16)
+    :fan => List.filled_by(rng.between(230, 300), at => level * (2 + at / 6 % 2) / 8)
     :muted => List.filled(size, 0)
     :bang => List.filled(rng.between(1, 6), 30_000)
     :overload => List.filled(rng.between(1, 150), 60_000)

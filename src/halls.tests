@@ -388,26 +388,42 @@ fn throbbing(sound: [F64], depth: F64, per_minute: ThrobsPerMinute) -> List<F64>
   })
 }
 
-// The highest boost for 26 s of throbbing noise.
-fn boost_of_throbbing(seed: u32, noise: Noise, depth: F64, per_minute: ThrobsPerMinute) -> F64 {
+// The highest boost for a recording of nothing but throbbing noise.
+fn boost_of_throbbing(
+  seed: u32,
+  noise: Noise,
+  depth: F64,
+  per_minute: ThrobsPerMinute,
+  length: Duration,
+) -> F64 {
   var rng = random.new(seed)
-  sound = throbbing(noise.sound(edit rng, 26 * second, -44), depth, per_minute)
-  range(boosts(sound, second), 0s, 26s).1
+  sound = throbbing(noise.sound(edit rng, length.ms() * second / 1000, -44), depth, per_minute)
+  range(boosts(sound, second), 0s, length).1
 }
+
+const too_short_to_be_even = 4980ms
 
 test "noise that throbs by half a decibel gets no boost" (
   seed: u32,
   noise: Noise,
   per_minute: ThrobsPerMinute,
 ) {
-  expect boost_of_throbbing(seed, noise, 0.5, per_minute) <= 0.0
+  for length in [too_short_to_be_even, 26s] {
+    expect boost_of_throbbing(seed, noise, 0.5, per_minute, length) <= 0.0
+  }
+}
+
+test "hiss can throb by 1 dB unboosted, or by 5 dB if it lasts five seconds" {
+  per_minute = each(240, 300)
+  expect boost_of_throbbing(1, :hiss, 1.0, per_minute, too_short_to_be_even) <= 0.0
+  expect boost_of_throbbing(1, :hiss, each(1.0, 2.0, 5.0), per_minute, each(5s, 26s)) <= 0.0
 }
 
 // This isn't wanted. It keeps the limits in README.md true.
-test "hiss can throb by 1 dB unboosted, and passes for talk at 2 dB" {
+test "a deeper or a shorter throb passes for talk" {
   per_minute = each(240, 300)
-  expect boost_of_throbbing(1, :hiss, 1.0, per_minute) <= 0.0
-  expect boost_of_throbbing(1, :hiss, 2.0, per_minute) > 20.0
+  expect boost_of_throbbing(1, :hiss, 7.0, per_minute, 26s) > 15.0
+  expect boost_of_throbbing(1, :hiss, 2.0, per_minute, too_short_to_be_even) > 10.0
 }
 
 // The boosts for 8 s of talk at -30 dBFS at each end of a fan's sound, which is at -45 dBFS.

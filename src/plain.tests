@@ -61,8 +61,23 @@ fn is_among_syllables(powers: [Int], flattened: [Int], swing: [F64], at: Size) -
     and total_swing(swing, at, 50) > 0.0
 }
 
-fn stands_out(powers: [Int], flattened: [Int], swing: [F64], at: Size) -> Bool {
+// Marks each 250 blocks in a row whose loudest has at most six times the power of the quietest.
+fn even_marks(powers: [Int]) -> List<Bool> {
+  var marks = List.filled(powers.size, false)
+  for end in 250..=powers.size {
+    stretch = powers[end - 250..end]
+    quietest = least(stretch)
+    if stretch.all(power => power <= 6 * quietest) {
+      for at in end - 250..end { marks[at] = true }
+    }
+  }
+
+  marks
+}
+
+fn stands_out(powers: [Int], flattened: [Int], swing: [F64], is_even: Bool, at: Size) -> Bool {
   if powers[at] >= 32_768 * 32_768 / 100 { return true }
+  if is_even { return false }
   floor = max(least(powers[..at + 1].last_items(50)), least(powers[at..].first_items(50)))
   (powers[at] > 8 * floor and held_power(powers, at) > 4 * floor)
     or (powers[at] > 2 * floor and is_among_syllables(powers, flattened, swing, at))
@@ -73,10 +88,11 @@ pub fn loudness(measured: [Measurement]) -> List<F64?> {
   powers = measured.map(block => block.energy / block.samples)
   swing = List.filled_by(powers.size, at => change(powers, at, 5) - 1.25 * change(powers, at, 1))
   flattened = List.filled_by(powers.size, at => without_knock(powers, at))
+  is_even = even_marks(powers)
   var speech_blocks = List<Int>(), counted = List<Int>(), counted_powers = List<Int>()
   var balance = List<Int>()
   for at, block in measured {
-    is_sound = not is_silent(block) and stands_out(powers, flattened, swing, at)
+    is_sound = not is_silent(block) and stands_out(powers, flattened, swing, is_even[at], at)
     is_speech = is_sound and flattened[at] == powers[at]
     speech_blocks.push(Int(is_speech))
     balance.push(if flattened[at] < powers[at] { -powers[at] } else { Int(is_speech) * powers[at] })

@@ -24,6 +24,11 @@ const syllable_reach = 2 * blocks.per_second
 const min_swing = 1.4
 const max_change = 0.3
 
+// A fan may throb like syllables, but over five seconds talk moves further, even with an echo. That
+// many blocks are an even stretch if none has more than six times another's power, about 8 dB.
+const even_blocks = 5 * blocks.per_second
+const even_margin = 6
+
 // Sound of -20 dBFS or more is leveled even if it's steady, as applause or music may be. That's the
 // default target, so noise doesn't earn a boost by being loud.
 const loud_power = pcm.full_scale * pcm.full_scale / 100
@@ -75,22 +80,48 @@ fn window_sums(items: [Int], before: Size, after: Size) -> List<Int> {
 
 fn nearby_sums(items: [Int], reach: Size) -> List<Int> { window_sums(items, reach, reach) }
 
+// The least item of each `width` in a row.
+simd fn window_minimums(take items: List<i32>, width: Size) -> List<i32> {
+  require 1 <= width <= items.size + 1
+
+  // Each is the least of `covered` items, and two such windows make a wider one.
+  var least = items, covered = 1
+  while covered < width {
+    step = min(covered, width - covered)
+    least = List.filled_by(least.size - step, at => min(least[at], least[at + step]))
+    covered += step
+  }
+
+  least
+}
+
 // Takes the higher of the floors before and after each block. Otherwise the hiss next to a muted
 // stretch would stand out from it, and pass for speech.
 simd fn noise_floors(powers: [i32]) -> List<i32> {
   margin = floor_reach - 1
-  var least = List.filled(powers.size + 2 * margin, i32.max_value())
-  least[margin..margin + powers.size].copy_from(powers)
+  var padded = List.filled(powers.size + 2 * margin, i32.max_value())
+  padded[margin..margin + powers.size].copy_from(powers)
+  least = window_minimums(padded, floor_reach)
+  List.filled_by(powers.size, at => max(least[at], least[at + margin]))
+}
 
-  // Each item is the least of `width` powers, and two such windows make a wider one.
-  var width = 1
-  while width < floor_reach {
-    step = min(width, floor_reach - width)
-    least = List.filled_by(least.size - step, at => min(least[at], least[at + step]))
-    width += step
+// For each block, whether it's in an even stretch.
+simd fn find_even(powers: [i32]) -> List<Bool> {
+  var is_even = List.filled(powers.size, false)
+  if powers.size < even_blocks { return is_even }
+  quietest = window_minimums(copy powers, even_blocks)
+  minus_loudest = window_minimums(powers.map(each => -each), even_blocks)
+
+  var end = 0  // Where the latest even stretch ends.
+  for at in 0..powers.size {
+    if at < quietest.size and -Int(minus_loudest[at]) <= even_margin * Int(quietest[at]) {
+      end = at + even_blocks
+    }
+
+    is_even[at] = at < end
   }
 
-  List.filled_by(powers.size, at => max(least[at], least[at + margin]))
+  is_even
 }
 
 // How far apart two powers are: the square of their relative difference, or 0 if both are 0.
@@ -180,6 +211,7 @@ fn find_sounds(measured: [Measurement], powers: [i32], held: [i32]) -> List<Int>
   claim every at, block in measured { result[at] == 0 or not blocks.is_silent(block) }
 
   floors = noise_floors(powers)
+  is_even = find_even(powers)
   totals = swing_totals(swings(powers))
   without_knocks = List.filled_by(powers.size, at => {
     Int(if is_knock(powers[at], held[at]) { held[at] } else { powers[at] })
@@ -198,10 +230,10 @@ fn find_sounds(measured: [Measurement], powers: [i32], held: [i32]) -> List<Int>
     is_among_syllables = (3 * own * neighbors > around[at])
       & (3 * own * syllable_reach > min(before[at], after[at]))
       & totals.has_syllables_around(at)
-    stands_out = (own >= loud_power)
-      | ((own > floor_margin * floor) & (held[at] > held_margin * floor))
+    stands_out = ((own > floor_margin * floor) & (held[at] > held_margin * floor))
       | ((own > echo_margin * floor) & is_among_syllables)
-    Int(stands_out & (not blocks.is_silent(measured[at])))
+    is_sound = (own >= loud_power) | (stands_out & (not is_even[at]))
+    Int(is_sound & (not blocks.is_silent(measured[at])))
   })
 }
 
@@ -261,8 +293,9 @@ pub fn loudness(measured: [Measurement]) -> List<F64?> {
   })
 }
 
-// A block's loudness depends only on the blocks within this reach of it.
-const loudness_reach = 2 * smoothing_reach + knocking_reach + syllable_reach + syllable_slope
+// Whether a block is a sound, and its loudness, depend only on the blocks within these reaches.
+const sound_reach = max(syllable_reach + syllable_slope, even_blocks - 1)
+const loudness_reach = 2 * smoothing_reach + knocking_reach + sound_reach
 
 // A block's peak, and the power of the speech around it, or none if it's in a pause.
 pub data Judged { peak: pcm.Magnitude, loudness: F64? }

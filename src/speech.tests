@@ -67,8 +67,8 @@ fn throbbing(count: Size, high: pcm.Magnitude, low: pcm.Magnitude) -> List<Measu
 }
 
 test "sound that rises and falls like syllables is speech, if that's by more than 3 dB" {
-  expect loudness(throbbing(40, 430, 300))[200] == 430.0 * 430.0
-  expect is_all_pause(throbbing(40, 420, 300))
+  expect loudness(throbbing(24, 430, 300))[120] == 430.0 * 430.0
+  expect is_all_pause(throbbing(24, 420, 300))
 }
 
 test "a short pause isn't speech, even if its noise throbs as the talk around it does" {
@@ -126,25 +126,38 @@ test "a block's loudness is the same at either edge of a batch" {
 
 // Block 164 has just enough swing before it to be speech, thanks to the step down after block 59.
 // It's the furthest speech that counts toward block 244's loudness.
-test "a batch keeps the furthest block that can decide what's speech" {
-  rest = steady(94, 200) + steady(16, 400) + steady(5, 200) + throbbing(40, 450, 200)
+test "a batch keeps the furthest block whose swing can decide what's speech" {
+  rest = steady(94, 200) + steady(16, 400) + steady(5, 200) + throbbing(40, 500, 200)
   measured = steady(60, 400) + rest
   expect plain.loudness(measured)[244] != plain.loudness(rest)[244 - 60]
   expect followed(measured, 1) == plain.loudness(measured)
 }
 
 // The speech needs block 164 to outweigh the knock at 200, and so to leave out the one at 264.
-test "a batch keeps the furthest block that can decide whether a knock interrupts talk" {
+fn talk_that_just_outweighs_a_knock() -> List<Measurement> {
   var measured = steady(60, 400) + steady(94, 200) + steady(16, 400) + steady(5, 200)
-  measured.append(throbbing(60, 450, 200))
+  measured.append(throbbing(60, 500, 200))
   for at in 0..330 {
     if at is not 164 | 200 | 255..=259 | 264 { measured[at].audible = 0 }
   }
 
-  measured[200].energy = 20 * (5 * 450 * 450 + 1)
+  measured[200].energy = 20 * (5 * 500 * 500 + 1)
   measured[199].energy = 20 * 200 * 200
   measured[264].energy = 20 * 9000 * 9000
+  measured
+}
+
+test "a batch keeps the furthest block whose swing can decide whether a knock interrupts talk" {
+  measured = talk_that_just_outweighs_a_knock()
   expect plain.loudness(measured)[344] != plain.loudness(measured[60..])[344 - 60]
+  expect followed(measured, 1) == plain.loudness(measured)
+}
+
+// Here that block 164 is block 249, the last of an even stretch.
+test "a batch keeps the furthest block that can complete an even stretch" {
+  var measured = steady(85, 400) + talk_that_just_outweighs_a_knock()
+  measured[250].energy = 20 * 500 * 500
+  expect plain.loudness(measured)[429] != plain.loudness(measured[1..])[429 - 1]
   expect followed(measured, 1) == plain.loudness(measured)
 }
 
