@@ -44,7 +44,7 @@ tag does. So less than a second of uncounted sound goes unnoticed, and is copied
 4. **Apply** (src/gain.stet). Each block is read again, and the gain ramps across it.
 
 `check` only measures, and gives each core a stretch of the file (src/checking.stet). `level` takes
-all four steps in one sweep, on up to three cores, with the measuring about 20 s ahead of the
+all four steps in one sweep, on up to three cores, with the measuring about 30 s ahead of the
 writing (src/survey.stet and src/leveling.stet). The longer proofs are in src/proofs/.
 
 ## Speed

@@ -14,12 +14,13 @@ pub data Settings { thresholds: Thresholds, min_silence: Duration, target: curve
 // Up to a dozen pieces are under way at once. Larger ones are no quicker.
 pub const piece_bytes = 64 * 1024
 
-// Loudness and gains are worked out for this many blocks at a time.
-const batch = 256
+// Loudness and gains are worked out for this many blocks at a time. Each batch also goes over the
+// 17 s around it, so a smaller one is slower.
+const batch = 512
 
 // Measuring stays this many blocks ahead, which covers a batch, its surroundings and most pauses.
 // So it seldom has to catch up while the writing waits.
-const lead = 1024
+const lead = 1536
 
 // Whether these are the measurements of the file's first blocks, in order.
 pub spec fn are_measured(
@@ -187,7 +188,7 @@ pub fn Survey.next(edit self, source: Recording) -> Piece? {
     }
 
     // A pause's gain isn't known until the speech after it has been measured.
-    (@planned, @planned_at) = (@planner.next(2 * batch), 0)
+    (@planned, @planned_at) = (@planner.next(batch), 0)
     if @planned is none { @measure_more(source) }
   }
 }
