@@ -104,7 +104,9 @@ About the whole copy that `level` saves, if the recording has the same bytes at 
 - The volume never jumps. Each block begins at the gain where the last one ended, even between two
   batches, and the gain changes by at most an eighth, about 1 dB, from one end to the other.
 - A block that was found to be in a pause is never boosted, and gets no more gain than the speech on
-  either side of the pause calls for. A block with only silence within 0.6 s is always in a pause.
+  either side of the pause calls for.
+- A block is always in a pause if each block within 0.6 s of it is silent, or is below -20 dBFS and in
+  an even stretch. So an even fan gets no boost, except within 0.6 s of some other sound.
 - Speech gets no more gain than brings the loudness that was found for it to the target, and no more
   than 24 dB.
 - No gain is lower than those rules make it. The plan is the highest curve that keeps them all.
@@ -130,8 +132,8 @@ cover a run whose output is /dev/null.
 
 ## What's only tested
 
-- Telling speech from noise, and how loud the speech is found to be. So it's only tested that speech
-  ends up near the target. In the demo, a range of over 30 dB shrinks to under 5 dB.
+- Telling speech from other noise, and how loud the speech is found to be. So it's only tested that
+  speech ends up near the target. In the demo, a range of over 30 dB shrinks to under 5 dB.
 - Steady talk keeps its boost in drawn halls and noises. Hiss, hum, rumble, a click, tapping, a fan
   that comes on, noise beside a muted stretch and noise that throbs by 0.5 dB get none.
 - A single knock of up to 60 ms costs the talk under 5 dB of its boost, from half a second away.

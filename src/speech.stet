@@ -1,6 +1,8 @@
 // Tells speech from the noise of the room, and works out how loud it is around each block. Each
 // step is one pass over all the blocks, so that it can use vectors. plain.tests has the same rule,
 // a block at a time.
+part proofs/speech
+
 import ./blocks
 import ./meter { Measurement }
 import ./pcm
@@ -80,13 +82,25 @@ fn window_sums(items: [Int], before: Size, after: Size) -> List<Int> {
 
 fn nearby_sums(items: [Int], reach: Size) -> List<Int> { window_sums(items, reach, reach) }
 
+spec fn is_least(least: Int, items: [i32], from: Int, to: Int) -> Bool {
+  0 <= from
+    and to <= items.size
+    and (every at in from..to { least <= items[at] })
+    and (any at in from..to { least == items[at] })
+}
+
 // The least item of each `width` in a row.
 simd fn window_minimums(take items: List<i32>, width: Size) -> List<i32> {
   require 1 <= width <= items.size + 1
+  claim result.size == (old items).size - width + 1
+  claim every at, each in result { is_least(each, old items, at, at + width) }
 
   // Each is the least of `covered` items, and two such windows make a wider one.
   var least = items, covered = 1
   while covered < width {
+    invariant 1 <= covered <= width and least.size == (old items).size - covered + 1
+    invariant every at, each in least { is_least(each, old items, at, at + covered) }
+
     step = min(covered, width - covered)
     least = List.filled_by(least.size - step, at => min(least[at], least[at + step]))
     covered += step
@@ -105,8 +119,36 @@ simd fn noise_floors(powers: [i32]) -> List<i32> {
   List.filled_by(powers.size, at => max(least[at], least[at + margin]))
 }
 
-// For each block, whether it's in an even stretch.
+spec fn powers_of(measured: [Measurement]) -> [Int] {
+  claim result.size == measured.size
+
+  measured.map(block => block.energy / max(block.samples, 1))
+}
+
+// Whether an even stretch begins at this block.
+spec fn is_even_from(powers: [Int], first: Int) -> Bool {
+  0 <= first <= powers.size - 250 and every a in first..first + 250 {
+    every b in first..first + 250 { powers[a] <= 6 * powers[b] }
+  }
+}
+
+spec fn is_in_even_stretch(powers: [Int], at: Int) -> Bool {
+  any first in at - 249..at + 1 { is_even_from(powers, first) }
+}
+
+// A silent block is never speech, and nor is one below -20 dBFS in an even stretch.
+spec fn may_be_speech(measured: [Measurement], at: Int) -> Bool {
+  powers = powers_of(measured)
+  0 <= at < measured.size
+    and not blocks.is_silent(measured[at])
+    and (powers[at] >= 32_768 * 32_768 / 100 or not is_in_even_stretch(powers, at))
+}
+
 simd fn find_even(powers: [i32]) -> List<Bool> {
+  spec exact = powers.map(each => Int(each))
+  claim result.size == powers.size
+  claim every at, each in result { each == is_in_even_stretch(exact, at) }
+
   var is_even = List.filled(powers.size, false)
   if powers.size < even_blocks { return is_even }
   quietest = window_minimums(copy powers, even_blocks)
@@ -114,6 +156,13 @@ simd fn find_even(powers: [i32]) -> List<Bool> {
 
   var end = 0  // Where the latest even stretch ends.
   for at in 0..powers.size {
+    invariant end == 0 or (end - 250 < at and is_even_from(exact, end - 250))
+    invariant every first in 0..at {
+      if is_even_from(exact, first) { first + 250 <= end }
+    }
+
+    invariant every i in 0..at { is_even[i] == is_in_even_stretch(exact, i) }
+
     if at < quietest.size and -Int(minus_loudest[at]) <= even_margin * Int(quietest[at]) {
       end = at + even_blocks
     }
@@ -207,8 +256,9 @@ inline fn is_knock(own: Int, held: Int) -> Bool { own > knock_margin * held }
 // 1 for each block that stands out from the noise, and 0 for the others. Every test is made for
 // every block, since branches on them would be hard to predict.
 fn find_sounds(measured: [Measurement], powers: [i32], held: [i32]) -> List<Int> {
+  proved require powers.map(each => Int(each)) == powers_of(measured)
   claim result.size == measured.size
-  claim every at, block in measured { result[at] == 0 or not blocks.is_silent(block) }
+  claim every at, sound in result { sound == 0 or may_be_speech(measured, at) }
 
   floors = noise_floors(powers)
   is_even = find_even(powers)
@@ -255,9 +305,9 @@ fn counted_blocks(sounds: [Int], speech_blocks: [Int], powers: [i32], held: [i32
   })
 }
 
-// Whether some block within 0.6 s of this one isn't silent.
+// Whether some block within 0.6 s of this one may be speech.
 pub spec fn has_sound_near(measured: [Measurement], at: Int) -> Bool {
-  any other, block in measured { (other - at).abs() <= 30 and not blocks.is_silent(block) }
+  any other in at - 30..at + 31 { may_be_speech(measured, other) }
 }
 
 // For each block, the mean power of the speech around it, or none if it's in a pause.
@@ -300,11 +350,24 @@ const loudness_reach = 2 * smoothing_reach + knocking_reach + sound_reach
 // A block's peak, and the power of the speech around it, or none if it's in a pause.
 pub data Judged { peak: pcm.Magnitude, loudness: F64? }
 
-// Whether these are about the first of the blocks, in order, with no speech found inside a silence.
+// Whether these are about the first of the blocks, in order, with no speech found inside a silence
+// or an even stretch.
 pub spec fn are_judged(measured: [Measurement], judged: [Judged]) -> Bool {
   judged.size <= measured.size and every at, block in judged {
     block.peak == measured[at].peak and (block.loudness is none or has_sound_near(measured, at))
   }
+}
+
+// Nothing around five even seconds below -20 dBFS can end their pause more than 0.6 s from an edge.
+pub proof fn a_fan_is_a_pause(measured: [Measurement], judged: [Judged], first: Size, trough: Int) {
+  require are_judged(measured, judged), first + 250 <= judged.size
+  require every at in first..first + 250 {
+    trough <= powers_of(measured)[at] <= min(6 * trough, 3276 * 3276)
+  }
+
+  claim every at in first + 30..first + 220 { judged[at].loudness is none }
+
+  prove is_even_from(powers_of(measured), first)
 }
 
 // Gives the same answers as `loudness`, `batch` blocks at a time, so that it needs few of them.
@@ -314,20 +377,23 @@ pub type Follower {
   batch: Size,
   window: List<Measurement> = [],
   done: Size = 0,
+  pub readonly has_ended: Bool = false,
   pub readonly measured: ProofOnly<List<Measurement>> = proof_only([]),
   pub readonly judged: ProofOnly<List<Judged>> = proof_only([]),
 }
   claim are_judged(@measured, @judged)
-  claim @done <= @judged.size and @window == @measured[@judged.size - @done..]
+  claim @done == min(@judged.size, loudness_reach)
+  claim @window == @measured[@judged.size - @done..]
+  claim @has_ended or @judged.size == 0 or @judged.size + loudness_reach <= @measured.size
 
 pub fn Follower.new(batch: Size) -> Follower {
-  claim result.measured.size == 0
+  claim result.measured.size == 0 and not result.has_ended
 
   Follower { batch }
 }
 
 fn Follower.pass_on(edit self, end: Size) -> List<Judged> {
-  require @done <= end <= @window.size
+  require @done <= end <= @window.size, @has_ended or end + loudness_reach <= @window.size
   claim @measured == old @measured and identical(@judged, old @judged + result)
 
   // Each block is passed on with the loudness that was found for it.
@@ -341,6 +407,12 @@ fn Follower.pass_on(edit self, end: Size) -> List<Judged> {
     Judged { peak: @window[@done + at].peak, loudness: levels[@done + at] }
   })
 
+  prove every at, block in judged {
+    block.loudness is none or has_sound_near(@measured, @judged.size + at)
+  } by {
+    only_near_blocks_count(@window, @done + at, @measured, @judged.size - @done)
+  }
+
   @judged = proof_only(@judged + judged)
   @done = min(end, loudness_reach)
   @window.remove_range(0, end - @done)
@@ -349,8 +421,11 @@ fn Follower.pass_on(edit self, end: Size) -> List<Judged> {
 
 // Returns the earlier blocks whose loudness is now known.
 pub inline fn Follower.add(edit self, block: Measurement) -> List<Judged> {
+  require not @has_ended
   claim @measured == old @measured + [block] and identical(@judged, old @judged + result)
+  claim not @has_ended
 
+  proof stay_judged(@measured, @judged, block)
   @window.push(block)
   @measured = proof_only(@measured + [block])
   if @window.size >= @done + @batch + loudness_reach { @pass_on(@done + @batch) } else { [] }
@@ -359,7 +434,8 @@ pub inline fn Follower.add(edit self, block: Measurement) -> List<Judged> {
 // Returns the rest, when the recording has ended.
 pub fn Follower.finish(edit self) -> List<Judged> {
   claim @measured == old @measured and identical(@judged, old @judged + result)
-  claim @judged.size == @measured.size
+  claim @judged.size == @measured.size and @has_ended
 
+  @has_ended = true
   @pass_on(@window.size)
 }

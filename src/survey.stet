@@ -57,6 +57,7 @@ pub type Survey {
 }
   claim @measured == @follower.measured.size and @handed_out == @ramps.size
   claim @planner.heard == heard_of(@follower.judged, @planner.target)
+  claim @follower.has_ended == @planner.has_ended
   claim if @planner.has_ended { @follower.judged.size == @measured }
   claim if @planned is some(planned) {
     @planned_at <= planned.peaks.size and @planner.ramps == @ramps + planned.ramps()[@planned_at..]
