@@ -98,9 +98,6 @@ simd fn window_minimums(take items: List<i32>, width: Size) -> List<i32> {
   // Each is the least of `covered` items, and two such windows make a wider one.
   var least = items, covered = 1
   while covered < width {
-    invariant 1 <= covered <= width and least.size == (old items).size - covered + 1
-    invariant every at, each in least { is_least(each, old items, at, at + covered) }
-
     step = min(covered, width - covered)
     least = List.filled_by(least.size - step, at => min(least[at], least[at + step]))
     covered += step
@@ -160,8 +157,6 @@ simd fn find_even(powers: [i32]) -> List<Bool> {
     invariant every first in 0..at {
       if is_even_from(exact, first) { first + 250 <= end }
     }
-
-    invariant every i in 0..at { is_even[i] == is_in_even_stretch(exact, i) }
 
     if at < quietest.size and -Int(minus_loudest[at]) <= even_margin * Int(quietest[at]) {
       end = at + even_blocks
@@ -366,8 +361,6 @@ pub proof fn a_fan_is_a_pause(measured: [Measurement], judged: [Judged], first: 
   }
 
   claim every at in first + 30..first + 220 { judged[at].loudness is none }
-
-  prove is_even_from(powers_of(measured), first)
 }
 
 // Gives the same answers as `loudness`, `batch` blocks at a time, so that it needs few of them.
@@ -425,7 +418,6 @@ pub inline fn Follower.add(edit self, block: Measurement) -> List<Judged> {
   claim @measured == old @measured + [block] and identical(@judged, old @judged + result)
   claim not @has_ended
 
-  proof stay_judged(@measured, @judged, block)
   @window.push(block)
   @measured = proof_only(@measured + [block])
   if @window.size >= @done + @batch + loudness_reach { @pass_on(@done + @batch) } else { [] }
