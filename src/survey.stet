@@ -29,6 +29,8 @@ pub spec fn are_measured(
   thresholds: Thresholds,
   measured: [Measurement],
 ) -> Bool {
+  opaque
+
   every at, block in measured {
     samples = pcm.values(blocks.bytes_of(file, layout, at))
     block.is_of(samples, thresholds) and block.energy == meter.energy_of(samples)
