@@ -1,24 +1,40 @@
 # Notes
 
 ## Open questions about the spec
-None.
+- Echoing talk that passes for room tone is listed as silence, as the `--room` ticket says. It then
+  loses its boost too, which rule 4 used to forbid. The ticket's rule 9 requires that, so rule 4 now
+  has the exception. Should such a room tone be refused, and by what test?
 
 ## Rules that must always hold
 1. Leveling never makes my recording clip: no sample is pushed past full scale.
 2. The leveled copy is exactly as long as my recording, and only its volume differs.
 3. The fast measurements are exactly those of a plain loop that takes one sample at a time.
 4. Quiet and loud speech come out about equally loud, and the volume never jumps. Steady talk
-   keeps its boost, whether or not the room echoes.
+   keeps its boost, whether or not the room echoes, unless rule 9 takes it away.
 5. Pauses don't swell into hiss. Noise below -20 dBFS that stays within about 8 dB for five seconds
    gets no boost, except within 0.6 s of speech.
 6. Every long silence and every clipped passage is listed, at the right time.
 7. My original is never changed, and I never get half a copy.
 8. I never get a list or a copy of a recording whose header is unfinished, and a finished one isn't
    refused for its chunks or its ID3 tag.
+9. With `--room`, sound of at most four times the room's power gets no boost, except within 0.6 s of
+   louder sound.
+10. Giving `--room` the start time that `auto` printed gives the same list and the same copy, at any
+    sample rate.
+11. The rules for `--room` never change the list or the copy of a run without it, or slow it down.
+12. The memory that `--room auto` needs doesn't grow with the recording's length.
 
 ## Other rules that a user would notice
-- A block is silent if at most 1 in 50 of its samples is above the silence threshold. One block that
-  isn't silent, such as a click, splits a silence in two.
+- Without `--room`, a block is silent if at most 1 in 50 of its samples is above the silence threshold,
+  and one block that isn't silent, such as a click, splits a silence in two.
+- With `--room`, a shorter last block is silent or not by the mean of its own samples' squares, and
+  can be one of the ten silent blocks after a tick. Another tick can't be one of those ten.
+- With `--room` there's no silence threshold, so `--clipping` needn't be above one.
+- A `--room` time with colons has to be just as the list would print it, so `0:27`, `0:00:27` and
+  `00:00:27.00` are wrong command lines.
+- Powers are compared exactly for the room tone and for silence. The rules for speech round them down
+  to whole numbers, with or without `--room`, which matters only near -90 dBFS.
+- A room tone whose level rounds to zero is listed as `0.0 dBFS`, with no sign.
 - One clipped sample is enough to be listed, so a recording that was normalized to full scale lists
   its highest peak.
 - Clipping that comes back within half a second is one passage. Leveling doesn't repair it.
