@@ -71,7 +71,15 @@ pub fn span(layout: Layout, first: Size, index: Size) -> (Size, Size) {
 
 // When the block begins.
 pub fn time_of(layout: Layout, index: Size) -> Duration {
-  first_frame(layout, index) * 1s / layout.format.rate
+  Int(i128(first_frame(layout, index)) * 1_000_000 / layout.format.rate) * 1us
+}
+
+// The first block that begins at or after this time, if the recording were long enough.
+pub fn first_from(layout: Layout, time: Duration) -> Size {
+  require time >= 0s
+
+  divisor = 1_000_000 * frames_in_block(layout)
+  Int((i128(time.micros()) * layout.format.rate + divisor - 1) / divisor)
 }
 
 // A few samples may cross the threshold, as they do in any hiss.

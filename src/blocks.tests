@@ -1,0 +1,26 @@
+import ./clock
+
+fn layout_at(rate: wav.Rate) -> Layout {
+  Layout { format: wav.Format { rate, channels: 1 }, start: 44, frames: 1 << 54 }
+}
+
+test "a time names the first block that begins then or later" {
+  expect [0s, 1us, 20ms, 20_001us].map(time => first_from(layout_at(44_100), time)) == [0, 1, 1, 2]
+  expect [20_045us, 20_046us, 221s].map(time => first_from(layout_at(11_025), time))
+    == [1, 2, 11_025]
+  expect first_from(layout_at(2_000_000_000), 300_000_000h) == 300_000_000 * 3600 * 50
+}
+
+// A WAV file of 4 GB has no more blocks than this.
+type Index = Int where 0 <= it <= 1 << 27
+
+test "a block's printed time names that block, at any rate" (rate: wav.Rate, index: Index) {
+  layout = layout_at(rate)
+  printed = clock.text(time_of(layout, index))
+  expect clock.parse(printed) is some(time) and first_from(layout, time) == index
+}
+
+// A file whose header gives no size can be this long.
+test "a time is right even where a second for each frame wouldn't fit in a Duration" {
+  expect time_of(layout_at(429_451), 134_216_707).seconds() == 134_216_707 * 8590 / 429_451
+}
