@@ -82,11 +82,24 @@ pub fn first_from(layout: Layout, time: Duration) -> Size {
   Int((i128(time.micros()) * layout.format.rate + divisor - 1) / divisor)
 }
 
-// A few samples may cross the threshold, as they do in any hiss.
-pub fn is_silent(block: Measurement) -> Bool {
-  claim result == (50 * block.audible <= block.samples)
+// The mean of some samples' squares, kept as a fraction so that it's never rounded.
+pub data Power { energy: Int, samples: Size }
 
-  block.audible <= block.samples / 50
+// A block of up to this many times the room's power is silent, which is 6 dB.
+const room_margin = 4
+
+// `room` is the room's power, if that was measured. Otherwise the samples are counted, and a few
+// may cross the threshold, as they do in any hiss.
+pub inline fn is_silent(block: Measurement, room: Power? = none) -> Bool {
+  claim result
+    == if room is some(noise) {
+      block.energy * noise.samples <= 4 * noise.energy * block.samples
+    } else {
+      50 * block.audible <= block.samples
+    }
+
+  noise = room else return block.audible <= block.samples / 50
+  i128(block.energy) * noise.samples <= room_margin * i128(noise.energy) * block.samples
 }
 
 expect is_silent(Measurement { samples: 100, audible: 2 })

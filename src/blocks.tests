@@ -24,3 +24,21 @@ test "a block's printed time names that block, at any rate" (rate: wav.Rate, ind
 test "a time is right even where a second for each frame wouldn't fit in a Duration" {
   expect time_of(layout_at(429_451), 134_216_707).seconds() == 134_216_707 * 8590 / 429_451
 }
+
+test "a block is silent up to exactly four times the room's power, whatever its count" {
+  room = Power { energy: 30, samples: 20 }
+  audible = each(0, 5)
+  expect is_silent(Measurement { samples: 20, energy: 120, audible }, room)
+  expect not is_silent(Measurement { samples: 20, energy: 121, audible }, room)
+
+  // A shorter last block goes by its own samples.
+  expect is_silent(Measurement { samples: 5, energy: 30, audible }, room)
+  expect not is_silent(Measurement { samples: 5, energy: 31, audible }, room)
+}
+
+test "that's exact for the largest blocks too" {
+  samples = 1 << 26
+  room = Power { energy: (1 << 54) - 1, samples }
+  expect is_silent(Measurement { samples, energy: (1 << 56) - 4 }, room)
+  expect not is_silent(Measurement { samples, energy: (1 << 56) - 3 }, room)
+}

@@ -187,7 +187,7 @@ spec fn Account.is_right_for(self, file: [u8], layout: Layout, settings: Setting
     and @measured.size == blocks.total(layout)
     and @ramps.size == blocks.total(layout)
     and survey.are_measured(file, layout, settings.thresholds, @measured)
-    and speech.are_judged(@measured, @judged)
+    and speech.are_judged(@measured, none, @judged)
     and curve.is_plan(survey.heard_of(@judged, settings.target), @ramps)
     and are_leveled(file, layout, 0, @ramps, @bytes[layout.start..layout.end()])
 }

@@ -1,5 +1,6 @@
 // A plain leveler, which holds a whole recording and takes one sample or block at a time. It's
 // what the fast code is compared with, so it shares no code or constant with it.
+import ./blocks { Power }
 import ./meter { Measurement, Thresholds }
 import ./passages { Passage }
 import ./wav
@@ -18,7 +19,10 @@ pub fn measure(samples: [i16], thresholds: Thresholds) -> Measurement {
   result
 }
 
-fn is_silent(block: Measurement) -> Bool { 50 * block.audible <= block.samples }
+fn is_silent(block: Measurement, room: Power?) -> Bool {
+  noise = room else return 50 * block.audible <= block.samples
+  block.energy * noise.samples <= 4 * noise.energy * block.samples
+}
 
 fn nearby_sums(items: [Int], reach: Size) -> List<Int> {
   List.filled_by(items.size, at => items[max(at - reach, 0)..min(at + reach + 1, items.size)].sum())
@@ -84,7 +88,7 @@ fn stands_out(powers: [Int], flattened: [Int], swing: [F64], is_even: Bool, at: 
 }
 
 // For each block, the mean power of the speech around it, or none if it's in a pause.
-pub fn loudness(measured: [Measurement]) -> List<F64?> {
+pub fn loudness(measured: [Measurement], room: Power? = none) -> List<F64?> {
   powers = measured.map(block => block.energy / block.samples)
   swing = List.filled_by(powers.size, at => change(powers, at, 5) - 1.25 * change(powers, at, 1))
   flattened = List.filled_by(powers.size, at => without_knock(powers, at))
@@ -92,7 +96,7 @@ pub fn loudness(measured: [Measurement]) -> List<F64?> {
   var speech_blocks = List<Int>(), counted = List<Int>(), counted_powers = List<Int>()
   var balance = List<Int>()
   for at, block in measured {
-    is_sound = not is_silent(block) and stands_out(powers, flattened, swing, is_even[at], at)
+    is_sound = not is_silent(block, room) and stands_out(powers, flattened, swing, is_even[at], at)
     is_speech = is_sound and flattened[at] == powers[at]
     speech_blocks.push(Int(is_speech))
     balance.push(if flattened[at] < powers[at] { -powers[at] } else { Int(is_speech) * powers[at] })
@@ -180,7 +184,7 @@ pub fn Sound.measured(self, thresholds: Thresholds) -> List<Measurement> {
 pub fn Sound.passages(self, thresholds: Thresholds, min_silence: Duration) -> List<Passage> {
   measured = @measured(thresholds)
   var found = List<Passage>()
-  for (first, end) in runs(measured.map(is_silent), 0) {
+  for (first, end) in runs(measured.map(block => is_silent(block, none)), 0) {
     silence = Passage { start: @time_of(first), end: @time_of(end), kind: :silence }
     if silence.end - silence.start >= min_silence { found.push(silence) }
   }

@@ -3,7 +3,7 @@
 // a block at a time.
 part proofs/speech
 
-import ./blocks
+import ./blocks { Power }
 import ./meter { Measurement }
 import ./pcm
 
@@ -134,10 +134,10 @@ spec fn is_in_even_stretch(powers: [Int], at: Int) -> Bool {
 }
 
 // A silent block is never speech, and nor is one below -20 dBFS in an even stretch.
-spec fn may_be_speech(measured: [Measurement], at: Int) -> Bool {
+spec fn may_be_speech(measured: [Measurement], room: Power?, at: Int) -> Bool {
   powers = powers_of(measured)
   0 <= at < measured.size
-    and not blocks.is_silent(measured[at])
+    and not blocks.is_silent(measured[at], room)
     and (powers[at] >= 32_768 * 32_768 / 100 or not is_in_even_stretch(powers, at))
 }
 
@@ -250,10 +250,10 @@ inline fn is_knock(own: Int, held: Int) -> Bool { own > knock_margin * held }
 
 // 1 for each block that stands out from the noise, and 0 for the others. Every test is made for
 // every block, since branches on them would be hard to predict.
-fn find_sounds(measured: [Measurement], powers: [i32], held: [i32]) -> List<Int> {
+fn find_sounds(measured: [Measurement], room: Power?, powers: [i32], held: [i32]) -> List<Int> {
   proved require powers.map(each => Int(each)) == powers_of(measured)
   claim result.size == measured.size
-  claim every at, sound in result { sound == 0 or may_be_speech(measured, at) }
+  claim every at, sound in result { sound == 0 or may_be_speech(measured, room, at) }
 
   floors = noise_floors(powers)
   is_even = find_even(powers)
@@ -278,7 +278,7 @@ fn find_sounds(measured: [Measurement], powers: [i32], held: [i32]) -> List<Int>
     stands_out = ((own > floor_margin * floor) & (held[at] > held_margin * floor))
       | ((own > echo_margin * floor) & is_among_syllables)
     is_sound = (own >= loud_power) | (stands_out & (not is_even[at]))
-    Int(is_sound & (not blocks.is_silent(measured[at])))
+    Int(is_sound & (not blocks.is_silent(measured[at], room)))
   })
 }
 
@@ -301,25 +301,26 @@ fn counted_blocks(sounds: [Int], speech_blocks: [Int], powers: [i32], held: [i32
 }
 
 // Whether some block within 0.6 s of this one may be speech.
-pub spec fn has_sound_near(measured: [Measurement], at: Int) -> Bool {
-  any other in at - 30..at + 31 { may_be_speech(measured, other) }
+pub spec fn has_sound_near(measured: [Measurement], room: Power?, at: Int) -> Bool {
+  any other in at - 30..at + 31 { may_be_speech(measured, room, other) }
 }
 
-// For each block, the mean power of the speech around it, or none if it's in a pause.
-pub fn loudness(measured: [Measurement]) -> List<F64?> {
+// For each block, the mean power of the speech around it, or none if it's in a pause. `room` is the
+// room's power, if that was measured.
+pub fn loudness(measured: [Measurement], room: Power? = none) -> List<F64?> {
   claim result.size == measured.size
-  claim every at, level in result { level is none or has_sound_near(measured, at) }
+  claim every at, level in result { level is none or has_sound_near(measured, room, at) }
 
   powers = measured.map(power)
   held = held_powers(powers)
-  sounds = find_sounds(measured, powers, held)
+  sounds = find_sounds(measured, room, powers, held)
   speech_blocks = List.filled_by(powers.size, at => {
     if is_knock(powers[at], held[at]) { 0 } else { sounds[at] }
   })
 
   nearby = nearby_sums(speech_blocks, pause_reach)
-  prove every at in 0..measured.size { nearby[at] == 0 or has_sound_near(measured, at) } by {
-    if not has_sound_near(measured, at) {
+  prove every at in 0..measured.size { nearby[at] == 0 or has_sound_near(measured, room, at) } by {
+    if not has_sound_near(measured, room, at) {
       sum_bounds(
         window_of(speech_blocks, at - pause_reach, at + pause_reach + 1),
         each => each,
@@ -347,15 +348,22 @@ pub data Judged { peak: pcm.Magnitude, loudness: F64? }
 
 // Whether these are about the first of the blocks, in order, with no speech found inside a silence
 // or an even stretch.
-pub spec fn are_judged(measured: [Measurement], judged: [Judged]) -> Bool {
+pub spec fn are_judged(measured: [Measurement], room: Power?, judged: [Judged]) -> Bool {
   judged.size <= measured.size and every at, block in judged {
-    block.peak == measured[at].peak and (block.loudness is none or has_sound_near(measured, at))
+    block.peak == measured[at].peak
+      and (block.loudness is none or has_sound_near(measured, room, at))
   }
 }
 
 // Nothing around five even seconds below -20 dBFS can end their pause more than 0.6 s from an edge.
-pub proof fn a_fan_is_a_pause(measured: [Measurement], judged: [Judged], first: Size, trough: Int) {
-  require are_judged(measured, judged), first + 250 <= judged.size
+pub proof fn a_fan_is_a_pause(
+  measured: [Measurement],
+  room: Power?,
+  judged: [Judged],
+  first: Size,
+  trough: Int,
+) {
+  require are_judged(measured, room, judged), first + 250 <= judged.size
   require every at in first..first + 250 {
     trough <= powers_of(measured)[at] <= min(6 * trough, 3276 * 3276)
   }
@@ -368,21 +376,22 @@ pub proof fn a_fan_is_a_pause(measured: [Measurement], judged: [Judged], first: 
 // For the proofs, `measured` has every block that was added, and `judged` every one passed on.
 pub type Follower {
   batch: Size,
+  pub readonly room: Power?,
   window: List<Measurement> = [],
   done: Size = 0,
   pub readonly has_ended: Bool = false,
   pub readonly measured: ProofOnly<List<Measurement>> = proof_only([]),
   pub readonly judged: ProofOnly<List<Judged>> = proof_only([]),
 }
-  claim are_judged(@measured, @judged)
+  claim are_judged(@measured, @room, @judged)
   claim @done == min(@judged.size, loudness_reach)
   claim @window == @measured[@judged.size - @done..]
   claim @has_ended or @judged.size == 0 or @judged.size + loudness_reach <= @measured.size
 
-pub fn Follower.new(batch: Size) -> Follower {
-  claim result.measured.size == 0 and not result.has_ended
+pub fn Follower.new(batch: Size, room: Power? = none) -> Follower {
+  claim result.measured.size == 0 and not result.has_ended and result.room == room
 
-  Follower { batch }
+  Follower { batch, room }
 }
 
 fn Follower.pass_on(edit self, end: Size) -> List<Judged> {
@@ -392,18 +401,18 @@ fn Follower.pass_on(edit self, end: Size) -> List<Judged> {
   // Each block is passed on with the loudness that was found for it.
   claim result.size == end - old @done
   claim every at, block in result {
-    identical(block.loudness, loudness(old @window)[old @done + at])
+    identical(block.loudness, loudness(old @window, @room)[old @done + at])
   }
 
-  levels = loudness(@window)
+  levels = loudness(@window, @room)
   judged = List.filled_by(end - @done, at => {
     Judged { peak: @window[@done + at].peak, loudness: levels[@done + at] }
   })
 
   prove every at, block in judged {
-    block.loudness is none or has_sound_near(@measured, @judged.size + at)
+    block.loudness is none or has_sound_near(@measured, @room, @judged.size + at)
   } by {
-    only_near_blocks_count(@window, @done + at, @measured, @judged.size - @done)
+    only_near_blocks_count(@window, @done + at, @measured, @judged.size - @done, @room)
   }
 
   @judged = proof_only(@judged + judged)

@@ -77,13 +77,13 @@ test "a short pause isn't speech, even if its noise throbs as the talk around it
 }
 
 // No block has more power than one of nothing but the lowest sample.
-type Power = Int where 0 <= it <= pcm.full_scale * pcm.full_scale
+type WholePower = Int where 0 <= it <= pcm.full_scale * pcm.full_scale
 
-test "one step in the noise has less swing than syllables" (before: Power, after: Power) {
+test "one step in the noise has less swing than syllables" (before: WholePower, after: WholePower) {
   expect swings(List.filled(10, i32(before)) + List.filled(10, i32(after))).sum() < min_swing
 }
 
-test "the totals of swing round exactly as plain sums do" (powers: List<Power>) {
+test "the totals of swing round exactly as plain sums do" (powers: List<WholePower>) {
   swing = swings(List.filled(9, powers).flatten().map(each => i32(each)))
   totals = swing_totals(swing)
   for at in 0..swing.size {
@@ -94,14 +94,16 @@ test "the totals of swing round exactly as plain sums do" (powers: List<Power>) 
   }
 }
 
-test "loudness is exactly that of the plain rule, for blocks of any power" (powers: List<Power>) {
+test "loudness is exactly that of the plain rule, for blocks of any power" (
+  powers: List<WholePower>,
+) {
   measured =
     powers.flat_map(energy => List.filled(3, Measurement { samples: 1, energy, audible: 1 }))
   expect loudness(measured) == plain.loudness(measured)
 }
 
-fn followed(measured: [Measurement], batch: Size) -> List<F64?> {
-  var follower = Follower(batch), judged = List<Judged>()
+fn followed(measured: [Measurement], batch: Size, room: Power? = none) -> List<F64?> {
+  var follower = Follower(batch, room), judged = List<Judged>()
   for block in measured { judged.append(follower.add(block)) }
   judged.append(follower.finish())
   judged.map(block => block.loudness)
@@ -213,4 +215,28 @@ test "an even stretch has at least 250 blocks, within a factor of six" {
 test "its blocks of -20 dBFS or more are still leveled" {
   expect loudness(throbbing(40, 3277, 2000))[200] == 3277.0 * 3277.0
   expect is_all_pause(throbbing(40, 3276, 2000))
+}
+
+fn room_of(rms: pcm.Magnitude) -> Power { Power { energy: 20 * rms * rms, samples: 20 } }
+
+test "the room's power decides what's too faint for speech, in place of the threshold" {
+  expect loudness(words(20, 90, 1), room_of(44))[100] == 90.0 * 90.0
+  expect loudness(words(20, each(90, 500, 9000), 1), room_of(4500)).all(each => each is none)
+}
+
+type RoomRms = Int where 1 <= it <= 4000
+
+test "loudness is that of the plain rule in any room, and none far from louder sound" (
+  seed: u32,
+  size: DrawnBlocks,
+  batch: Batch,
+  rms: RoomRms,
+) {
+  measured = drawn.measured(seed, size)
+  levels = followed(measured, batch, room_of(rms))
+  expect levels == plain.loudness(measured, room_of(rms))
+  for at, level in levels {
+    near = measured[max(at - 30, 0)..min(at + 31, size)]
+    expect level is none or near.any(block => block.energy > 4 * rms * rms * block.samples)
+  }
 }
