@@ -48,6 +48,9 @@ pub fn count(layout: Layout) -> Size {
   layout.frames.ceil_div(frames_in_block(layout))
 }
 
+// Leaves out a shorter last block.
+pub fn full_count(layout: Layout) -> Size { layout.frames / frames_in_block(layout) }
+
 // For the index after the last block, this is the end of the recording.
 fn first_frame(layout: Layout, index: Size) -> Size {
   min(index * frames_in_block(layout), layout.frames)

@@ -1,0 +1,77 @@
+// Measures the room's noise in two seconds of a recording in which nobody speaks.
+import ./blocks { Power }
+import ./meter
+import ./pcm
+import ./quietest { Search, Stretch }
+import ./recording { Recording }
+import ./scanning
+
+pub type Start = Duration where it >= 0s
+
+// Which two seconds to measure: the quietest, or those from a time on.
+pub type Choice = auto | from(Start)
+
+// `power` is the room's, and `mean` is that of all the stretch's samples.
+pub data RoomTone { start: Duration, end: Duration, power: Power, mean: Power }
+
+pub type Problem = short | muted | uneven
+pub data Refusal { problem: Problem, choice: Choice }
+
+pub table explanation(problem: Problem, choice: Choice) -> LogLine {
+  :short  | :auto    => "the recording is too short for two seconds of room tone. Try --silence instead"
+  :short  | :from(_) => "the recording is too short for two seconds from that time. Try an earlier one"
+  :muted  | :auto    => "every two seconds of the recording are at least partly muted. Try --silence instead"
+  :muted  | :from(_) => "those two seconds are at least partly muted. Try a time when only the room is heard"
+  :uneven | :auto    => "the quietest two seconds are too uneven. Try a time when nobody speaks, or --silence instead"
+  :uneven | :from(_) => "those two seconds are too uneven. Try a time when nobody speaks"
+}
+
+// The room's power is that of the tenth loudest block, so a few ticks don't spoil it.
+const rank = 10
+
+// If it's more than this many times the quietest block's, someone is probably speaking.
+const even_margin = 50
+
+// The energy of the block that has the room's power, or none if the blocks are uneven.
+fn room_energy(energies: [Int]) -> Int? {
+  require energies.size >= rank
+
+  rising = energies.sorted()
+  energy = rising[rising.size - rank]
+  if energy > even_margin * rising[0] { none } else { energy }
+}
+
+// Only the energy is wanted here, so any thresholds will do.
+const thresholds = meter.Thresholds { silence: pcm.full_scale, clipping: pcm.full_scale }
+
+fn quietest_stretch(source: Recording, first: Size, end: Size) -> Stretch? {
+  search = scanning.fold(
+    source,
+    first,
+    end,
+    Search(first),
+    block => meter.measure(block, thresholds).energy,
+    (edit so_far, energy) => so_far.add(energy),
+  )
+
+  search.best
+}
+
+// A time narrows the search to one stretch, so it gives just what `auto` does if that chose it.
+pub fn measure(source: Recording, choice: Choice) -> RoomTone {
+  layout = source.layout
+  first = if choice is :from(time) { blocks.first_from(layout, time) } else { 0 }
+  full_blocks = blocks.full_count(layout)
+  if full_blocks - first < quietest.length { fail Refusal { problem: :short, choice } }
+
+  end = if choice is :auto { full_blocks } else { first + quietest.length }
+  stretch = quietest_stretch(source, first, end) else fail Refusal { problem: :muted, choice }
+  energy = room_energy(stretch.energies) else fail Refusal { problem: :uneven, choice }
+  samples = blocks.bytes_in_block(layout) / 2
+  RoomTone {
+    start: blocks.time_of(layout, stretch.first),
+    end: blocks.time_of(layout, stretch.first + quietest.length),
+    power: Power { energy, samples },
+    mean: Power { energy: stretch.energies.sum(), samples: quietest.length * samples },
+  }
+}
