@@ -1,8 +1,15 @@
+import ./plain
+
 // Each character is a block of 20 ms: `.` is silent, `!` has two clipped samples and `o` has none.
-fn find(sketch: Str, min_silence: Duration, missing_frames: Size = 0) -> List<Passage> {
+fn find(
+  sketch: Str,
+  min_silence: Duration,
+  missing_frames: Size = 0,
+  tone: RoomTone? = none,
+) -> List<Passage> {
   format = wav.Format { rate: 1000, channels: 1 }
   layout = wav.Layout { format, start: 44, frames: 20 * sketch.size - missing_frames }
-  var finder = Finder(layout, min_silence)
+  var finder = Finder(layout, min_silence, tone)
   for c in sketch.bytes {
     finder.add(Mark { is_silent: c == '.', clipped: 2 * u32(c == '!') })
   }
@@ -44,4 +51,47 @@ test "the silences are those that trying every start and end finds" (is_silent: 
   }
 
   expect find(sketch, 40ms) == expected
+}
+
+const hum = Power { energy: 2000, samples: 20 }
+const any_tone = RoomTone { start: 0s, end: 2s, power: hum, mean: hum }
+
+// A sketch of this many silent blocks, then that many that aren't, and so on by turns.
+fn by_turns(sizes: [Size]) -> Text {
+  List.filled_by(sizes.size, at => (if at % 2 == 0 { "." } else { "o" }).repeat(sizes[at])).join("")
+}
+
+fn silences_in_room(sizes: [Size], min_silence: Duration = 0s) -> List<(Int, Int)> {
+  find(by_turns(sizes), min_silence, tone: any_tone)
+    .map(each => (each.start / 20ms, each.end / 20ms))
+}
+
+test "with a room tone, up to three blocks between ten silent ones don't split a silence" {
+  expect silences_in_room([10, 3, 10, 1, 10]) == [(0, 34)]
+  expect silences_in_room([10, 4, 10]) == [(0, 10), (14, 24)]
+  expect silences_in_room([9, 1, 10]) == [(0, 9), (10, 20)]
+  expect silences_in_room([10, 1, 9]) == [(0, 10), (11, 20)]
+  expect silences_in_room([0, 1, 10, 1]) == [(1, 11)]
+  expect silences_in_room([20, 1, 9, 1, 20]) == [(0, 20), (21, 30), (31, 51)]
+  expect find(by_turns([10, 1, 10]), 0s).size == 2
+}
+
+test "a tick counts toward the shortest silence, and its clipping is still listed" {
+  expect silences_in_room([10, 2, 10], 440ms) == [(0, 22)]
+  expect silences_in_room([10, 2, 10], 441ms) == []
+  expect find("..........!..........", 400ms, tone: any_tone) == [
+    Passage { start: 0ms, end: 420ms, kind: :silence },
+    Passage { start: 200ms, end: 220ms, kind: :clipping(2) },
+  ]
+}
+
+type SilentBlocks = Int where 7 <= it <= 12
+type SoundBlocks = Int where 1 <= it <= 5
+
+test "the ticks are those of the plain rule" (turns: List<(SilentBlocks, SoundBlocks)>, cut: u8) {
+  var sizes = List<Size>()
+  for (silent, sound) in turns { sizes.extend([silent, sound]) }
+  sizes.push(cut % 12)
+  is_silent = by_turns(sizes).bytes.map(c => c == '.')
+  expect silences_in_room(sizes) == plain.runs(plain.with_ticks(is_silent), 0)
 }

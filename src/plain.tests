@@ -155,7 +155,7 @@ pub fn ramp(samples: [i16], from: Int, to: Int) -> List<i16> {
 }
 
 // The first and the end of each run of marks, which may have gaps of up to `max_gap`.
-fn runs(marks: [Bool], max_gap: Size) -> List<(Int, Int)> {
+pub fn runs(marks: [Bool], max_gap: Size) -> List<(Int, Int)> {
   var found = List<(Int, Int)>()
   for at, is_marked in marks {
     if not is_marked { continue }
@@ -167,6 +167,20 @@ fn runs(marks: [Bool], max_gap: Size) -> List<(Int, Int)> {
   }
 
   found
+}
+
+// Also marks each one to three blocks in a row that have ten silent ones before and ten after.
+pub fn with_ticks(silent: [Bool]) -> List<Bool> {
+  var marks = copy silent
+  for first in 10..silent.size {
+    for end in first + 1..=min(first + 3, silent.size - 10) {
+      if silent[first - 10..first].all(each => each) and silent[end..end + 10].all(each => each) {
+        for at in first..end { marks[at] = true }
+      }
+    }
+  }
+
+  marks
 }
 
 pub data Sound { format: wav.Format, samples: List<i16> }
