@@ -1,18 +1,34 @@
 // Lists a recording's passages.
-import ./blocks
+import ./blocks { Power }
 import ./meter { Thresholds }
-import ./passages { Finder, Timeline }
+import ./passages { Finder, Mark, Timeline }
 import ./recording { Recording }
+import ./room_tone { Choice }
 import ./scanning
 
-pub fn check(source: Recording, thresholds: Thresholds, min_silence: Duration) -> Timeline {
+// Only a comparison with the room needs the block's energy.
+inline fn mark(block: [u8], thresholds: Thresholds, room: Power?) -> Mark {
+  if room is none {
+    return passages.mark(meter.measure_without_energy(block, thresholds))
+  }
+
+  passages.mark(meter.measure(block, thresholds), room)
+}
+
+pub fn check(
+  source: Recording,
+  thresholds: Thresholds,
+  min_silence: Duration,
+  choice: Choice?,
+) -> Timeline {
+  tone = choice.map(each => room_tone.measure(source, each))
   var finder = scanning.fold(
     source,
     0,
     blocks.count(source.layout),
-    Finder(source.layout, min_silence),
-    block => passages.mark(meter.measure_without_energy(block, thresholds)),
-    (edit so_far, mark) => so_far.add(mark),
+    Finder(source.layout, min_silence, tone),
+    block => mark(block, thresholds, tone?.power),
+    (edit so_far, marked) => so_far.add(marked),
   )
 
   finder.finish()

@@ -9,6 +9,7 @@ import ./meter { Measurement }
 import ./passages { Timeline }
 import ./pieces { Piece, are_leveled }
 import ./recording { Recording }
+import ./room_tone
 import ./speech { Judged }
 import ./survey { Settings, Survey, piece_bytes }
 import ./wav { Layout }
@@ -31,8 +32,9 @@ fn copy_on_one_core(
   settings: Settings,
   add: fn([u8]) fails io.Error,
 ) -> Timeline {
+  tone = settings.room.map(choice => room_tone.measure(source, choice))
   copy_bytes(source, 0, source.layout.start, add)
-  var sweep = Survey(source, settings), bytes = List<u8>()
+  var sweep = Survey(source, settings, tone), bytes = List<u8>()
   while sweep.next(source) is some(piece) {
     piece.level(source, edit bytes)
     add(bytes)
@@ -209,12 +211,13 @@ fn copy_on_several_cores(source: Recording, settings: Settings, edit writer: Wri
     }
   }
 
+  tone = settings.room.map(choice => room_tone.measure(source, choice))
   var head = Draft { writer: writer.take() }
   head.add_unchanged(source, 0, source.layout.start)
 
   // Each core holds several pieces, so only one is used if a block is huge.
   cores.at_most(min(stages, source.blocks_in(16 << 20)))
-  var (draft, sweep) = add_pieces(source, settings, head, Survey(source, settings))
+  var (draft, sweep) = add_pieces(source, settings, head, Survey(source, settings, tone))
   proof survey.pieces_make_up_the_plan(sweep, source.layout, settings)
   spec body = draft.bytes
   draft.add_unchanged(source, tail_start(source.layout), source.size)

@@ -10,6 +10,7 @@ import ./meter
 import ./pcm
 import ./recording { Recording }
 import ./report
+import ./room_tone
 import ./survey
 import ./wav
 
@@ -27,11 +28,17 @@ type Command =
 type Threshold = F64 where -96.0 <= it <= 0.0, "must be from -96 to 0"
 type MinSilence = Duration where it >= 0s, "can't be negative"
 
+const default_silence = -45.0
+
 data Listing {
-  silence: Threshold = -45.0,    // samples up to this many dBFS are silent
+  silence: Threshold?,           // samples up to this many dBFS are silent (-45 by default)
+  room: room_tone.Choice?,       // learn what's silent from 2s in which nobody speaks
   clipping: Threshold = -0.01,   // samples from this many dBFS are clipped
   min_silence: MinSilence = 2s,  // the shortest silence to list
-} where silence < clipping, "--silence must be below --clipping"
+}
+  where silence is none or room is none, "--room can't be used with --silence",
+    room is not none or (silence else default_silence) < clipping,
+    "--silence must be below --clipping"
 
 type Target = F64 where -40.0 <= it <= -6.0, "must be from -40 to -6"
 
@@ -55,18 +62,21 @@ data Demo {
 
 Leveler is cli.Cli { command as "COMMAND" }
 Leveling is cli.Cli { target as "--target DB" }
-Listing is cli.Cli { silence as "--silence DB", clipping as "--clipping DB" }
+
+Listing is cli.Cli {
+  silence as "--silence DB", room as "--room TIME|auto", clipping as "--clipping DB"
+}
 
 fn Listing.thresholds(self) -> meter.Thresholds {
   // The highest sample is one short of full scale, and has to count as clipped even at 0 dBFS.
   clipping = min(dbfs.magnitude(@clipping), pcm.full_scale - 1)
-  meter.Thresholds { silence: dbfs.magnitude(@silence), clipping }
+  meter.Thresholds { silence: dbfs.magnitude(@silence else default_silence), clipping }
 }
 
 fn check(path: Path, listing: Listing) {
   file = io.open(path)
   timeline = file.fail_if_changed(() => {
-    checking.check(Recording(file), listing.thresholds(), listing.min_silence)
+    checking.check(Recording(file), listing.thresholds(), listing.min_silence, listing.room)
   })
 
   io.write_stdout(report.text(timeline))
@@ -87,6 +97,7 @@ fn level(input: Path, output: Path, options: Leveling) {
     thresholds: options.listing.thresholds(),
     min_silence: options.listing.min_silence,
     target: dbfs.magnitude(options.target),
+    room: options.listing.room,
   }
 
   io.write_stdout(report.text(leveling.save_copy(file, output, settings)))
@@ -126,6 +137,10 @@ fn run_and_report(command: Command) -> u8 {
   run(command) catch e {
     return match e {
       wav.Problem(problem) => io.report(1, "leveler: can't use the recording: {problem.message}")
+      room_tone.Refusal(refusal) => io.report(
+        1,
+        "leveler: can't measure the room: {room_tone.explanation(refusal.problem, refusal.choice)}",
+      )
       SameFile(_) => io.report(2, "leveler: the output is the recording itself")
       io.Error(error) if error.reason is :canceled => 1
       io.Error(error) => io.report(1, "leveler: {error}")

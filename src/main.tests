@@ -454,3 +454,79 @@ test "a recording that changes during a run is refused, and nothing is saved" wi
     expect outcomes_with_edit(command, edited) == expected
   })
 }
+
+const demo_passages = """
+  0:00:26.04 - 0:00:31.12  silence   5.08 s
+  0:00:42.04 - 0:00:44.44  clipping  7,288 samples
+  0:00:50.22 - 0:00:53.04  silence   2.82 s
+  2 silences and 1 clipped passage in 0:01:00.00
+
+  """
+
+fn expect_refusal(command: Str, exit_code: u8, word: Str) {
+  result = run_command(command)
+  expect result.exit_code == exit_code and result.stdout.is_empty() and result.stderr.contains(word)
+}
+
+test "the demo's room is measured where it's named, or where it's quietest" with scenarios {
+  set_time_limit(120s)
+  with_tool(() => {
+    expect run_command("demo in.wav") == CommandResult {}
+    expect run_command("check in.wav --room 0:00:27.01")
+      == CommandResult { stdout: "0:00:27.02 - 0:00:29.02  room      -62.2 dBFS\n" + demo_passages }
+    expect run_command("level in.wav out.wav --room auto")
+      == CommandResult { stdout: "0:00:27.10 - 0:00:29.10  room      -62.2 dBFS\n" + demo_passages }
+    expect_refusal("level in.wav talk.wav --room 3s", 1, "uneven")
+    expect read_file_bytes("talk.wav") is none
+    expect_refusal("check in.wav --room 58020ms", 1, "short")
+    expect_refusal("check in.wav --room auto --silence -45", 2, "--silence")
+  })
+}
+
+test "--room takes auto, a length of time or a printed time, and nothing else" with scenarios {
+  with_tool(() => {
+    write_file("in.wav", wav_file(1000, 1, square_wave(93_000, 50)))
+    for time in ["1m30s", "90s", "89.99s", "PT90S", "0:01:30.00", "0:01:29.99"] {
+      expect run_command("check in.wav --room {time}").stdout.starts_with("0:01:30.00 - 0:01:32.00")
+    }
+
+    for value in ["", "Auto", "90", "-1s", "-1us", "1.5us", "1:30", "0:01:30", "-0:00:01.00"] {
+      expect_refusal("check in.wav --room={value}", 2, "--room")
+      expect_refusal("level in.wav out.wav --room={value}", 2, "--room")
+    }
+
+    expect_refusal("level in.wav out.wav --silence -30 --room 0s", 2, "--silence")
+    expect_refusal("check in.wav --room 30000y", 1, "short")
+    expect run_command("check in.wav --room 0 --clipping -50").exit_code == 0
+  })
+}
+
+test "a room tone at full scale has no sign" with scenarios {
+  with_tool(() => {
+    write_file("in.wav", wav_file(1000, 1, square_wave(2000, each(32_700, 32_767))))
+    expect run_command("check in.wav --room auto").stdout
+      .starts_with("0:00:00.00 - 0:00:02.00  room      0.0 dBFS\n")
+  })
+}
+
+test "a room tone that can't be used gets no list and no copy" with scenarios {
+  (word, samples) = each(
+    ("short", square_wave(1999, 50)),
+    ("muted", square_wave(1980, 50) + square_wave(20, 0) + square_wave(1980, 50)),
+    ("uneven", square_wave(1000, 50) + square_wave(1000, 400)),
+  )
+
+  option = "--room {each("auto", "0s")}"
+  with_tool(() => {
+    write_file("in.wav", wav_file(1000, 1, samples))
+    io.make_folders("saved")
+    write_file("saved/old.wav", "an earlier copy")
+    expect_refusal("check in.wav {option}", 1, word)
+    for output in ["saved/new.wav", "saved/old.wav", "/dev/null"] {
+      expect_refusal("level in.wav {output} {option}", 1, word)
+    }
+
+    expect io.list_names("saved") == ["old.wav"]
+    expect saved("saved/old.wav") == "an earlier copy".bytes
+  })
+}

@@ -1,5 +1,7 @@
 // Measures the room's noise in two seconds of a recording in which nobody speaks.
+import cli
 import ./blocks { Power }
+import ./clock
 import ./meter
 import ./pcm
 import ./quietest { Search, Stretch }
@@ -10,6 +12,31 @@ pub type Start = Duration where it >= 0s
 
 // Which two seconds to measure: the quietest, or those from a time on.
 pub type Choice = auto | from(Start)
+
+// Only `cli` has the parser that `--min-silence` uses, which refuses what it would have to round.
+data TimeOption { time: Duration }
+TimeOption is cli.Cli
+
+fn parse_time(text: Str) -> Duration? {
+  if clock.parse(text) is some(time) { return time }
+  option = cli.parse<TimeOption>("leveler", ["--time={text}"]) catch _ { return none }
+  option.time
+}
+
+Choice is Shown {
+  fn text(self) -> Text {
+    if self is :from(time) { "{time}" } else { "auto" }
+  }
+}
+
+pub Choice is FromText {
+  misfit = "must be auto, or a time that isn't negative, such as 1m30s or 0:01:30.00"
+
+  fn read(text: Str) -> Choice? {
+    if text == "auto" { return Choice.auto }
+    Choice.from(try Start.of(try parse_time(text)))
+  }
+}
 
 // `power` is the room's, and `mean` is that of all the stretch's samples.
 pub data RoomTone { start: Duration, end: Duration, power: Power, mean: Power }

@@ -6,10 +6,16 @@ import ./passages { Timeline }
 import ./pcm
 import ./pieces { Piece }
 import ./recording { Recording }
+import ./room_tone { RoomTone }
 import ./speech { Judged }
 import ./wav { Layout }
 
-pub data Settings { thresholds: Thresholds, min_silence: Duration, target: curve.Target }
+pub data Settings {
+  thresholds: Thresholds,
+  min_silence: Duration,
+  target: curve.Target,
+  room: room_tone.Choice? = none,
+}
 
 // Up to a dozen pieces are under way at once. Larger ones are no quicker.
 pub const piece_bytes = 64 * 1024
@@ -48,7 +54,7 @@ pub spec fn heard_of(judged: [Judged], target: curve.Target) -> [Heard] {
 pub type Survey {
   pub readonly thresholds: Thresholds,
   finder: passages.Finder,
-  pub readonly follower: speech.Follower = speech.Follower(batch),
+  pub readonly follower: speech.Follower,
   pub readonly planner: curve.Planner,
   buffer: List<u8> = [],
   measured: Size = 0,
@@ -81,14 +87,16 @@ pub spec fn Survey.agrees_with(self, file: [u8], layout: Layout) -> Bool {
   are_measured(file, layout, @thresholds, @follower.measured)
 }
 
-pub fn Survey.new(source: Recording, settings: Settings) -> Survey {
+// `tone` is what was measured for `settings.room`.
+pub fn Survey.new(source: Recording, settings: Settings, tone: RoomTone? = none) -> Survey {
   claim result.is_for(source.layout, settings)
   claim result.ramps.size == 0 and result.follower.measured.size == 0
   claim every file: List<u8> { result.agrees_with(file, source.layout) }
 
   Survey {
     thresholds: settings.thresholds,
-    finder: passages.Finder(source.layout, settings.min_silence),
+    finder: passages.Finder(source.layout, settings.min_silence, tone),
+    follower: speech.Follower(batch, tone?.power),
     planner: curve.Planner(settings.target),
   }
 }
@@ -129,7 +137,7 @@ fn Survey.measure_more(edit self, source: Recording) {
     (from, to) = blocks.span(source.layout, @measured, at)
 
     measurement = meter.measure(@buffer[from..to], @thresholds)
-    @finder.add(passages.mark(measurement))
+    @finder.add(passages.mark(measurement, @follower.room))
     add_all(edit @planner, @follower.add(measurement))
   }
 
