@@ -260,12 +260,14 @@ pub fn save_copy(file: io.File, output: Path, settings: Settings) -> Timeline {
   // A Writer can't write to /dev/null, which `save_with` can.
   if io.stat(output) is some(stat) and stat.kind is not :file {
     io.save_with(output, add => {
-      timeline = file.fail_if_changed(() => copy_on_one_core(Recording(file), settings, add))
+      timeline =
+        room_tone.fail_if_changed(file, () => copy_on_one_core(Recording(file), settings, add))
     })
   } else {
     file_changes.save_by_writer(output, f: (edit writer) => {
-      timeline = file.fail_if_changed(
-        () => copy_on_several_cores(Recording(file), settings, edit writer).timeline
+      timeline = room_tone.fail_if_changed(
+        file,
+        () => copy_on_several_cores(Recording(file), settings, edit writer).timeline,
       )
     })
   }

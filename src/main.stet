@@ -75,7 +75,7 @@ fn Listing.thresholds(self) -> meter.Thresholds {
 
 fn check(path: Path, listing: Listing) {
   file = io.open(path)
-  timeline = file.fail_if_changed(() => {
+  timeline = room_tone.fail_if_changed(file, () => {
     checking.check(Recording(file), listing.thresholds(), listing.min_silence, listing.room)
   })
 

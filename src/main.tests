@@ -438,10 +438,7 @@ fn outcomes_with_edit(command: Str, edited: [u8]) -> List<Outcome> {
   }
 }
 
-test "a recording that changes during a run is refused, and nothing is saved" with scenarios {
-  set_time_limit(120s)
-  command = each("level in.wav out.wav", "level in.wav /dev/null", "check in.wav")
-  edited = each(Edit.all).edited_file()
+fn expect_change_refused(command: Str, edited: [u8]) {
   refused = Outcome {
     result: failure("\"in.wav\": it has changed since it was read"),
     output: copy "an earlier copy".bytes,
@@ -450,9 +447,27 @@ test "a recording that changes during a run is refused, and nothing is saved" wi
   with_tool(() => {
     // An edit can also come before the first read, or while a finished copy is put in its place.
     var expected: List<Outcome> = [outcome(edited, command), refused]
-    if command.ends_with("out.wav") { expected.push(outcome(long_file(4000), command)) }
+    if command.contains("out.wav") { expected.push(outcome(long_file(4000), command)) }
     expect outcomes_with_edit(command, edited) == expected
   })
+}
+
+const reading_commands: List<Text> = [
+  "level in.wav out.wav",
+  "level in.wav /dev/null",
+  "check in.wav",
+]
+
+test "a recording that changes during a run is refused, and nothing is saved" with scenarios {
+  set_time_limit(120s)
+  expect_change_refused(each(reading_commands), each(Edit.all).edited_file())
+}
+
+// The room tone of the last two can't be used, but it's the change that has to be reported.
+test "so is one that changes while its room is measured, or after that" with scenarios {
+  set_time_limit(120s)
+  edited = each(long_file(30), long_file(0), wav_file(1000, 50, square_wave(99_000, 30)))
+  expect_change_refused("{each(reading_commands)} --room auto", edited)
 }
 
 const demo_passages = """
@@ -528,5 +543,82 @@ test "a room tone that can't be used gets no list and no copy" with scenarios {
 
     expect io.list_names("saved") == ["old.wav"]
     expect saved("saved/old.wav") == "an earlier copy".bytes
+  })
+}
+
+// The RMS of each block of a deep rumble, with a tick of three blocks and a knock of four.
+const rumble: List<i16> = [
+  449, 335, 242, 194, 166, 169, 201, 266, 361, 477, 504, 514, 449, 348, 256, 189, 155, 148, 160,
+  203, 279, 367, 474, 517, 491, 402, 296, 218, 169, 148, 151, 179, 241, 319, 428, 501, 514, 449,
+  348, 256, 189, 155, 148, 160, 203, 279, 367, 474, 517, 491, 402, 296, 218, 169, 148, 151, 179,
+  241, 319, 428, 501, 514, 449, 348, 256, 189, 155, 148, 160, 203, 279, 367, 474, 517, 491, 402,
+  296, 218, 169, 148, 151, 179, 241, 319, 428, 501, 514, 449, 348, 256, 189, 155, 148, 160, 203,
+  279, 367, 474, 517, 491, 402, 296, 218, 169, 148, 151, 179, 241, 319, 428, 561, 582, 499, 388,
+  291, 211, 174, 164, 181, 233, 305, 423, 523, 585, 549, 446, 335, 242, 194, 166, 169, 201, 266,
+  361, 477, 561, 585, 499, 387, 291, 211, 174, 164, 181, 233, 305, 423, 523, 585, 549, 446, 335,
+  242, 194, 166, 169, 201, 266, 361, 477, 561, 585, 499, 388, 291, 211, 174, 164, 181, 233, 2606,
+  2595, 2605, 594, 549, 446, 335, 242, 194, 166, 169, 201, 266, 361, 477, 561, 585, 499, 388, 291,
+  211, 174, 164, 181, 233, 305, 423, 523, 585, 549, 446, 335, 242, 194, 166, 169, 201, 266, 361,
+  477, 561, 585, 499, 388, 291, 211, 174, 164, 181, 233, 305, 423, 523, 585, 549, 446, 335, 242,
+  194, 166, 169, 201, 266, 361, 477, 561, 585, 499, 388, 291, 211, 174, 164, 181, 233, 305, 423,
+  523, 585, 549, 447, 335, 242, 194, 166, 169, 201, 266, 361, 477, 561, 585, 499, 388, 291, 211,
+  174, 164, 181, 233, 305, 423, 523, 585, 549, 446, 335, 242, 194, 166, 169, 201, 266, 361, 477,
+  561, 585, 499, 388, 291, 211, 174, 164, 181, 233, 305, 423, 523, 585, 549, 447, 335, 242, 194,
+  166, 169, 201, 266, 361, 477, 561, 585, 499, 388, 291, 211, 174, 164, 181, 233, 2606, 2595, 2605,
+  2605, 550, 447, 335, 242, 194, 166, 169, 201, 266, 361, 477, 561, 585, 499, 388, 291, 211, 174,
+  164, 181, 233, 305, 423, 523, 585, 549, 447, 335, 242, 194, 166, 169, 201, 266, 361, 477, 561,
+  585, 499, 388, 291, 211, 174, 164, 181, 233, 305, 423, 523, 585, 549, 446, 335, 242, 194, 166,
+  169, 201, 266, 361, 477, 561, 585, 499, 388, 291, 211, 174, 164, 181, 233, 305, 423, 523, 585,
+  549, 446, 335, 242, 194, 166, 169, 201, 266, 361, 477, 561, 585, 499, 388, 291, 211, 174, 164,
+  181, 233, 305, 423, 523, 585, 549, 447, 335, 242, 194, 166, 169, 201, 266, 361, 477, 561, 585,
+  499, 388, 291, 211, 174, 164, 181, 233, 305, 423, 523, 585, 549, 446, 335, 242, 194, 166, 169,
+  201, 266, 361, 477, 561, 585, 499, 387, 291, 211, 174, 164, 181, 233,
+]
+
+test "a rumble that passes for talk gets no boost once the room is measured" with scenarios {
+  heights = List.filled(30, i16(0)) + rumble
+  listed = CommandResult {
+    stdout: """
+      0:00:00.80 - 0:00:02.80  room      -39.9 dBFS
+      0:00:00.00 - 0:00:07.00  silence   7.00 s
+      0:00:07.08 - 0:00:10.00  silence   2.92 s
+      2 silences and 0 clipped passages in 0:00:10.00
+
+      """,
+  }
+
+  with_tool(() => {
+    write_file("in.wav", wav_file(1050, 1, heights.flat_map(height => square_wave(21, height))))
+    expect run_command("level in.wav out.wav").exit_code == 0
+    expect saved("out.wav") != saved("in.wav")
+    expect run_command("level in.wav out.wav --room auto") == listed
+    expect saved("out.wav") == saved("in.wav")
+    expect run_command("check out.wav --room 0:00:00.80") == listed
+  })
+}
+
+test "talk at -56 dBFS in a quiet room isn't a silence, and gets its boost" with scenarios {
+  word = square_wave(160, 52) + square_wave(40, 5)
+  with_tool(() => {
+    write_file("in.wav", wav_file(1000, 1, square_wave(3000, 5) + List.filled(20, word).flatten()))
+    expect run_command("check in.wav").stdout.starts_with("0:00:00.00 - 0:00:07.00  silence")
+    expect run_command("level in.wav out.wav --room auto").stdout == """
+      0:00:00.00 - 0:00:02.00  room      -76.3 dBFS
+      0:00:00.00 - 0:00:03.00  silence   3.00 s
+      1 silence and 0 clipped passages in 0:00:07.00
+
+      """
+
+    samples = samples_in(saved("out.wav"))
+    expect samples[..2400] == square_wave(2400, 5) and samples[5000..5160] == square_wave(160, 832)
+  })
+}
+
+test "an unfinished header is refused before the room is measured" with scenarios {
+  with_tool(() => {
+    write_file("in.wav", file_declaring(each(0, 2100, 6300), 6))
+    expect_refusal("check in.wav --room auto", 1, "unfinished")
+    expect_refusal("level in.wav out.wav --room 0s", 1, "unfinished")
+    expect read_file_bytes("out.wav") is none
   })
 }

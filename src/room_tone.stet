@@ -1,5 +1,6 @@
 // Measures the room's noise in two seconds of a recording in which nobody speaks.
 import cli
+import io
 import ./blocks { Power }
 import ./clock
 import ./meter
@@ -7,6 +8,7 @@ import ./pcm
 import ./quietest { Search, Stretch }
 import ./recording { Recording }
 import ./scanning
+import ./wav
 
 pub type Start = Duration where it >= 0s
 
@@ -100,5 +102,24 @@ pub fn measure(source: Recording, choice: Choice) -> RoomTone {
     end: blocks.time_of(layout, stretch.first + quietest.length),
     power: Power { energy, samples },
     mean: Power { energy: stretch.energies.sum(), samples: quietest.length * samples },
+  }
+}
+
+type Outcome<T> = done(T) | refused(Refusal)
+
+// Like the file's own method, which doesn't look for a change if `f` fails. A change can be what
+// spoiled the room tone, so here it comes before a refusal.
+pub fn fail_if_changed<T: Owned>(
+  file: io.File,
+  f: fn() -> T fails Refusal | wav.Problem | io.Error,
+) -> T {
+  outcome: Outcome<T> = file.fail_if_changed(() => {
+    result = f() catch Refusal(refusal) { return :refused(refusal) }
+    :done(result)
+  })
+
+  match take outcome {
+    :done(result) => result
+    :refused(refusal) => fail refusal
   }
 }

@@ -1,6 +1,4 @@
-import io
 import system { FakeDisk }
-import ./wav
 
 with Fs, Disk, FileInfo, FileControl = FakeDisk.new()
 
