@@ -3,6 +3,7 @@ import server/scenarios {
   CommandResult, check_all_or_nothing, check_concurrent, read_file_bytes, run_command,
   start_command, write_file,
 }
+import random
 import sim
 import unix
 import ./drawn
@@ -251,6 +252,7 @@ data Choice {
   thresholds: meter.Thresholds = meter.Thresholds { silence: 184, clipping: 32_730 },
   min_silence: Duration = 2s,
   target: Int = 3277,
+  room: room_tone.Choice? = none,
 }
 
 const lists_more = Choice {
@@ -272,14 +274,25 @@ const lists_less = Choice {
 fn expect_plain_answers(sound: Sound, choice: Choice = Choice {}) {
   thresholds = choice.thresholds
   length = sound.samples.size / sound.format.channels * 1s / sound.format.rate
-  timeline = passages.Timeline { passages: sound.passages(thresholds, choice.min_silence), length }
   options = "{choice.listing} {choice.leveling}"
-  listed = CommandResult { stdout: report.text(timeline) }
+  tone = choice.room.map(room => sound.room_tone(room)) catch problem {
+    return with_tool(() => {
+      write_file("in.wav", sound.file(sound.samples))
+      expect_refusal("check in.wav {choice.listing}", 1, problem.name)
+      expect_refusal("level in.wav out.wav {options}", 1, problem.name)
+    })
+  }
+
+  found = sound.passages(thresholds, choice.min_silence, tone?.power)
+  listed = CommandResult {
+    stdout: report.text(passages.Timeline { passages: found, length, tone }),
+  }
+
   with_tool(() => {
     write_file("in.wav", sound.file(sound.samples))
     expect run_command("check in.wav {choice.listing}") == listed
     expect run_command("level in.wav out.wav {options}") == listed
-    expect saved("out.wav") == sound.file(sound.leveled(thresholds, choice.target))
+    expect saved("out.wav") == sound.file(sound.leveled(thresholds, choice.target, tone?.power))
     expect run_command("level in.wav /dev/null {options}") == listed
   })
 }
@@ -620,5 +633,58 @@ test "an unfinished header is refused before the room is measured" with scenario
     expect_refusal("check in.wav --room auto", 1, "unfinished")
     expect_refusal("level in.wav out.wav --room 0s", 1, "unfinished")
     expect read_file_bytes("out.wav") is none
+  })
+}
+
+fn in_room(room: room_tone.Choice) -> Choice {
+  Choice { listing: "--room {room} --min-silence 300ms", min_silence: 300ms, room }
+}
+
+type DrawnMicros = Int where 0 <= it <= 30_000_000
+
+test "with --room, the list, the copy and any refusal are those of the plain leveler" (
+  seed: u32,
+  rate: DrawnRate,
+  channels: DrawnChannels,
+  blocks: DrawnBlocks,
+  time: DrawnMicros?,
+) with scenarios {
+  room: room_tone.Choice = if time is some(micros) { :from(micros * 1us) } else { :auto }
+  expect_plain_answers(drawn.lecture(seed, wav.Format { rate, channels }, blocks), in_room(room))
+}
+
+// A drawn lecture with a pause of faint hiss in it, which is its quietest stretch. Sound on either
+// side keeps a block from being part hiss and part muted, which could make it uneven.
+fn lecture_with_pause(seed: u32, format: wav.Format, before: Size, after: Size) -> Sound {
+  var rng = random.new(seed)
+  hiss = List.filled_by(3 * format.rate * format.channels, _ => i16(rng.between(-3, 3)))
+  edge = square_wave(format.rate / 10 * format.channels, 3000)
+  samples = drawn.lecture(seed, format, before).samples + edge + hiss + edge
+  Sound { format, samples: samples + drawn.lecture(~seed, format, after).samples }
+}
+
+test "so are they for a lecture that pauses, and is read in many pieces" with scenarios {
+  sound = lecture_with_pause(each(1, 2), wav.Format { rate: 2205, channels: 2 }, 2000, 500)
+  expect sound.room_tone(:auto).start > 40s
+  expect_plain_answers(sound, in_room(each(room_tone.Choice.auto, :from(40_900ms))))
+}
+
+type AnyRate = Int where 1000 <= it <= 12_000
+type FewBlocks = Int where 1 <= it <= 200
+
+test "the start time that auto prints gives the same list and the same copy" (
+  seed: u32,
+  rate: AnyRate,
+  before: FewBlocks,
+) with scenarios {
+  sound = lecture_with_pause(seed, wav.Format { rate, channels: 1 }, before, 100)
+  with_tool(() => {
+    write_file("in.wav", sound.file(sound.samples))
+    listed = run_command("level in.wav auto.wav --room auto")
+    expect listed.exit_code == 0
+    (start, _) = listed.stdout.cut(' ')
+    expect run_command("level in.wav named.wav --room {start}") == listed
+    expect run_command("check in.wav --room {start}") == listed
+    expect saved("named.wav") == saved("auto.wav")
   })
 }

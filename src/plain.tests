@@ -3,6 +3,7 @@
 import ./blocks { Power }
 import ./meter { Measurement, Thresholds }
 import ./passages { Passage }
+import ./room_tone { Choice, Problem, RoomTone }
 import ./wav
 
 pub fn measure(samples: [i16], thresholds: Thresholds) -> Measurement {
@@ -195,10 +196,43 @@ pub fn Sound.measured(self, thresholds: Thresholds) -> List<Measurement> {
   @samples.chunks(@block_size()).map(block => measure(block, thresholds))
 }
 
-pub fn Sound.passages(self, thresholds: Thresholds, min_silence: Duration) -> List<Passage> {
+// Tries every 100 full blocks in a row.
+pub fn Sound.room_tone(self, choice: Choice) -> RoomTone {
+  size = @block_size()
+  full_blocks = @samples.size / size
+  energies = @measured(Thresholds { silence: 0, clipping: 0 }).map(block => block.energy)
+  var starts = List<Int>()
+  for end in 100..=full_blocks { starts.push(end - 100) }
+  if choice is :from(time) {
+    starts.retain(at => at * size / @format.channels * 1_000_000 >= time.micros() * @format.rate)
+    starts.truncate(1)
+  }
+
+  if starts.is_empty() { fail Problem.short }
+  is_muted = @samples.chunks(size).map(block => block.all(sample => sample == 0))
+  starts.retain(at => not is_muted[at..at + 100].has(true))
+  first = starts.min_by(at => (energies[at..at + 100].sum(), at)) else fail Problem.muted
+  stretch = energies[first..first + 100]
+  tenth_loudest = least(stretch.filter(energy => stretch.count(other => other > energy) < 10))
+  if tenth_loudest > 50 * least(stretch) { fail Problem.uneven }
+  RoomTone {
+    start: @time_of(first),
+    end: @time_of(first + 100),
+    power: Power { energy: tenth_loudest, samples: size },
+    mean: Power { energy: stretch.sum(), samples: 100 * size },
+  }
+}
+
+pub fn Sound.passages(
+  self,
+  thresholds: Thresholds,
+  min_silence: Duration,
+  room: Power?,
+) -> List<Passage> {
   measured = @measured(thresholds)
   var found = List<Passage>()
-  for (first, end) in runs(measured.map(block => is_silent(block, none)), 0) {
+  silent = measured.map(block => is_silent(block, room))
+  for (first, end) in runs(if room is none { silent } else { with_ticks(silent) }, 0) {
     silence = Passage { start: @time_of(first), end: @time_of(end), kind: :silence }
     if silence.end - silence.start >= min_silence { found.push(silence) }
   }
@@ -211,9 +245,9 @@ pub fn Sound.passages(self, thresholds: Thresholds, min_silence: Duration) -> Li
   found.sorted_by(each => each.start)
 }
 
-pub fn Sound.leveled(self, thresholds: Thresholds, target: Int) -> List<i16> {
+pub fn Sound.leveled(self, thresholds: Thresholds, target: Int, room: Power?) -> List<i16> {
   measured = @measured(thresholds)
-  edges = gains(measured.map(block => Int(block.peak)), loudness(measured), target)
+  edges = gains(measured.map(block => Int(block.peak)), loudness(measured, room), target)
   var result = List<i16>()
   for at, block in @samples.chunks(@block_size()).list() {
     result.append(ramp(block, edges[at], edges[at + 1]))
