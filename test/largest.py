@@ -23,5 +23,20 @@ try:
 6:12:48.62 - 6:12:49.62  clipping  96,000 samples
 1 silence and 1 clipped passage in 6:12:49.62
 """, listing
+
+    # The only room tone is two seconds near the end.
+    with open("in.wav", "r+b") as file:
+        file.seek(44 + 4 * RATE * 6 * 3600)
+        file.write(b"\x64\x00" * 2 * 2 * RATE)
+    for arguments in (["check", "in.wav"], ["level", "in.wav", "/dev/null"]):
+        for room in ("auto", "6h"):
+            command = [os.environ["PROGRAM"], *arguments, "--room", room]
+            listing = subprocess.check_output(command, text=True)
+            assert listing == """\
+6:00:00.00 - 6:00:02.00  room      -50.3 dBFS
+0:00:00.00 - 6:12:48.62  silence   22368.62 s
+6:12:48.62 - 6:12:49.62  clipping  96,000 samples
+1 silence and 1 clipped passage in 6:12:49.62
+""", listing
 finally:
     os.remove("in.wav")
