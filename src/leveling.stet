@@ -3,10 +3,12 @@
 import cores
 import file_changes { Writer }
 import io
-import ./blocks
+import ./blocks { Power }
 import ./curve { Ramp }
+import ./gain
 import ./meter { Measurement }
 import ./passages { Timeline }
+import ./pcm
 import ./pieces { Piece, are_leveled }
 import ./recording { Recording }
 import ./room_tone
@@ -138,6 +140,7 @@ fn add_pieces(
     draft.ramps == sweep.ramps
       and draft.is_in_step(source.layout)
       and sweep.is_for(source.layout, settings)
+      and sweep.follower.room == (old fresh).follower.room
   }
 
   claim if succeeds { result.1.ramps.size == blocks.total(source.layout) }
@@ -172,8 +175,9 @@ fn add_pieces(
   }
 }
 
-// What a run measured, found, planned and wrote.
-spec data Account {
+// What a run measured, found, planned and wrote. `room` is the room's power.
+pub spec data Account {
+  room: Power?,
   measured: List<Measurement>,
   judged: List<Judged>,
   ramps: List<Ramp>,
@@ -189,9 +193,40 @@ spec fn Account.is_right_for(self, file: [u8], layout: Layout, settings: Setting
     and @measured.size == blocks.total(layout)
     and @ramps.size == blocks.total(layout)
     and survey.are_measured(file, layout, settings.thresholds, @measured)
-    and speech.are_judged(@measured, none, @judged)
+    and (@room is none) == (settings.room is none)
+    and speech.are_judged(@measured, @room, @judged)
     and curve.is_plan(survey.heard_of(@judged, settings.target), @ramps)
     and are_leveled(file, layout, 0, @ramps, @bytes[layout.start..layout.end()])
+}
+
+// No block is boosted unless one within 0.6 s of it has more than four times the room's power.
+pub proof fn the_rooms_noise_is_not_boosted(
+  account: Account,
+  file: [u8],
+  layout: Layout,
+  settings: Settings,
+  room: Power,
+  at: Size,
+) {
+  require account.is_right_for(file, layout, settings), account.room == room
+  require at < account.ramps.size
+  require every near in max(at - 30, 0)..min(at + 31, blocks.total(layout)) {
+    samples = pcm.values(blocks.bytes_of(file, layout, near))
+    meter.energy_of(samples) * room.samples <= 4 * room.energy * samples.size
+  }
+
+  claim max(account.ramps[at].from, account.ramps[at].to) <= gain.unity
+
+  prove every near in max(at - 30, 0)..min(at + 31, blocks.total(layout)) {
+    blocks.is_silent(account.measured[near], room)
+  } by {
+    unfold survey.are_measured(file, layout, settings.thresholds, account.measured)
+  }
+
+  prove not speech.has_sound_near(account.measured, room, at)
+  prove account.judged.size == account.ramps.size and account.judged[at].loudness is none
+
+  curve.pauses_are_not_boosted(survey.heard_of(account.judged, settings.target), account.ramps)
 }
 
 data Copied { timeline: Timeline, account: ProofOnly<Account> }
@@ -211,6 +246,13 @@ fn copy_on_several_cores(source: Recording, settings: Settings, edit writer: Wri
     }
   }
 
+  // The room's power is the one that was measured where the settings ask.
+  claim if succeeds and settings.room is some(asked) {
+    any room_tone.measure(_, choice) returned found {
+      choice == asked and result.account.room == found.power
+    }
+  }
+
   tone = settings.room.map(choice => room_tone.measure(source, choice))
   var head = Draft { writer: writer.take() }
   head.add_unchanged(source, 0, source.layout.start)
@@ -223,6 +265,7 @@ fn copy_on_several_cores(source: Recording, settings: Settings, edit writer: Wri
   draft.add_unchanged(source, tail_start(source.layout), source.size)
   prove draft.bytes[source.layout.start..source.layout.end()] == body[source.layout.start..]
   spec account = Account {
+    room: sweep.follower.room,
     measured: sweep.follower.measured,
     judged: sweep.follower.judged,
     ramps: draft.ramps,

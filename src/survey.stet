@@ -89,7 +89,7 @@ pub spec fn Survey.agrees_with(self, file: [u8], layout: Layout) -> Bool {
 
 // `tone` is what was measured for `settings.room`.
 pub fn Survey.new(source: Recording, settings: Settings, tone: RoomTone? = none) -> Survey {
-  claim result.is_for(source.layout, settings)
+  claim result.is_for(source.layout, settings) and result.follower.room == tone?.power
   claim result.ramps.size == 0 and result.follower.measured.size == 0
   claim every file: List<u8> { result.agrees_with(file, source.layout) }
 
@@ -111,7 +111,7 @@ inline fn add_all(edit planner: curve.Planner, judged: [Judged]) {
 
 fn Survey.measure_more(edit self, source: Recording) {
   require @measured < blocks.count(source.layout), not @planner.has_ended
-  claim @ramps == old @ramps
+  claim @ramps == old @ramps and @follower.room == old @follower.room
   claim every settings: Settings {
     if succeeds and (old self).is_for(source.layout, settings) { @is_for(source.layout, settings) }
   }
@@ -149,6 +149,8 @@ fn Survey.measure_more(edit self, source: Recording) {
 }
 
 pub fn Survey.next(edit self, source: Recording) -> Piece? {
+  claim @follower.room == old @follower.room
+
   // Each piece begins with the block after the last one's, and has those blocks' part of the plan.
   claim if succeeds and result is some(piece) {
     piece.first == old @ramps.size and @ramps == old @ramps + piece.curve.ramps()
