@@ -15,6 +15,19 @@ inline fn mark(block: [u8], thresholds: Thresholds, room: Power?) -> Mark {
   passages.mark(meter.measure(block, thresholds), room)
 }
 
+fn marks_of(
+  source: Recording,
+  first: Size,
+  end: Size,
+  thresholds: Thresholds,
+  room: Power?,
+) -> List<Mark> {
+  var marks = List<Mark>()
+  marks.reserve(end - first)
+  scanning.each_block(source, first, end, block => marks.push(mark(block, thresholds, room)))
+  marks
+}
+
 pub fn check(
   source: Recording,
   thresholds: Thresholds,
@@ -27,8 +40,8 @@ pub fn check(
     0,
     blocks.count(source.layout),
     Finder(source.layout, min_silence, tone),
-    block => mark(block, thresholds, tone?.power),
-    (edit so_far, marked) => so_far.add(marked),
+    (first, end) => marks_of(source, first, end, thresholds, tone?.power),
+    (edit so_far, marks) => for each in marks { so_far.add(each) },
   )
 
   finder.finish()

@@ -73,14 +73,28 @@ fn room_energy(energies: [Int]) -> Int? {
 // Only the energy is wanted here, so any thresholds will do.
 const thresholds = meter.Thresholds { silence: pcm.full_scale, clipping: pcm.full_scale }
 
+// This isn't a List. When the search is slower than the reading, one core drops the lists that the
+// others make, and their memory piles up.
+data Share { energies: [Int; scanning.max_share_blocks], size: Size = 0 }
+
+fn measure_share(source: Recording, first: Size, end: Size) -> Share {
+  var share = Share { energies: [0; scanning.max_share_blocks] }
+  scanning.each_block(source, first, end, block => {
+    share.energies[share.size] = meter.measure(block, thresholds).energy
+    share.size += 1
+  })
+
+  share
+}
+
 fn quietest_stretch(source: Recording, first: Size, end: Size) -> Stretch? {
   search = scanning.fold(
     source,
     first,
     end,
     Search(first),
-    block => meter.measure(block, thresholds).energy,
-    (edit so_far, energy) => so_far.add(energy),
+    (from, to) => measure_share(source, from, to),
+    (edit so_far, share) => for energy in share.energies[..share.size] { so_far.add(energy) },
   )
 
   search.best
