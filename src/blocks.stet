@@ -85,6 +85,12 @@ pub fn first_from(layout: Layout, time: Duration) -> Size {
   Int((i128(time.micros()) * layout.format.rate + divisor - 1) / divisor)
 }
 
+// The list rounds a time down to a hundredth of a second, and that still names the same block.
+pub proof fn a_listed_time_names_its_block(layout: Layout, index: Size) {
+  require index < full_count(layout), index <= 1 << 40
+  claim first_from(layout, time_of(layout, index).round_down(10ms)) == index
+}
+
 // The mean of some samples' squares, kept as a fraction so that it's never rounded.
 pub data Power { energy: Int, samples: Size }
 

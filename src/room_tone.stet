@@ -61,12 +61,43 @@ const rank = 10
 // If it's more than this many times the quietest block's, someone is probably speaking.
 const even_margin = 50
 
+spec fn is_tenth_loudest(energies: [Int], energy: Int) -> Bool {
+  energies.count(other => other > energy) < 10 and energies.count(other => other >= energy) >= 10
+}
+
+proof fn sorting_finds_the_tenth_loudest(energies: [Int], rising: [Int]) {
+  require is_permutation(rising, energies), rising.size >= 10
+  require every a in 0..rising.size {
+    every b in a..rising.size { rising[a] <= rising[b] }
+  }
+
+  claim is_tenth_loudest(energies, rising[rising.size - 10])
+
+  at = rising.size - 10
+  energy = rising[at]
+  count_join(rising[..at + 1], rising[at + 1..], other => other > energy)
+  count_range(rising[..at + 1], other => other > energy)
+  prove rising.count(other => other > energy) < 10
+  count_join(rising[..at], rising[at..], other => other >= energy)
+  prove rising[at..].count(other => other >= energy) == 10
+  prove rising.count(other => other >= energy) >= 10
+}
+
 // The energy of the block that has the room's power, or none if the blocks are uneven.
 fn room_energy(energies: [Int]) -> Int? {
   require energies.size >= rank
+  claim if result is some(energy) {
+    is_tenth_loudest(energies, energy) and every other in energies { energy <= 50 * other }
+  } else {
+    any loud in energies {
+      is_tenth_loudest(energies, loud) and any quiet in energies { loud > 50 * quiet }
+    }
+  }
 
   rising = energies.sorted()
   energy = rising[rising.size - rank]
+  proof sorting_finds_the_tenth_loudest(energies, rising)
+  prove energies.has(energy) and energies.has(rising[0])
   if energy > even_margin * rising[0] { none } else { energy }
 }
 
