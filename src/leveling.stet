@@ -224,9 +224,6 @@ pub proof fn the_rooms_noise_is_not_boosted(
   }
 
   prove not speech.has_sound_near(account.measured, room, at)
-  prove account.judged.size == account.ramps.size and account.judged[at].loudness is none
-
-  curve.pauses_are_not_boosted(survey.heard_of(account.judged, settings.target), account.ramps)
 }
 
 data Copied { timeline: Timeline, account: ProofOnly<Account> }

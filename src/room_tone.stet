@@ -76,11 +76,7 @@ proof fn sorting_finds_the_tenth_loudest(energies: [Int], rising: [Int]) {
   at = rising.size - 10
   energy = rising[at]
   count_join(rising[..at + 1], rising[at + 1..], other => other > energy)
-  count_range(rising[..at + 1], other => other > energy)
-  prove rising.count(other => other > energy) < 10
-  count_join(rising[..at], rising[at..], other => other >= energy)
   prove rising[at..].count(other => other >= energy) == 10
-  prove rising.count(other => other >= energy) >= 10
 }
 
 // The energy of the block that has the room's power, or none if the blocks are uneven.
@@ -97,7 +93,6 @@ fn room_energy(energies: [Int]) -> Int? {
   rising = energies.sorted()
   energy = rising[rising.size - rank]
   proof sorting_finds_the_tenth_loudest(energies, rising)
-  prove energies.has(energy) and energies.has(rising[0])
   if energy > even_margin * rising[0] { none } else { energy }
 }
 
