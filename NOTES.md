@@ -4,6 +4,9 @@
 - Echoing talk that passes for room tone is listed as silence, as the `--room` ticket says. It then
   loses its boost too, which rule 4 used to forbid. The ticket's rule 9 requires that, so rule 4 now
   has the exception. Should such a room tone be refused, and by what test?
+- Where a muted stretch ends inside a block, that block isn't muted but can be very faint. If a pause
+  follows, `auto` tends to take it, and may refuse the stretch as uneven, as the ticket says to. Should
+  `auto` also keep a block away from muted ones?
 
 ## Rules that must always hold
 1. Leveling never makes my recording clip: no sample is pushed past full scale.
@@ -62,6 +65,7 @@
   replaced, unless it's the recording.
 - Ctrl-C, SIGTERM and SIGHUP stop a run, and remove its unfinished file. After SIGKILL or a power
   cut, that file stays beside the output under a hidden name, until the output is next saved.
+- A recording that changes during a run is refused for that, even if its room tone can't be used either.
 - If the recording changes during a run, nothing is saved or listed. A change is seen by the file's
   size and its time of modification, so one that keeps both is missed, unless it makes a block louder
   between its measuring and its leveling. If another file is renamed over the recording, the run

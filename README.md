@@ -20,16 +20,56 @@ clips. It reads 16-bit PCM WAV files, with any number of channels.
 |-|-|-|-|
 | `--target DB` | level | -20 | The RMS to bring speech to, in dBFS |
 | `--silence DB` | level, check | -45 | Samples up to this level are silent. Silence isn't boosted, so lower this for a very faint recording. Raise it if pauses in a noisy one aren't listed |
+| `--room TIME`, `--room auto` | level, check | | Learn what's silent from the room's own noise, in place of `--silence` (see below) |
 | `--clipping DB` | level, check | -0.01 | Samples from this level up are clipped |
 | `--min-silence TIME` | level, check | 2s | The shortest silence to list |
 | `--length TIME`, `--seed N` | demo | 1m, 1 | How long it lasts, and which speech it has |
 
-The exit code is 1 if a file can't be used, and 2 for a wrong command line.
+The exit code is 1 if a file or its room tone can't be used, and 2 for a wrong command line.
 
 A recorder that loses power can leave a header that counts only part of the sound. `level` and `check`
 refuse such a file as unfinished, and list and save nothing. They do that if the samples, and any whole
 chunks after them, are followed by at least a second's worth of bytes that don't begin with `ID3`, as a
 tag does. So less than a second of uncounted sound goes unnoticed, and is copied unleveled.
+
+## Learning the room's noise
+
+One threshold fits few rooms. `--room` measures two seconds in which nobody speaks, the *room tone*,
+and takes what's silent from that.
+
+    ./leveler check lecture.wav --room 27s                # or 0:00:27.00, as the list prints it
+    ./leveler level lecture.wav leveled.wav --room auto   # takes the quietest two seconds
+
+```text
+0:00:27.10 - 0:00:29.10  room      -62.2 dBFS
+0:00:26.04 - 0:00:31.12  silence   5.08 s
+0:00:42.04 - 0:00:44.44  clipping  7,288 samples
+0:00:50.22 - 0:00:53.04  silence   2.82 s
+2 silences and 1 clipped passage in 0:01:00.00
+```
+
+The first line gives the room tone's times and its RMS. Giving `--room` that start time gives the same
+list and the same copy.
+
+The room tone is 100 full blocks of 20 ms, from the first that begins at or after TIME. `auto` takes
+the 100 with the lowest total power and no *muted* block, whose samples are all 0. The *room's power* is
+that of the tenth loudest, so a few ticks don't spoil it. A block of up to four times that (6 dB) is
+silent, for the list and for the copy. A tick of up to three blocks doesn't split a listed silence, if
+it has ten silent blocks on each side.
+
+Nothing is listed or saved if the room tone is:
+
+- **short:** there aren't 100 full blocks, from TIME on or at all.
+- **muted:** it has a muted block or, for `auto`, every stretch has.
+- **uneven:** the room's power is more than 50 times that of its quietest block, as when someone speaks.
+
+It has limits:
+
+- Talk that echoes can be even enough to pass for room tone, if you name it or the lecture never
+  pauses. Talk is then listed as silence, and gets no boost.
+- Noise that's much louder elsewhere in the recording isn't silent there.
+- `auto` tries only the quietest stretch. If that begins with a fade-in, or with a block that's nearly
+  all muted, it can be refused as uneven, and you have to name a time.
 
 ## How it works
 
@@ -43,9 +83,10 @@ tag does. So less than a second of uncounted sound goes unnoticed, and is copied
    It eases down ahead of any peak that would pass -1 dBFS, and a pause gets no boost.
 4. **Apply** (src/gain.stet). Each block is read again, and the gain ramps across it.
 
-`check` only measures, and gives each core a stretch of the file (src/checking.stet). `level` takes
+`check` only measures, and gives each core a share of the file (src/scanning.stet). `level` takes
 all four steps in one sweep, on up to three cores, with the measuring about 30 s ahead of the
-writing (src/survey.stet and src/leveling.stet). The longer proofs are in src/proofs/.
+writing (src/survey.stet and src/leveling.stet). With `--room`, both first measure the room tone
+(src/room_tone.stet and src/quietest.stet). The longer proofs are in src/proofs/.
 
 ## Speed
 
@@ -60,6 +101,9 @@ six files, twelve hours and 6 GB in all.
 
 Most of `check`'s time is the system's, reading the file. `level` takes about a tenth longer than
 just writing and syncing as many bytes, so it depends on the disk.
+
+`--room auto` reads the recording once more, which takes about as long as `check`, and up to 2 MB more
+memory. `--room TIME` reads only two seconds more.
 
 Memory grows only with the list, with the longest pause (about 3 MB for an hour of unbroken pause)
 and with the size of a block, which matters if there are hundreds of channels. `STET_CORES=1` keeps
@@ -107,6 +151,8 @@ About the whole copy that `level` saves, if the recording has the same bytes at 
   either side of the pause calls for.
 - A block is always in a pause if each block within 0.6 s of it is silent, or is below -20 dBFS and in
   an even stretch. So an even fan gets no boost, except within 0.6 s of some other sound.
+- With `--room`, no block is boosted unless one within 0.6 s of it has more than four times the power
+  that was found for the room.
 - Speech gets no more gain than brings the loudness that was found for it to the target, and no more
   than 24 dB.
 - No gain is lower than those rules make it. The plan is the highest curve that keeps them all.
@@ -115,6 +161,12 @@ About the rest:
 
 - The vector code's sum of squares, peak and counts are exactly those of the block's samples, taken
   one at a time. They're all integers.
+- Among the blocks that it's given, the search for the room tone finds the stretch with the lowest
+  total and no muted block, the earliest on a tie, and finds none only if there is none. The room's
+  power is that of a stretch's tenth loudest block, and is uneven exactly if it's more than 50 times
+  the quietest's. Giving the search the right blocks, and passing on what it finds, are only tested.
+- A full block's start time, rounded down to a hundredth of a second, names that block at any sample
+  rate. Printing the time and reading it back are only tested.
 - `check` writes no file. `level` and `demo` write only their output, and `level` only once it has
   found that this isn't the recording.
 - No header can crash the WAV parser, and the samples that it finds are inside the file.
@@ -138,11 +190,15 @@ cover a run whose output is /dev/null.
   that comes on, noise beside a muted stretch and noise that throbs by 0.5 dB get none.
 - A single knock of up to 60 ms costs the talk under 5 dB of its boost, from half a second away.
 - The gain moves evenly across a block.
-- The silences and clipped passages are listed at the right times.
+- The silences and clipped passages are listed at the right times, and so are the room tone and a
+  silence with ticks in it.
+- With `--room`, a pause is listed whole and unboosted under hiss, hum, a ticking clock or a deep
+  rumble, and talk at -56 dBFS in a quiet room gets its boost.
+- The start time that `--room auto` printed gives the same list and the same copy.
 - The header and the options are read rightly, and a good recording isn't refused.
 - An unfinished header is refused, and a finished one isn't refused for its chunks or its ID3 tag.
 - The list and the copy are exactly those of a plain leveler, which holds a whole recording and takes
-  one sample at a time (src/plain.tests).
+  one sample at a time (src/plain.tests). That's so with `--room` too, and for its refusals.
 - A recording that's changed, shortened or lengthened during `level` or `check` is refused, at
   whichever file operation that happens, and nothing is saved.
 - A kill, a power cut or a failing disk never leaves half a copy under the output's name. Ctrl-C
