@@ -653,6 +653,11 @@ test "with --room, the list, the copy and any refusal are those of the plain lev
   expect_plain_answers(drawn.lecture(seed, wav.Format { rate, channels }, blocks), in_room(room))
 }
 
+test "so are they where two ticks are one block apart" with scenarios {
+  sound = drawn.lecture(300, wav.Format { rate: 1151, channels: 1 }, 1260)
+  expect_plain_answers(sound, in_room(:auto))
+}
+
 // A drawn lecture with a pause of faint hiss in it, which is its quietest stretch. Sound on either
 // side keeps a block from being part hiss and part muted, which could make it uneven.
 fn lecture_with_pause(seed: u32, format: wav.Format, before: Size, after: Size) -> Sound {

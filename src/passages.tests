@@ -76,6 +76,13 @@ test "with a room tone, up to three blocks between ten silent ones don't split a
   expect find(by_turns([10, 1, 10]), 0s).size == 2
 }
 
+test "two ticks with one silent block between them aren't one tick" {
+  sizes: List<Size> = [13, 1, 1, 1, 10]
+  expect silences_in_room(sizes) == [(0, 13), (14, 15), (16, 26)]
+  is_silent = by_turns(sizes).bytes.map(c => c == '.')
+  expect plain.with_ticks(is_silent) == is_silent
+}
+
 test "a tick counts toward the shortest silence, and its clipping is still listed" {
   expect silences_in_room([10, 2, 10], 440ms) == [(0, 22)]
   expect silences_in_room([10, 2, 10], 441ms) == []
@@ -85,7 +92,7 @@ test "a tick counts toward the shortest silence, and its clipping is still liste
   ]
 }
 
-type SilentBlocks = Int where 7 <= it <= 12
+type SilentBlocks = Int where 1 <= it <= 12
 type SoundBlocks = Int where 1 <= it <= 5
 
 test "the ticks are those of the plain rule" (turns: List<(SilentBlocks, SoundBlocks)>, cut: u8) {

@@ -170,11 +170,12 @@ pub fn runs(marks: [Bool], max_gap: Size) -> List<(Int, Int)> {
   found
 }
 
-// Also marks each one to three blocks in a row that have ten silent ones before and ten after.
+// Also marks one to three blocks in a row that aren't silent, if ten before and ten after are.
 pub fn with_ticks(silent: [Bool]) -> List<Bool> {
   var marks = copy silent
   for first in 10..silent.size {
     for end in first + 1..=min(first + 3, silent.size - 10) {
+      if silent[first..end].has(true) { continue }
       if silent[first - 10..first].all(each => each) and silent[end..end + 10].all(each => each) {
         for at in first..end { marks[at] = true }
       }
