@@ -1,12 +1,10 @@
 # Notes
 
 ## Open questions about the spec
-- Echoing talk that passes for room tone is listed as silence, as the `--room` ticket says. It then
-  loses its boost too, which rule 4 used to forbid. The ticket's rule 9 requires that, so rule 4 now
-  has the exception. Should such a room tone be refused, and by what test?
-- Where a muted stretch ends inside a block, that block isn't muted but can be very faint. If a pause
-  follows, `auto` tends to take it, and may refuse the stretch as uneven, as the ticket says to. Should
-  `auto` also keep a block away from muted ones?
+- The `--labels` ticket says that whatever FILE held is replaced. If FILE is the recording, that would
+  break rule 7, and if it's `level`'s output, the copy wouldn't stay. So both are refused as a wrong
+  command line, with 2, as an output that's the recording is. Should that be 1, as for labels that
+  can't be saved?
 
 ## Rules that must always hold
 1. Leveling never makes my recording clip: no sample is pushed past full scale.
@@ -26,6 +24,11 @@
     sample rate.
 11. The rules for `--room` never change the list or the copy of a run without it, or slow it down.
 12. The memory that `--room auto` needs doesn't grow with the recording's length.
+13. The labels and the list name the same passages, at the same times.
+14. `level` and `check` give the same labels for the same recording and options.
+15. The labels are saved last, so a run that fails earlier leaves their file as it was. A copy that's
+    been saved stays, whatever becomes of the labels.
+16. The rules for `--labels` never change the list or the copy of a run without it, or slow it down.
 
 ## Other rules that a user would notice
 - Without `--room`, a block is silent if at most 1 in 50 of its samples is above the silence threshold,
@@ -63,6 +66,10 @@
   or to an ID3 tag.
 - The recording and the copy have to be ordinary files, and not pipes. An existing output is
   replaced, unless it's the recording.
+- The labels' file is replaced whole or not at all. It may also be a pipe or /dev/null.
+- If the labels' file turns out to be the copy only once that's saved, as a link to a new output does,
+  the labels can't be saved, and the run exits with 1.
+- The labels are saved before the list is printed, so they stay if it can't be printed.
 - Ctrl-C, SIGTERM and SIGHUP stop a run, and remove its unfinished file. After SIGKILL or a power
   cut, that file stays beside the output under a hidden name, until the output is next saved.
 - A recording that changes during a run is refused for that, even if its room tone can't be used either.
