@@ -5,8 +5,10 @@ import tasks
 import ./checking
 import ./dbfs
 import ./demo
+import ./labels
 import ./leveling
 import ./meter
+import ./passages { Timeline }
 import ./pcm
 import ./recording { Recording }
 import ./report
@@ -35,6 +37,7 @@ data Listing {
   room: room_tone.Choice?,       // learn what's silent from 2s in which nobody speaks
   clipping: Threshold = -0.01,   // samples from this many dBFS are clipped
   min_silence: MinSilence = 2s,  // the shortest silence to list
+  labels: cli.FileOrDash?,       // also save the list as labels for Audacity
 }
   where silence is none or room is none, "--room can't be used with --silence",
     room is not none or (silence else default_silence) < clipping,
@@ -64,7 +67,10 @@ Leveler is cli.Cli { command as "COMMAND" }
 Leveling is cli.Cli { target as "--target DB" }
 
 Listing is cli.Cli {
-  silence as "--silence DB", room as "--room TIME|auto", clipping as "--clipping DB"
+  silence as "--silence DB",
+  room as "--room TIME|auto",
+  clipping as "--clipping DB",
+  labels as "--labels FILE"
 }
 
 fn Listing.thresholds(self) -> meter.Thresholds {
@@ -73,18 +79,33 @@ fn Listing.thresholds(self) -> meter.Thresholds {
   meter.Thresholds { silence: dbfs.magnitude(@silence else default_silence), clipping }
 }
 
+// Where to save the labels, if anywhere.
+fn Listing.labels_path(self) -> Path? { (try @labels).path() }
+
+// Saves any labels, and then prints the list, or the labels in its place.
+fn deliver(timeline: Timeline, listing: Listing, sounds: [Path]) {
+  if listing.labels_path() is some(path) {
+    labels.save(path, report.labels(timeline), sounds)
+  } else if listing.labels is not none {
+    return io.write_stdout(report.labels(timeline))
+  }
+
+  io.write_stdout(report.text(timeline))
+}
+
 fn check(path: Path, listing: Listing) {
+  if listing.labels_path() is some(marks) { labels.refuse_clash(marks, [path]) }
   file = io.open(path)
   timeline = room_tone.fail_if_changed(file, () => {
     checking.check(Recording(file), listing.thresholds(), listing.min_silence, listing.room)
   })
 
-  io.write_stdout(report.text(timeline))
+  deliver(timeline, listing, [path])
 }
 
 fn level(input: Path, output: Path, options: Leveling) {
   // The copy is never saved over the recording.
-  claim never uses files except [files.read, leveling.save_copy]
+  claim never uses files except [files.read, leveling.save_copy, labels.save]
   claim before leveling.save_copy(_, path, _) {
     path == output and io.is_same_file(input, path) returned false
   }
@@ -92,6 +113,7 @@ fn level(input: Path, output: Path, options: Leveling) {
   claim before io.open(path) { path == input }
 
   if io.is_same_file(input, output) { fail SameFile {} }
+  if options.listing.labels_path() is some(marks) { labels.refuse_clash(marks, [input, output]) }
   file = io.open(input)
   settings = survey.Settings {
     thresholds: options.listing.thresholds(),
@@ -100,7 +122,7 @@ fn level(input: Path, output: Path, options: Leveling) {
     room: options.listing.room,
   }
 
-  io.write_stdout(report.text(leveling.save_copy(file, output, settings)))
+  deliver(leveling.save_copy(file, output, settings), options.listing, [input, output])
 }
 
 fn write_demo(path: Path, options: Demo) {
@@ -118,8 +140,8 @@ fn write_demo(path: Path, options: Demo) {
 }
 
 fn run(command: Command) {
-  // Each command writes only the output that it was given, so `check` writes nothing.
-  claim never uses files except [files.read, level, write_demo]
+  // Each command writes only the outputs that it was given.
+  claim never uses files except [files.read, level, check, write_demo]
   claim before level(from, to, _) {
     command is :level(input, output, _) and from == input.path() and to == output.path()
   }
@@ -142,6 +164,10 @@ fn run_and_report(command: Command) -> u8 {
         "leveler: can't measure the room: {room_tone.explanation(refusal.problem, refusal.choice)}",
       )
       SameFile(_) => io.report(2, "leveler: the output is the recording itself")
+      labels.Clash(clash) => io.report(
+        if clash.is_foreseen { 2 } else { 1 },
+        "leveler: {clash.path}: the labels would replace the recording or its copy",
+      )
       io.Error(error) if error.reason is :canceled => 1
       io.Error(error) => io.report(1, "leveler: {error}")
     }

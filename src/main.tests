@@ -3,6 +3,7 @@ import server/scenarios {
   CommandResult, check_all_or_nothing, check_concurrent, read_file_bytes, run_command,
   start_command, write_file,
 }
+import file_details
 import random
 import sim
 import unix
@@ -691,5 +692,84 @@ test "the start time that auto prints gives the same list and the same copy" (
     expect run_command("level in.wav named.wav --room {start}") == listed
     expect run_command("check in.wav --room {start}") == listed
     expect saved("named.wav") == saved("auto.wav")
+  })
+}
+
+const demo_labels = "26.040000\t31.120000\tsilence 5.08 s\n"
+  + "42.040000\t44.440000\tclipping 7,288 samples\n"
+  + "50.220000\t53.040000\tsilence 2.82 s\n"
+
+test "the demo's labels are saved beside the list, or printed in its place" with scenarios {
+  set_time_limit(120s)
+  with_tool(() => {
+    expect run_command("demo in.wav") == CommandResult {}
+    expect run_command("check in.wav --labels -") == CommandResult { stdout: demo_labels }
+    expect run_command("level in.wav out.wav --room auto --labels -")
+      == CommandResult { stdout: "27.100000\t29.100000\troom -62.2 dBFS\n" + demo_labels }
+    expect read_file_bytes("-") is none
+    expect run_command("level in.wav out.wav --labels marks.txt")
+      == CommandResult { stdout: demo_passages }
+    expect saved("marks.txt") == demo_labels.bytes
+    expect_refusal("check in.wav --labels missing/marks.txt", 1, "marks.txt")
+    expect_refusal("check in.wav --room 3s --labels marks.txt", 1, "uneven")
+    expect saved("marks.txt") == demo_labels.bytes
+  })
+}
+
+test "labels have the block edges' own times, and with none the file is empty" with scenarios {
+  samples = square_wave(42, 0) + List.filled(21, i16(0x7f7f)) + square_wave(67, 0)
+  with_tool(() => {
+    write_file("in.wav", wav_file(1025, 1, samples))
+    expect run_command("check in.wav --clipping -1 --min-silence 0s --labels -") == CommandResult {
+      stdout: "0.000000\t0.040975\tsilence 0.04 s\n"
+        + "0.040975\t0.061463\tclipping 21 samples\n"
+        + "0.061463\t0.126829\tsilence 0.07 s\n",
+    }
+
+    expect run_command("check in.wav --labels -") == CommandResult {}
+    write_file("marks.txt", "earlier labels")
+    expect run_command("check in.wav --labels marks.txt") == run_command("check in.wav")
+    expect saved("marks.txt").is_empty()
+  })
+}
+
+fn clash(exit_code: Int, path: Str) -> CommandResult {
+  CommandResult {
+    exit_code,
+    stderr: "leveler: {path}: the labels would replace the recording or its copy\n",
+  }
+}
+
+test "labels that would replace the recording are refused before anything is saved" with scenarios {
+  command = each("check in.wav", "level in.wav out.wav")
+  original = wav_file(1000, 1, short_talk())
+  with_tool(() => {
+    write_file("in.wav", original)
+    file_details.make_symlink("in.wav", "soft")
+    file_details.make_hard_link("in.wav", "hard")
+    for path in ["in.wav", "./in.wav", "soft", "hard"] {
+      expect run_command("{command} --labels {path}") == clash(2, path)
+    }
+
+    expect saved("in.wav") == original and read_file_bytes("out.wav") is none
+  })
+}
+
+test "labels never replace the copy, even one that doesn't exist yet" with scenarios {
+  with_tool(() => {
+    write_file("in.wav", wav_file(1000, 1, short_talk()))
+    expect run_command("level in.wav old.wav").exit_code == 0
+    whole = saved("old.wav")
+    for output in ["old.wav", "new.wav"] {
+      expect run_command("level in.wav {output} --labels ./{output}") == clash(2, "./{output}")
+    }
+
+    expect saved("old.wav") == whole and read_file_bytes("new.wav") is none
+
+    file_details.make_symlink("new.wav", "link")
+    expect run_command("level in.wav new.wav --labels link") == clash(1, "link")
+    expect saved("new.wav") == whole
+    expect run_command("level in.wav /dev/null --labels /dev/null")
+      == CommandResult { stdout: short_talk_timeline }
   })
 }

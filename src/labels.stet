@@ -1,0 +1,32 @@
+// Saves the labels, but never over a sound: the recording or its leveled copy.
+import io
+
+// Saving the labels at this path would replace a sound. It's foreseen if no work was done yet.
+pub data Clash { path: Text, is_foreseen: Bool }
+
+// Writing to a device, such as /dev/null, replaces nothing.
+fn is_device(path: Path) -> Bool { io.stat(path) is some(stat) and stat.kind is not :file }
+
+// Unlike `io.is_same_file`, this also knows two names for a file that doesn't exist yet.
+fn is_same_place(first: Path, second: Path) -> Bool {
+  io.is_same_file(first, second) or (io.is_within(first, second) and io.is_within(second, first))
+}
+
+// If a path can't be looked at, that's reported when its turn comes.
+pub fn refuse_clash(path: Path, sounds: [Path]) {
+  for sound in sounds {
+    clashes = (is_same_place(path, sound) and not is_device(path)) catch _ { false }
+    if clashes { fail Clash { path: "{path}", is_foreseen: true } }
+  }
+}
+
+pub fn save(path: Path, text: Str, sounds: [Path]) {
+  // A link to a new copy led nowhere until the copy was saved.
+  for sound in sounds {
+    if io.is_same_file(path, sound) and not is_device(path) {
+      fail Clash { path: "{path}", is_foreseen: false }
+    }
+  }
+
+  io.save_or_print(path, add => add(text))
+}
