@@ -295,6 +295,12 @@ fn expect_plain_answers(sound: Sound, choice: Choice = Choice {}) {
     expect run_command("level in.wav out.wav {options}") == listed
     expect saved("out.wav") == sound.file(sound.leveled(thresholds, choice.target, tone?.power))
     expect run_command("level in.wav /dev/null {options}") == listed
+
+    marks = plain.labels(tone, found, listed.stdout)
+    expect run_command("check in.wav {choice.listing} --labels -")
+      == CommandResult { stdout: marks }
+    expect run_command("level in.wav marked.wav {options} --labels marks.txt") == listed
+    expect saved("marks.txt") == marks.bytes and saved("marked.wav") == saved("out.wav")
   })
 }
 

@@ -256,3 +256,21 @@ pub fn Sound.leveled(self, thresholds: Thresholds, target: Int, room: Power?) ->
 
   result
 }
+
+fn in_seconds(time: Duration) -> Text {
+  digits = time.micros().zero_pad(7)
+  "{digits[..digits.size - 6]}.{digits[digits.size - 6..]}"
+}
+
+// Each label has the exact times of what was found, and the rest of the list's line for that.
+pub fn labels(tone: RoomTone?, found: [Passage], list: Str) -> Text {
+  var times = found.map(passage => (passage.start, passage.end)), result = ""
+  if tone is some(room) { times.insert(0, (room.start, room.end)) }
+  lines = list.lines()
+  for at, line in lines[..lines.size - 1] {
+    (start, end) = times[at]
+    result.add("{in_seconds(start)}\t{in_seconds(end)}\t{line.words().list()[3..].join(" ")}\n")
+  }
+
+  result
+}
