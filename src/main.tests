@@ -779,3 +779,89 @@ test "labels never replace the copy, even one that doesn't exist yet" with scena
       == CommandResult { stdout: short_talk_timeline }
   })
 }
+
+test "labels that can't be saved are named, no list is printed, and the copy stays" with scenarios {
+  path = each("missing/marks.txt", "folder", "in.wav/marks.txt", "locked.txt")
+  with_tool(() => {
+    write_file("in.wav", wav_file(1000, 1, short_talk()))
+    write_file("locked.txt", "earlier labels")
+    file_details.chmod("locked.txt", 0o444)
+    io.make_folders("folder")
+    expect run_command("level in.wav whole.wav").exit_code == 0
+    expect_refusal("check in.wav --labels {path}", 1, path)
+    expect_refusal("level in.wav out.wav --labels {path}", 1, path)
+    expect saved("out.wav") == saved("whole.wav") and saved("locked.txt") == "earlier labels".bytes
+  })
+}
+
+test "a run that fails earlier leaves the labels' file as it was" with scenarios {
+  (command, exit_code, word) = each(
+    ("check none.wav", 1, "none.wav"),
+    ("check cut.wav", 1, "cut short"),
+    ("level cut.wav out.wav", 1, "cut short"),
+    ("level in.wav out.wav --room 0s", 1, "uneven"),
+    ("level in.wav missing/out.wav", 1, "out.wav"),
+    ("level in.wav in.wav", 2, "itself"),
+  )
+
+  with_tool(() => {
+    write_file("in.wav", wav_file(1000, 1, short_talk()))
+    write_file("cut.wav", wav_file(1000, 1, short_talk())[..100])
+    write_file("old.txt", "earlier labels")
+    for path in ["old.txt", "new.txt", "-"] {
+      expect_refusal("{command} --labels {path}", u8(exit_code), word)
+    }
+
+    expect saved("old.txt") == "earlier labels".bytes and read_file_bytes("new.txt") is none
+  })
+}
+
+test "whatever fails, the labels' file is the old one or has them all" with scenarios {
+  with_tool(() => {
+    write_file("in.wav", wav_file(1000, 1, square_wave(200, 32_767)))
+    write_file("marks.txt", "earlier labels")
+    check_all_or_nothing("check in.wav --labels marks.txt")
+  })
+}
+
+test "an interrupted run saves the copy, then the labels, and only then lists" with scenarios {
+  command = "level in.wav saved/out.wav --labels saved/marks.txt"
+  with_tool(() => {
+    write_file("in.wav", wav_file(1000, 1, short_talk()))
+    io.make_folders("saved")
+    expect run_command(command).exit_code == 0
+    (whole, marks) = (saved("saved/out.wav"), saved("saved/marks.txt"))
+
+    var operation = 1, counts = List<Int>()
+    loop {
+      for name in ["out.wav", "marks.txt"] { io.remove("saved/{name}") }
+      process = start_command(command)
+      (exit_code, signaled) = sim.pause_at_file_operation(
+        operation,
+        1m,
+        () => process.wait_for_exit(1m),
+        _ => process.signal(:int),
+      )
+
+      left = io.list_names("saved")
+      if not left.is_empty() { expect saved("saved/out.wav") == whole }
+      if left.size > 1 or exit_code == 0 or not process.stdout().is_empty() {
+        expect left == ["marks.txt", "out.wav"] and saved("saved/marks.txt") == marks
+      }
+
+      counts.push_unique(left.size)
+      if signaled is none { break }
+      operation += 1
+    }
+
+    expect counts == [0, 1, 2]
+  })
+}
+
+test "two runs that save one file of labels act as if one ran after the other" with scenarios {
+  with_tool(() => {
+    write_file("in.wav", wav_file(1000, 1, short_talk()))
+    command = "check in.wav --labels marks.txt"
+    check_concurrent(command, "{command} --min-silence 3s")
+  })
+}

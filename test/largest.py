@@ -29,8 +29,8 @@ try:
         file.seek(44 + 4 * RATE * 6 * 3600)
         file.write(b"\x64\x00" * 2 * 2 * RATE)
     for arguments in (["check", "in.wav"], ["level", "in.wav", "/dev/null"]):
-        for room in ("auto", "6h"):
-            command = [os.environ["PROGRAM"], *arguments, "--room", room]
+        for options in (["auto"], ["6h", "--labels", "marks.txt"]):
+            command = [os.environ["PROGRAM"], *arguments, "--room", *options]
             listing = subprocess.check_output(command, text=True)
             assert listing == """\
 6:00:00.00 - 6:00:02.00  room      -50.3 dBFS
@@ -38,5 +38,14 @@ try:
 6:12:48.62 - 6:12:49.62  clipping  96,000 samples
 1 silence and 1 clipped passage in 6:12:49.62
 """, listing
+
+        with open("marks.txt") as file:
+            labels = file.read()
+        os.remove("marks.txt")
+        assert labels == """\
+21600.000000\t21602.000000\troom -50.3 dBFS
+0.000000\t22368.620000\tsilence 22368.62 s
+22368.620000\t22369.621125\tclipping 96,000 samples
+""", labels
 finally:
     os.remove("in.wav")

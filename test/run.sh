@@ -17,3 +17,13 @@ END
 
 "$PROGRAM" check in.wav > out
 diff expected out
+
+# The labels go to a file or a pipe, and the list is printed as without them.
+printf '%s\t%s\t%s\n' > expected-labels \
+  2.000000 5.000000 'silence 3.00 s' \
+  5.000000 6.000000 'clipping 88,200 samples'
+"$PROGRAM" level in.wav out.wav --labels marks.txt > out
+diff expected out
+diff expected-labels marks.txt
+"$PROGRAM" check in.wav --labels /dev/fd/3 3>&1 > out | diff expected-labels -
+diff expected out
