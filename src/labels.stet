@@ -21,6 +21,16 @@ pub fn refuse_clash(path: Path, sounds: [Path]) {
 }
 
 pub fn save(path: Path, text: Str, sounds: [Path]) {
+  // Only this path is written, and only once it's been found that this replaces no sound.
+  claim never uses files except [files.read, io.save_or_print]
+  claim before io.save_or_print(out, _) { out == path }
+  claim before io.save_or_print(_, _) {
+    (every sound in sounds { io.is_same_file(path, sound) returned false })
+      or any io.stat(seen) returned some(stat) { seen == path and stat.kind is not :file }
+  }
+
+  claim if succeeds { io.save_or_print returned _ }
+
   // A link to a new copy led nowhere until the copy was saved.
   for sound in sounds {
     if io.is_same_file(path, sound) and not is_device(path) {

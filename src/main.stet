@@ -80,10 +80,17 @@ fn Listing.thresholds(self) -> meter.Thresholds {
 }
 
 // Where to save the labels, if anywhere.
-fn Listing.labels_path(self) -> Path? { (try @labels).path() }
+fn Listing.labels_path(self) -> Path? {
+  claim result == if @labels is some(named) { named.path() } else { none }
+
+  (try @labels).path()
+}
 
 // Saves any labels, and then prints the list, or the labels in its place.
 fn deliver(timeline: Timeline, listing: Listing, sounds: [Path]) {
+  // If there are labels to save, nothing is printed unless they were.
+  claim before io.write_stdout(_) { listing.labels_path() is none or labels.save returned _ }
+
   if listing.labels_path() is some(path) {
     labels.save(path, report.labels(timeline), sounds)
   } else if listing.labels is not none {
@@ -94,6 +101,14 @@ fn deliver(timeline: Timeline, listing: Listing, sounds: [Path]) {
 }
 
 fn check(path: Path, listing: Listing) {
+  // Only the labels are written, after all the reading, and never over the recording.
+  claim never uses files except [files.read, labels.save]
+  claim before labels.save(marks, _, sounds) {
+    listing.labels_path() == marks and sounds.has(path) and io.File.fail_if_changed returned _
+  }
+
+  claim before io.open(opened) { opened == path }
+
   if listing.labels_path() is some(marks) { labels.refuse_clash(marks, [path]) }
   file = io.open(path)
   timeline = room_tone.fail_if_changed(file, () => {
@@ -108,6 +123,14 @@ fn level(input: Path, output: Path, options: Leveling) {
   claim never uses files except [files.read, leveling.save_copy, labels.save]
   claim before leveling.save_copy(_, path, _) {
     path == output and io.is_same_file(input, path) returned false
+  }
+
+  // The labels are saved after the copy, and never over that or the recording.
+  claim before labels.save(marks, _, sounds) {
+    options.listing.labels_path() == marks
+      and sounds.has(input)
+      and sounds.has(output)
+      and leveling.save_copy returned _
   }
 
   claim before io.open(path) { path == input }
@@ -142,8 +165,15 @@ fn write_demo(path: Path, options: Demo) {
 fn run(command: Command) {
   // Each command writes only the outputs that it was given.
   claim never uses files except [files.read, level, check, write_demo]
-  claim before level(from, to, _) {
-    command is :level(input, output, _) and from == input.path() and to == output.path()
+  claim before level(from, to, used) {
+    command is :level(input, output, options)
+      and from == input.path()
+      and to == output.path()
+      and identical(used, options)
+  }
+
+  claim before check(path, used) {
+    command is :check(input, listing) and path == input.path() and identical(used, listing)
   }
 
   claim before write_demo(path, _) { command is :demo(output, _) and path == output.path() }
