@@ -23,9 +23,11 @@ clips. It reads 16-bit PCM WAV files, with any number of channels.
 | `--room TIME`, `--room auto` | level, check | | Learn what's silent from the room's own noise, in place of `--silence` (see below) |
 | `--clipping DB` | level, check | -0.01 | Samples from this level up are clipped |
 | `--min-silence TIME` | level, check | 2s | The shortest silence to list |
+| `--labels FILE`, `--labels -` | level, check | | Also save the list as labels for Audacity, or print them in its place (see below) |
 | `--length TIME`, `--seed N` | demo | 1m, 1 | How long it lasts, and which speech it has |
 
-The exit code is 1 if a file or its room tone can't be used, and 2 for a wrong command line.
+The exit code is 1 if a file can't be used or saved, or the room tone can't be used, and 2 for a wrong
+command line.
 
 A recorder that loses power can leave a header that counts only part of the sound. `level` and `check`
 refuse such a file as unfinished, and list and save nothing. They do that if the samples, and any whole
@@ -70,6 +72,27 @@ It has limits:
 - Noise that's much louder elsewhere in the recording isn't silent there.
 - `auto` tries only the quietest stretch. If that begins with a fade-in, or with a block that's nearly
   all muted, it can be refused as uneven, and you have to name a time.
+
+## Labels for an audio editor
+
+`--labels` also saves the list as labels, which Audacity reads by File > Import > Labels.
+
+    ./leveler level lecture.wav leveled.wav --labels marks.txt   # prints the list too
+    ./leveler check lecture.wav --labels -                       # prints only the labels
+
+```text
+26.040000	31.120000	silence 5.08 s
+42.040000	44.440000	clipping 7,288 samples
+50.220000	53.040000	silence 2.82 s
+```
+
+Each line of the list but the summary gives a label, the room tone's too: its start, its end and its
+text, with tabs between them. The times are the block edges in seconds, rounded down to six decimals.
+With no labels, the file is empty.
+
+Whatever the file held is replaced without asking, but naming the recording or the copy is a wrong
+command line. The labels are saved last, so a run that fails earlier leaves the file as it was. If they
+can't be saved, the run exits with 1 and prints no list, and a copy that's been saved stays.
 
 ## How it works
 
@@ -167,8 +190,12 @@ About the rest:
   the quietest's. Giving the search the right blocks, and passing on what it finds, are only tested.
 - A full block's start time, rounded down to a hundredth of a second, names that block at any sample
   rate. Printing the time and reading it back are only tested.
-- `check` writes no file. `level` and `demo` write only their output, and `level` only once it has
-  found that this isn't the recording.
+- `level` and `demo` write only their output, and `level` only once it has found that this isn't the
+  recording. The one other file that `level` writes, and the only one that `check` does, is the one
+  that `--labels` names.
+- The labels are saved only after the recording has been read and any copy saved, and only once it's
+  been found that their file is neither of those, or isn't an ordinary file. If there's a file to save
+  them in, the list isn't printed unless that succeeded. What they say is only tested.
 - No header can crash the WAV parser, and the samples that it finds are inside the file.
 
 The proofs are about runs that succeed. Apart from the parser's, they don't rule out a panic or a
@@ -199,9 +226,11 @@ cover a run whose output is /dev/null.
 - An unfinished header is refused, and a finished one isn't refused for its chunks or its ID3 tag.
 - The list and the copy are exactly those of a plain leveler, which holds a whole recording and takes
   one sample at a time (src/plain.tests). That's so with `--room` too, and for its refusals.
+- The labels name the list's passages at the plain leveler's times, and are the same from `level` and
+  `check`. Audacity itself wasn't tried.
 - A recording that's changed, shortened or lengthened during `level` or `check` is refused, at
   whichever file operation that happens, and nothing is saved.
 - A kill, a power cut or a failing disk never leaves half a copy under the output's name. Ctrl-C
-  leaves none under any name.
+  leaves none under any name. The same goes for the labels.
 
 The tests use made-up sound, and no recording of a real voice.
