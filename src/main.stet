@@ -178,6 +178,9 @@ fn run(command: Command) {
 
   claim before write_demo(path, _) { command is :demo(output, _) and path == output.path() }
 
+  // The list is printed in one place, which sees to the labels first.
+  claim never uses Stdout except [deliver]
+
   match command {
     :level(input, output, options) => level(input.path(), output.path(), options)
     :check(input, listing) => check(input.path(), listing)
