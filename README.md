@@ -160,48 +160,52 @@ The rules go only by how the volume moves, so they have limits:
 
 ## What's proved
 
-About the whole copy that `level` saves, if the recording has the same bytes at every read
+About the copy that a successful `level` saves, if the recording doesn't change meanwhile
 (`Account.is_right_for` in src/leveling.stet):
 
-- The copy is exactly as long as the recording, and has the same bytes around its samples.
-- Every block is measured, planned, leveled and written, once and in order, and gets its own part
-  of the plan.
-- No sample in the copy is above -1 dBFS. Each is the original times a gain between those planned
-  for its block's two ends, rounded.
-- The volume never jumps. Each block begins at the gain where the last one ended, even between two
-  batches, and the gain changes by at most an eighth, about 1 dB, from one end to the other.
-- A block that was found to be in a pause is never boosted, and gets no more gain than the speech on
-  either side of the pause calls for.
-- A block is always in a pause if each block within 0.6 s of it is silent, or is below -20 dBFS and in
-  an even stretch. So an even fan gets no boost, except within 0.6 s of some other sound.
-- With `--room`, no block is boosted unless one within 0.6 s of it has more than four times the power
-  that was found for the room.
-- Speech gets no more gain than brings the loudness that was found for it to the target, and no more
-  than 24 dB.
-- No gain is lower than those rules make it. The plan is the highest curve that keeps them all.
+- The copy is exactly as long as the recording, and only its samples differ.
+- Every block is measured, planned, leveled and written, once and in order.
+- No sample in the copy is above -1 dBFS. Each is the original times a gain, rounded. That gain is
+  between those planned for its block's two ends.
+- The planned gain never jumps. Each block begins at the gain where the last one ended, and changes it
+  by at most an eighth, about 1 dB. That the samples follow it evenly across the block is only tested.
+- A pause is never boosted, and gets no more gain than the speech on either side of it calls for.
+- Silence counts as a pause, and so does sound below -20 dBFS in an even stretch, except within 0.6 s
+  of some other sound. So an even fan gets no boost.
+- With `--room`, no block is boosted unless one within 0.6 s of it has more than four times the room's
+  power.
+- Speech gets no more gain than brings it to the target, and no more than 24 dB.
+- The planned gain is as high as those rules allow.
 
-About the rest:
+Those rules go by what the program found: what's speech and how loud it is, the room's power, and what
+the options and the header say. Finding those is only tested, except as stated here. So it isn't
+proved that quiet talk gets a boost. The *samples* are those that the header counts, and any other
+sound in the file is copied unleveled.
+
+About measuring:
 
 - The vector code's sum of squares, peak and counts are exactly those of the block's samples, taken
-  one at a time. They're all integers.
-- Among the blocks that it's given, the search for the room tone finds the stretch with the lowest
-  total and no muted block, the earliest on a tie, and finds none only if there is none. The room's
-  power is that of a stretch's tenth loudest block, and is uneven exactly if it's more than 50 times
-  the quietest's. Giving the search the right blocks, and passing on what it finds, are only tested.
+  one at a time. They're all integers. The list that's made from them is only tested.
+- The search for the room tone finds the quietest two seconds with no muted block, if there are any,
+  and the earliest on a tie. The room's power is that of their tenth loudest block. They're uneven
+  exactly if that's more than 50 times their quietest block's. Giving the search the right blocks, and
+  passing on what it finds, are only tested.
 - A full block's start time, rounded down to a hundredth of a second, names that block at any sample
   rate. Printing the time and reading it back are only tested.
-- `level` and `demo` write only their output, and `level` only once it has found that this isn't the
-  recording. The one other file that `level` writes, and the only one that `check` does, is the one
-  that `--labels` names.
-- The labels are saved only after the recording has been read and any copy saved, and only once it's
-  been found that their file is neither of those, or isn't an ordinary file. If there's a file to save
-  them in, the list isn't printed unless that succeeded. What they say is only tested.
+
+About files:
+
+- A command writes only its output and the file that `--labels` names.
+- `level` writes nothing until it has found that its output isn't the recording. It looks only at the
+  start, so don't move the recording to the output's name during a run.
+- The labels are saved only after the recording has been read and any copy saved, and only once
+  they've been found to replace neither. If they can't be saved, no list is printed. What they say is
+  only tested.
 - No header can crash the WAV parser, and the samples that it finds are inside the file.
 
-The proofs are about runs that succeed. Apart from the parser's, they don't rule out a panic or a
-run that never ends. The copy's proof ends where its bytes are handed to Stet's `Writer`. It relies
-on Stet's library to save them, and to give the same result on several cores as on one. It doesn't
-cover a run whose output is /dev/null.
+Outside the parser, the proofs don't rule out a panic or a run that never ends. They rely on Stet's
+library to save the bytes that it's given, and to give the same result on several cores as on one. If
+the output is /dev/null, `level` goes another way, which is only tested, as is the choice of that way.
 
 ## What's checked on every run
 
