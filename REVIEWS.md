@@ -1,5 +1,79 @@
 # Reviews
 
+## 2027-01-07, a second look
+
+One bug was found. All of the sound was made up.
+
+### Bug: fast talk in an echoing hall loses all its boost in mid-sentence
+**Input.** The hall of the ticket "Talk from across an echoing hall keeps losing its boost": 1.5 s of
+echo, talk at -38 dBFS and hiss at -62. Only the talk differs. It's played 1.5 times as fast, which is
+about 5.7 syllables a second, at a pitch near 190 Hz. Run `leveler demo talk.wav --length 10m --seed 8`,
+then this script, and then `leveler level fast.wav out.wav`.
+
+```python
+import array, cmath, random, wave
+def fft(x):
+    if len(x) == 1: return x
+    a, b = fft(x[::2]), fft(x[1::2])
+    b = [v * cmath.rect(1, -cmath.pi * k / len(a)) for k, v in enumerate(b)]
+    return [p + q for p, q in zip(a, b)] + [p - q for p, q in zip(a, b)]
+def scaled(x, energy):
+    k = (energy / sum(v * v for v in x)) ** 0.5
+    return [k * v for v in x]
+R, N, noise = 44100, 1 << 20, random.Random(6).gauss
+demo = array.array("h", wave.open("talk.wav").readframes(600 * R))
+talk = [demo[60 * m * R + 3 * i // 2] for m in (6, 7, 8) for i in range(8 * R * 2 // 3)]
+hall = [1] + scaled([noise(0, 1) * 10 ** (-2 * i / R) for i in range(3 * R // 2)], 10)
+a, b = (fft(x + [0] * (N - len(x))) for x in (talk, hall))
+heard = [v.real for v in fft([(p * q).conjugate() for p, q in zip(a, b)])[:18 * R]]
+sound = [0] * 10 * R + scaled(heard, 412**2 * len(talk)) + [0] * 10 * R
+with wave.open("fast.wav", "w") as out:
+    out.setparams((1, 2, R, 0, "NONE", ""))
+    out.writeframes(array.array("h", [round(v + noise(0, 26)) for v in sound]))
+```
+
+**Right:** about 17 dB of boost throughout the talk, from 0:10 to 0:26. Rule 4 in NOTES.md says that
+steady talk keeps its boost, and README.md promises that from 12 dB above the noise, with up to 1.5 s of
+echo. This is 24 dB above it, and none of README.md's limits covers it. Nor is it an even stretch, since
+every five seconds of it move by about 12 dB or more.
+
+**Seen:** the boost is under 10 dB from 0:19.48 to 0:23.30, and falls to 0 dB, while the talk goes on at
+-37 dBFS. Then it swells again. The run exits with 0, and `--room auto` doesn't help.
+
+It depends on the hall that's drawn: this was one of eight. With 48 other halls and talks for each row:
+
+| Speed | Echo | Minutes of talk | Recordings of 48 in which the boost fell to 0 dB |
+|-|-|-|-|
+| 1, 1.25, 1.33 | 1.5 s | 62, 50, 47 | 0 |
+| 1.4 | 1.5 s | 44 | 2 |
+| 1.5 | 1.5 s | 41 | 6, or 7 with hiss at -50 dBFS |
+| 1.5 | 1.25 s | 41 | 1 |
+| 1.5 | 1 s, or none | 41 | 0 |
+
+### What else was tried
+- Reads, writes, syncs and renames that fail or are slow, under the built program, and Ctrl-C during slow
+  ones. Also 2,000 runs on one to four cores, about 500 of them stopped by a signal, and `nohup`.
+  No half a copy or wrong copy was saved, and nothing hung.
+- Outputs that reach the recording by `..`, a linked folder or the program's own descriptors, closed
+  standard streams, and names that are very long or aren't UTF-8.
+- A copy leveled three more times (it barely changes), the same copy under valgrind, 1,800,000 silences,
+  73 hours of mute, and recordings of one sample and up.
+- Slow talk, dictation, typing, applause, a test tone, a noise gate, a recorder's automatic gain, a stuck
+  signal, two microphones, and `--target` at both ends.
+
+### For the owner to decide
+These were seen too, and add to the earlier review's list. Worst first:
+
+1. **`level` and `demo` replace another recording without asking.** `level *.wav`, in a folder of two
+   lectures, replaces the second with the first one's copy. README.md's first example, `demo lecture.wav`,
+   replaces a real lecture.wav. Both exit with 0. NOTES.md allows the first, but README.md warns of neither.
+2. **A faint beep can swell a whole pause.** With a beep of 0.15 s at -42 dBFS once a second, all 15 s
+   of a pause got 24 dB, though the talk around it got 9. README.md gives this limit only for one rustle.
+3. **Steady tapping takes the boost from faint talk.** Under taps of 20 ms that start at -10 dBFS, talk
+   at -40 dBFS that's due about 18 dB typically got 13 with one tap a second, and 6 with five. README.md
+   gives this limit only for a second knock.
+4. **A private recording's copy isn't private.** From a recording of mode 600, a new copy has mode 644.
+
 ## 2027-01-07, after `--labels`
 
 No bug was found. All of the sound was made up, and Audacity wasn't tried.
