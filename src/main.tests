@@ -865,3 +865,29 @@ test "two runs that save one file of labels act as if one ran after the other" w
     check_concurrent(command, "{command} --min-silence 3s")
   })
 }
+
+// At 1,050 Hz, where a second is 2,100 bytes.
+fn flat_file(size: Size, byte: u8) -> List<u8> {
+  wav.header(1050, 1, u32(size)) + List.filled(size, byte)
+}
+
+fn write_two_lectures() {
+  write_file("one.wav", flat_file(2100, ' '))
+  write_file("two.wav", flat_file(1050, '0'))
+}
+
+test "a second lecture is replaced only with --replace" with scenarios {
+  with_tool(() => {
+    write_two_lectures()
+    write_file("marks.txt", "1.000000\t3.000000\tsilence 2.00 s\n")
+    expect_refusal("level one.wav two.wav", 2, "--replace")
+    expect_refusal("demo two.wav", 2, "--replace")
+    expect saved("two.wav") == flat_file(1050, '0')
+    expect run_command("check two.wav").stdout
+      == "0 silences and 0 clipped passages in 0:00:00.50\n"
+
+    listed = CommandResult { stdout: "0 silences and 0 clipped passages in 0:00:01.00\n" }
+    expect run_command("level one.wav two.wav --replace --labels marks.txt") == listed
+    expect run_command("check two.wav") == listed
+  })
+}
