@@ -891,3 +891,52 @@ test "a second lecture is replaced only with --replace" with scenarios {
     expect run_command("check two.wav") == listed
   })
 }
+
+// The names in a folder, each with the file that it leads to and whether that holds anything.
+table Entry | path: Str  | leads_to: Str | is_taken: Bool {
+  recording | "one.wav"  | "one.wav"     | true
+  to_itself | "itself"   | "one.wav"     | true
+  lecture   | "two.wav"  | "two.wav"     | true
+  linked    | "soft"     | "two.wav"     | true
+  one_byte  | "note.txt" | "note.txt"    | true
+  empty     | "empty"    | "empty"       | false
+  to_empty  | "hollow"   | "empty"       | false
+  missing   | "new"      | "new"         | false
+  dangling  | "loose"    | "new"         | false
+}
+
+fn fill_folder() {
+  write_two_lectures()
+  write_file("note.txt", "x")
+  write_file("empty", "")
+  file_details.make_symlink("one.wav", "itself")
+  file_details.make_symlink("two.wav", "soft")
+  file_details.make_symlink("empty", "hollow")
+  file_details.make_symlink("new", "loose")
+}
+
+// What each name holds, unfinished files too. One that leads nowhere is left out.
+fn folder_contents() -> List<(Text, List<u8>)> {
+  io.list_names(".").filter_map(name => (copy name, try read_file_bytes(name)))
+}
+
+test "a copy or a demo takes the place of nothing without --replace" with scenarios {
+  command = each("level one.wav", "demo --length 1s")
+  (flag, output) = (each("", "--replace"), each(Entry.all))
+  with_tool(() => {
+    fill_folder()
+    expect run_command("{command} whole").exit_code == 0
+    before = folder_contents()
+    result = run_command("{command} {output.path} {flag}")
+    is_recording = command.starts_with("level") and output.leads_to == "one.wav"
+    if is_recording or (output.is_taken and flag == "") {
+      expect result.exit_code == 2 and result.stdout.is_empty() and folder_contents() == before
+      words = if is_recording { ["recording", "itself"] } else { [output.path, "--replace"] }
+      expect words.all(word => result.stderr.contains(word))
+    } else {
+      expect result.exit_code == 0 and saved(output.leads_to) == saved("whole")
+    }
+
+    expect run_command("{command} /dev/null {flag}").exit_code == 0
+  })
+}
