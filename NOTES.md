@@ -15,7 +15,8 @@
 5. Pauses don't swell into hiss. Noise below -20 dBFS that stays within about 8 dB for five seconds
    gets no boost, except within 0.6 s of speech.
 6. Every long silence and every clipped passage is listed, at the right time.
-7. My original is never changed, and I never get half a copy.
+7. My original is never changed or replaced, and another recording is replaced only if I say
+   `--replace`. I never get half a copy.
 8. I never get a list or a copy of a recording whose header is unfinished, and a finished one isn't
    refused for its chunks or its ID3 tag.
 9. With `--room`, sound of at most four times the room's power gets no boost, except within 0.6 s of
@@ -64,8 +65,8 @@
 - The byte after samples or a chunk of an odd size is padding, whatever its value. A file whose writer
   left out those bytes after its samples is finished too, if its chunks then lead exactly to its end
   or to an ID3 tag.
-- The recording and the copy have to be ordinary files, and not pipes. An existing output is
-  replaced, unless it's the recording.
+- The recording and the copy have to be ordinary files, and not pipes.
+- An output that's the recording is refused as that, with no mention of `--replace`, which wouldn't help.
 - The labels' file is replaced whole or not at all. It may also be a pipe or /dev/null.
 - If the labels' file turns out to be the copy only once that's saved, as a link to a new output does,
   the labels can't be saved, and the run exits with 1.

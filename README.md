@@ -19,6 +19,7 @@ clips. It reads 16-bit PCM WAV files, with any number of channels.
 | Option | For | Default | Meaning |
 |-|-|-|-|
 | `--target DB` | level | -20 | The RMS to bring speech to, in dBFS |
+| `--replace` | level, demo | | Replace the output if it exists, unless it's the recording |
 | `--silence DB` | level, check | -45 | Samples up to this level are silent. Silence isn't boosted, so lower this for a very faint recording. Raise it if pauses in a noisy one aren't listed |
 | `--room TIME`, `--room auto` | level, check | | Learn what's silent from the room's own noise, in place of `--silence` (see below) |
 | `--clipping DB` | level, check | -0.01 | Samples from this level up are clipped |
@@ -28,6 +29,9 @@ clips. It reads 16-bit PCM WAV files, with any number of channels.
 
 The exit code is 1 if a file can't be used or saved, or the room tone can't be used, and 2 for a wrong
 command line.
+
+Without `--replace`, `level` and `demo` refuse an output that's an existing ordinary file and isn't
+empty, also through a link. They exit with 2 before any work. /dev/null needs no flag.
 
 A recorder that loses power can leave a header that counts only part of the sound. `level` and `check`
 refuse such a file as unfinished, and list and save nothing. They do that if the samples, and any whole
@@ -39,8 +43,8 @@ tag does. So less than a second of uncounted sound goes unnoticed, and is copied
 One threshold fits few rooms. `--room` measures two seconds in which nobody speaks, the *room tone*,
 and takes what's silent from that.
 
-    ./leveler check lecture.wav --room 27s                # or 0:00:27.00, as the list prints it
-    ./leveler level lecture.wav leveled.wav --room auto   # takes the quietest two seconds
+    ./leveler check lecture.wav --room 27s                          # or 0:00:27.00, as listed
+    ./leveler level lecture.wav leveled.wav --replace --room auto   # the quietest two seconds
 
 ```text
 0:00:27.10 - 0:00:29.10  room      -62.2 dBFS
@@ -77,8 +81,8 @@ It has limits:
 
 `--labels` also saves the list as labels, which Audacity reads by File > Import > Labels.
 
-    ./leveler level lecture.wav leveled.wav --labels marks.txt   # prints the list too
-    ./leveler check lecture.wav --labels -                       # prints only the labels
+    ./leveler level lecture.wav leveled.wav --replace --labels marks.txt   # prints the list too
+    ./leveler check lecture.wav --labels -                                 # prints only the labels
 
 ```text
 26.040000	31.120000	silence 5.08 s

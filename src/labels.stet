@@ -1,8 +1,6 @@
 // Saves the labels, but never over a sound: the recording or its leveled copy.
 import io
-
-// Saving the labels at this path would replace a sound. It's foreseen if no work was done yet.
-pub data Clash { path: Text, is_foreseen: Bool }
+import ./outputs { Refusal }
 
 // Writing to a device, such as /dev/null, replaces nothing.
 fn is_device(path: Path) -> Bool { io.stat(path) is some(stat) and stat.kind is not :file }
@@ -16,7 +14,9 @@ fn is_same_place(first: Path, second: Path) -> Bool {
 pub fn refuse_clash(path: Path, sounds: [Path]) {
   for sound in sounds {
     clashes = (is_same_place(path, sound) and not is_device(path)) catch _ { false }
-    if clashes { fail Clash { path: "{path}", is_foreseen: true } }
+    if clashes {
+      fail Refusal { path: "{path}", obstacle: :own_sound, is_foreseen: true }
+    }
   }
 }
 
@@ -34,7 +34,7 @@ pub fn save(path: Path, text: Str, sounds: [Path]) {
   // A link to a new copy led nowhere until the copy was saved.
   for sound in sounds {
     if io.is_same_file(path, sound) and not is_device(path) {
-      fail Clash { path: "{path}", is_foreseen: false }
+      fail Refusal { path: "{path}", obstacle: :own_sound, is_foreseen: false }
     }
   }
 

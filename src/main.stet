@@ -8,6 +8,7 @@ import ./demo
 import ./labels
 import ./leveling
 import ./meter
+import ./outputs { Output }
 import ./passages { Timeline }
 import ./pcm
 import ./recording { Recording }
@@ -47,6 +48,7 @@ type Target = F64 where -40.0 <= it <= -6.0, "must be from -40 to -6"
 
 data Leveling {
   target: Target = -20.0,  // the RMS to bring speech to, in dBFS
+  replace: Bool,           // replace the output if it exists, unless it's the recording
   listing: Listing,
 }
 
@@ -61,6 +63,7 @@ type DemoLength = Duration where 1s <= it <= 13h, "must be from 1s to 13h"
 data Demo {
   length: DemoLength = 1m,  // how long it lasts
   seed: Int = 1,            // each seed gives different speech
+  replace: Bool,            // replace the output if it exists
 }
 
 Leveler is cli.Cli { command as "COMMAND" }
@@ -125,6 +128,13 @@ fn level(input: Path, output: Path, options: Leveling) {
     path == output and io.is_same_file(input, path) returned false
   }
 
+  // Without `--replace`, no work is done unless the output was found to hold nothing.
+  claim before leveling.save_copy(_, _, _) {
+    any Output.refuse_if_taken(looked) returned _ {
+      looked.path == output and looked.may_replace == options.replace
+    }
+  }
+
   // The labels are saved after the copy, and never over that or the recording.
   claim before labels.save(marks, _, sounds) {
     options.listing.labels_path() == marks
@@ -137,6 +147,7 @@ fn level(input: Path, output: Path, options: Leveling) {
 
   if io.is_same_file(input, output) { fail SameFile {} }
   if options.listing.labels_path() is some(marks) { labels.refuse_clash(marks, [input, output]) }
+  Output { path: output, may_replace: options.replace }.refuse_if_taken()
   file = io.open(input)
   settings = survey.Settings {
     thresholds: options.listing.thresholds(),
@@ -149,9 +160,15 @@ fn level(input: Path, output: Path, options: Leveling) {
 }
 
 fn write_demo(path: Path, options: Demo) {
-  claim never uses files except [io.save_with]
-  claim before io.save_with(saved, _, _) { saved == path }
+  claim never uses files except [files.read, io.save_with]
+  claim before io.save_with(saved, _, _) {
+    saved == path
+      and any Output.refuse_if_taken(looked) returned _ {
+        looked.path == path and looked.may_replace == options.replace
+      }
+  }
 
+  Output { path, may_replace: options.replace }.refuse_if_taken()
   frames = options.length.ms() * demo_rate / 1000
   io.save_with(path, add => {
     demo.generate(demo_rate, frames, options.seed, bytes => {
@@ -176,7 +193,9 @@ fn run(command: Command) {
     command is :check(input, listing) and path == input.path() and identical(used, listing)
   }
 
-  claim before write_demo(path, _) { command is :demo(output, _) and path == output.path() }
+  claim before write_demo(path, used) {
+    command is :demo(output, options) and path == output.path() and used == options
+  }
 
   // The list is printed in one place, which sees to the labels first.
   claim never uses Stdout except [deliver]
@@ -197,9 +216,9 @@ fn run_and_report(command: Command) -> u8 {
         "leveler: can't measure the room: {room_tone.explanation(refusal.problem, refusal.choice)}",
       )
       SameFile(_) => io.report(2, "leveler: the output is the recording itself")
-      labels.Clash(clash) => io.report(
-        if clash.is_foreseen { 2 } else { 1 },
-        "leveler: {clash.path}: the labels would replace the recording or its copy",
+      outputs.Refusal(refusal) => io.report(
+        if refusal.is_foreseen { 2 } else { 1 },
+        "leveler: {refusal.path}: {refusal.obstacle.message}",
       )
       io.Error(error) if error.reason is :canceled => 1
       io.Error(error) => io.report(1, "leveler: {error}")

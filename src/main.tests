@@ -134,7 +134,7 @@ fn faint_after_leveling(pattern: [i16]) -> Text {
   heights = List.filled_by(200, block => pattern[block % pattern.size])
   sound = heights.flat_map(height => square_wave(20, height))
   write_file("in.wav", wav_file(1000, 1, square_wave(2000, 26) + sound))
-  expect run_command("level in.wav out.wav") == CommandResult {
+  expect run_command("level in.wav out.wav --replace") == CommandResult {
     stdout: "0:00:00.00 - 0:00:02.00  silence   2.00 s\n"
       + "1 silence and 0 clipped passages in 0:00:06.00\n",
   }
@@ -218,7 +218,7 @@ test "a recording whose header is unfinished gets no list and no copy" with scen
       write_file("in.wav", file)
       expect run_command("check in.wav") == refused
       for output in ["saved/new.wav", "saved/old.wav", "/dev/null"] {
-        expect run_command("level in.wav {output}") == refused
+        expect run_command("level in.wav {output} --replace") == refused
       }
 
       expect io.list_names("saved") == ["old.wav"]
@@ -354,7 +354,7 @@ test "whatever fails, the output is the old file or the whole copy" with scenari
   with_tool(() => {
     write_file("in.wav", wav_file(1000, 1, square_wave(200, 4000)))
     write_file("out.wav", "an earlier copy")
-    check_all_or_nothing("level in.wav out.wav")
+    check_all_or_nothing("level in.wav out.wav --replace")
   })
 }
 
@@ -363,7 +363,7 @@ test "that's so too when several cores are leveling pieces" with scenarios {
   with_tool(() => {
     write_file("in.wav", wav_file(8000, 255, square_wave(3 * 160 * 255, 4000)))
     write_file("out.wav", "an earlier copy")
-    check_all_or_nothing("level in.wav out.wav")
+    check_all_or_nothing("level in.wav out.wav --replace")
   })
 }
 
@@ -404,7 +404,8 @@ test "whenever a run is interrupted, it leaves the whole output or nothing" with
 test "two runs that write one file act as if one ran after the other" with scenarios {
   with_tool(() => {
     write_file("in.wav", wav_file(1000, 1, square_wave(200, 4000)))
-    check_concurrent("level in.wav out.wav", "level in.wav out.wav --target -30")
+    command = "level in.wav out.wav --replace"
+    check_concurrent(command, "{command} --target -30")
   })
 }
 
@@ -473,7 +474,7 @@ fn expect_change_refused(command: Str, edited: [u8]) {
 }
 
 const reading_commands: List<Text> = [
-  "level in.wav out.wav",
+  "level in.wav out.wav --replace",
   "level in.wav /dev/null",
   "check in.wav",
 ]
@@ -558,7 +559,7 @@ test "a room tone that can't be used gets no list and no copy" with scenarios {
     write_file("saved/old.wav", "an earlier copy")
     expect_refusal("check in.wav {option}", 1, word)
     for output in ["saved/new.wav", "saved/old.wav", "/dev/null"] {
-      expect_refusal("level in.wav {output} {option}", 1, word)
+      expect_refusal("level in.wav {output} --replace {option}", 1, word)
     }
 
     expect io.list_names("saved") == ["old.wav"]
@@ -611,7 +612,7 @@ test "a rumble that passes for talk gets no boost once the room is measured" wit
     write_file("in.wav", wav_file(1050, 1, heights.flat_map(height => square_wave(21, height))))
     expect run_command("level in.wav out.wav").exit_code == 0
     expect saved("out.wav") != saved("in.wav")
-    expect run_command("level in.wav out.wav --room auto") == listed
+    expect run_command("level in.wav out.wav --replace --room auto") == listed
     expect saved("out.wav") == saved("in.wav")
     expect run_command("check out.wav --room 0:00:00.80") == listed
   })
@@ -713,7 +714,9 @@ test "the demo's labels are saved beside the list, or printed in its place" with
     expect run_command("level in.wav out.wav --room auto --labels -")
       == CommandResult { stdout: "27.100000\t29.100000\troom -62.2 dBFS\n" + demo_labels }
     expect read_file_bytes("-") is none
-    expect run_command("level in.wav out.wav --labels marks.txt")
+    expect_refusal("level in.wav out.wav --labels marks.txt", 2, "--replace")
+    expect read_file_bytes("marks.txt") is none
+    expect run_command("level in.wav out.wav --replace --labels marks.txt")
       == CommandResult { stdout: demo_passages }
     expect saved("marks.txt") == demo_labels.bytes
     expect_refusal("check in.wav --labels missing/marks.txt", 1, "marks.txt")

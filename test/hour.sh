@@ -21,7 +21,7 @@ STET_CORES=1 "$PROGRAM" level in.wav out.wav | cmp - listing
 test "$(cksum < out.wav)" = "$checksum"
 
 # So it does with --room, and the time that auto printed gives them too.
-(ulimit -t 10 && "$PROGRAM" level in.wav out.wav --room auto > listing)
+(ulimit -t 10 && "$PROGRAM" level in.wav out.wav --replace --room auto > listing)
 test "$(grep -c ' silence ' listing)" -eq 120
 STET_CORES=1 "$PROGRAM" check in.wav --room auto | cmp - listing
 checksum=$(cksum < out.wav)

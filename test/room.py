@@ -51,7 +51,7 @@ def check_room(noise, talk_dbfs):
         file.setparams((1, 2, RATE, 0, "NONE", ""))
         file.writeframes(before.tobytes())
 
-    listing = run("level", "in.wav", "out.wav", "--room", "auto")
+    listing = run("level", "in.wav", "out.wav", "--replace", "--room", "auto")
     room, silence, _ = [line.split() for line in listing.splitlines()]
     assert room[3] == "room" and silence[3] == "silence", listing
     assert "0:00:05.50" <= silence[0] <= "0:00:06.00", listing
