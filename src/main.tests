@@ -943,3 +943,11 @@ test "a copy or a demo takes the place of nothing without --replace" with scenar
     expect run_command("{command} /dev/null {flag}").exit_code == 0
   })
 }
+
+test "a lecture that's taken for the labels' file is left alone" with scenarios {
+  with_tool(() => {
+    write_two_lectures()
+    expect_refusal("check --labels two.wav one.wav", 2, "two.wav")
+    expect saved("two.wav") == flat_file(1050, '0')
+  })
+}
