@@ -951,3 +951,48 @@ test "a lecture that's taken for the labels' file is left alone" with scenarios 
     expect saved("two.wav") == flat_file(1050, '0')
   })
 }
+
+type DrawnSize = Int where 0 <= it <= 2000
+
+// Saves the labels where a file has these contents, by its own name and through a link.
+fn expect_labels_over(contents: [u8], mode: Int, is_refused: Bool) {
+  with_tool(() => {
+    write_file("in.wav", wav_file(1000, 1, square_wave(200, 32_767)))
+    file_details.make_symlink("old", "link")
+    marks = run_command("check in.wav --labels -").stdout
+    for command in ["check in.wav", "level in.wav new.wav", "level in.wav out.wav --replace"] {
+      for path in ["old", "link"] {
+        io.remove("new.wav")
+        write_file("old", contents)
+        before = folder_contents()
+        file_details.chmod("old", mode)
+        result = run_command("{command} --labels {path}")
+        file_details.chmod("old", 0o644)
+        if is_refused {
+          expect result.exit_code == 2 and result.stdout.is_empty() and result.stderr.contains(path)
+          expect folder_contents() == before
+        } else {
+          expect result.exit_code == 0 and saved("old") == marks.bytes
+        }
+      }
+    }
+  })
+}
+
+test "labels replace just the files with no zero among their first 1,024 bytes" (
+  head: List<u8>,
+  more: DrawnSize,
+  tail: List<u8>,
+) with scenarios {
+  contents = concat([head, List.filled(more, u8(0xff)), tail])
+  expect_labels_over(contents, 0o644, is_refused: contents.first_items(1024).has(0))
+}
+
+test "that's so at either end of those bytes" with scenarios {
+  at = each(0, 1023, 1024)
+  expect_labels_over(concat(["x".repeat(at), [0]]), 0o644, is_refused: at < 1024)
+}
+
+test "labels don't replace a file that can't be read" with scenarios {
+  expect_labels_over(each("", "earlier labels"), each(0o200, 0), is_refused: true)
+}
