@@ -1,10 +1,7 @@
 # Notes
 
 ## Open questions about the spec
-- The `--labels` ticket says that whatever FILE held is replaced. If FILE is the recording, that would
-  break rule 7, and if it's `level`'s output, the copy wouldn't stay. So both are refused as a wrong
-  command line, with 2, as an output that's the recording is. Should that be 1, as for labels that
-  can't be saved?
+None.
 
 ## Rules that must always hold
 1. Leveling never makes my recording clip: no sample is pushed past full scale.
@@ -68,6 +65,9 @@
 - The recording and the copy have to be ordinary files, and not pipes.
 - An output that's the recording is refused as that, with no mention of `--replace`, which wouldn't help.
 - The labels' file is replaced whole or not at all. It may also be a pipe or /dev/null.
+- Text in UTF-16 has zero bytes, so the labels don't replace it.
+- If it can't be told whether the labels' file exists, as in a folder that can't be entered, the labels
+  can't be saved, and the run exits with 1.
 - If the labels' file turns out to be the copy only once that's saved, as a link to a new output does,
   the labels can't be saved, and the run exits with 1.
 - The labels are saved before the list is printed, so they stay if it can't be printed.

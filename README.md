@@ -94,9 +94,13 @@ Each line of the list but the summary gives a label, the room tone's too: its st
 text, with tabs between them. The times are the block edges in seconds, rounded down to six decimals.
 With no labels, the file is empty.
 
-Whatever the file held is replaced without asking, but naming the recording or the copy is a wrong
-command line. The labels are saved last, so a run that fails earlier leaves the file as it was. If they
-can't be saved, the run exits with 1 and prints no list, and a copy that's been saved stays.
+The labels never replace the recording or the copy. Nor do they replace an ordinary file that can't be
+read, or that has a zero byte among its first 1,024, as sound files have and labels haven't. Naming one
+of those, also through a link, exits with 2 before any work, even with `--replace`. Any other file is
+replaced without asking, and a pipe or a device is never read.
+
+The labels are saved last, so a run that fails earlier leaves the file as it was. If they can't be
+saved, the run exits with 1 and prints no list, and a copy that's been saved stays.
 
 ## How it works
 

@@ -1,6 +1,6 @@
-// Saves the labels, but never over a sound: the recording or its leveled copy.
+// Saves the labels, but never over a sound: the recording, its leveled copy or any other.
 import io
-import ./outputs { Refusal }
+import ./outputs { Obstacle, Refusal }
 
 // Writing to a device, such as /dev/null, replaces nothing.
 fn is_device(path: Path) -> Bool { io.stat(path) is some(stat) and stat.kind is not :file }
@@ -10,6 +10,33 @@ fn is_same_place(first: Path, second: Path) -> Bool {
   io.is_same_file(first, second) or (io.is_within(first, second) and io.is_within(second, first))
 }
 
+// A sound file has a zero among this many of its first bytes, and labels have none.
+const head_bytes = 1024
+
+// What keeps the labels from replacing the file at this path, going by its contents.
+fn obstacle_in(path: Path) -> Obstacle? {
+  // A pipe or a device is never read.
+  claim before io.open(opened) {
+    any io.stat(seen) returned some(stat) { seen == opened and stat.kind is :file }
+  }
+
+  // Any other file is let through only if it has no zero there.
+  claim every contents: List<u8> {
+    if succeeds and result is none and io.holds(path.display(), contents) {
+      not contents.first_items(1024).has(0) or any io.stat(seen) returned found {
+        seen == path and not (found is some(stat) and stat.kind is :file)
+      }
+    }
+  }
+
+  stat = try io.stat(path)
+  if stat.kind is not :file { return none }
+
+  var head = [u8(0); head_bytes]
+  size = io.open(path).read_at(0, edit head) catch _ { return :unreadable }
+  if head[..size].has(0) { :other_sound } else { none }
+}
+
 // If a path can't be looked at, that's reported when its turn comes.
 pub fn refuse_clash(path: Path, sounds: [Path]) {
   for sound in sounds {
@@ -17,6 +44,10 @@ pub fn refuse_clash(path: Path, sounds: [Path]) {
     if clashes {
       fail Refusal { path: "{path}", obstacle: :own_sound, is_foreseen: true }
     }
+  }
+
+  if (obstacle_in(path) catch _ { none }) is some(obstacle) {
+    fail Refusal { path: "{path}", obstacle, is_foreseen: true }
   }
 }
 

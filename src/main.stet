@@ -110,7 +110,9 @@ fn check(path: Path, listing: Listing) {
     listing.labels_path() == marks and sounds.has(path) and io.File.fail_if_changed returned _
   }
 
-  claim before io.open(opened) { opened == path }
+  // The labels' file is opened too, but only the recording is measured.
+  claim before io.open(opened) { opened == path or listing.labels_path() == opened }
+  claim before Recording.new(source) { source.name == path.display() }
 
   if listing.labels_path() is some(marks) { labels.refuse_clash(marks, [path]) }
   file = io.open(path)
@@ -143,7 +145,9 @@ fn level(input: Path, output: Path, options: Leveling) {
       and leveling.save_copy returned _
   }
 
-  claim before io.open(path) { path == input }
+  // The labels' file is opened too, but only the recording is leveled.
+  claim before io.open(path) { path == input or options.listing.labels_path() == path }
+  claim before leveling.save_copy(source, _, _) { source.name == input.display() }
 
   if io.is_same_file(input, output) { fail SameFile {} }
   if options.listing.labels_path() is some(marks) { labels.refuse_clash(marks, [input, output]) }

@@ -4,6 +4,8 @@ import io
 pub table Obstacle | message: LogLine {
   taken            | "it already exists, and is replaced only with --replace"
   own_sound        | "the labels would replace the recording or its copy"
+  other_sound      | "the labels would replace a file that isn't text, and may be a recording"
+  unreadable       | "the labels would replace a file that can't be read, and may be a recording"
 }
 
 // The file at this path mustn't be replaced. That's foreseen if no work was done yet.
