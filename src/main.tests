@@ -996,3 +996,18 @@ test "that's so at either end of those bytes" with scenarios {
 test "labels don't replace a file that can't be read" with scenarios {
   expect_labels_over(each("", "earlier labels"), each(0o200, 0), is_refused: true)
 }
+
+test "a joined recording gets no list and no copy" with scenarios {
+  with_tool(() => {
+    write_file("joined.wav", flat_file(2100, ' ') + flat_file(2100, ' '))
+    var twice = flat_file(1050, '0') + flat_file(2100, ' ')[36..]
+    twice.store_le32(4, u32(twice.size - 8))
+    write_file("twice.wav", twice)
+    for path in ["joined.wav", "twice.wav"] {
+      expect_refusal("check {path}", 1, "unfinished")
+      expect_refusal("level {path} out.wav", 1, "unfinished")
+    }
+
+    expect io.list_names(".") == ["joined.wav", "twice.wav"]
+  })
+}
