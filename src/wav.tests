@@ -118,6 +118,30 @@ test "a second of uncounted sound is noticed after any samples and chunks, and l
   for size in [0, more % second, second - 1] { file.expect_read_with(pad, sound[..size]) }
 }
 
+test "a second of another recording is noticed after any samples and chunks, padded or not" (
+  file: Finished,
+  pad: u8?,
+  other: Finished,
+  more: DrawnBytes,
+) {
+  second = 2 * file.channels * file.rate
+  for size in [second, second + 1, second + more] {
+    whole = Finished { ..other, declared: max(other.declared, 7200) }.bytes(pad)
+    for rest in [
+      whole,
+      whole[..second],
+      chunk("RIFF", size - 8),
+      chunk("data", size - 8),
+      chunk("data", 2) + chunk("LIST", size - 18),
+      concat([chunk("RIFF", 2), "ID3", List.filled(size - 13, u8(3))]),
+    ] {
+      expect layout_of(file.bytes(pad) + rest) fails Problem.unfinished
+    }
+  }
+
+  for name in ["RIFF", "data"] { file.expect_read_with(pad else 0, chunk(name, second - 9)) }
+}
+
 test "no finished file is refused for its chunks or its ID3 tag" (
   file: Finished,
   pad: u8?,
