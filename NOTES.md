@@ -14,8 +14,9 @@ None.
 6. Every long silence and every clipped passage is listed, at the right time.
 7. My original is never changed or replaced, and another recording is replaced only if I say
    `--replace`. I never get half a copy.
-8. I never get a list or a copy of a recording whose header is unfinished, and a finished one isn't
-   refused for its chunks or its ID3 tag.
+8. I never get a list or a copy of a recording whose header is unfinished, or of half a joined one,
+   within README.md's limit. A finished one isn't refused for its ID3 tag, or for chunks that aren't
+   named `RIFF` or `data`.
 9. With `--room`, sound of at most four times the room's power gets no boost, except within 0.6 s of
    louder sound.
 10. Giving `--room` the start time that `auto` printed gives the same list and the same copy, at any
@@ -61,7 +62,7 @@ None.
   no samples is refused as unfinished if a second of sound follows, and else as having no samples.
 - The byte after samples or a chunk of an odd size is padding, whatever its value. A file whose writer
   left out those bytes after its samples is finished too, if its chunks then lead exactly to its end
-  or to an ID3 tag.
+  or to an ID3 tag. A `RIFF` or `data` chunk never leads there, however short it is.
 - The recording and the copy have to be ordinary files, and not pipes.
 - An output that's the recording is refused as that, with no mention of `--replace`, which wouldn't help.
 - The labels' file is replaced whole or not at all. It may also be a pipe or /dev/null.

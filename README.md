@@ -36,7 +36,11 @@ empty, also through a link. They exit with 2 before any work. /dev/null needs no
 A recorder that loses power can leave a header that counts only part of the sound. `level` and `check`
 refuse such a file as unfinished, and list and save nothing. They do that if the samples, and any whole
 chunks after them, are followed by at least a second's worth of bytes that don't begin with `ID3`, as a
-tag does. So less than a second of uncounted sound goes unnoticed, and is copied unleveled.
+tag does. A chunk named `RIFF` or `data` counts among those bytes, with all that follows it, so
+recordings that were joined by `cat` are refused too.
+
+Some sound still goes unnoticed, and is copied unleveled: less than a second of it, or any amount inside
+another kind of chunk or after an ID3 tag.
 
 ## Learning the room's noise
 
@@ -235,7 +239,8 @@ the output is /dev/null, `level` goes another way, which is only tested, as is t
   rumble, and talk at -56 dBFS in a quiet room gets its boost.
 - The start time that `--room auto` printed gives the same list and the same copy.
 - The header and the options are read rightly, and a good recording isn't refused.
-- An unfinished header is refused, and a finished one isn't refused for its chunks or its ID3 tag.
+- An unfinished header or a joined recording is refused, and a finished one isn't refused for its other
+  chunks or its ID3 tag.
 - The list and the copy are exactly those of a plain leveler, which holds a whole recording and takes
   one sample at a time (src/plain.tests). That's so with `--room` too, and for its refusals.
 - The labels name the list's passages at the plain leveler's times, and are the same from `level` and

@@ -1003,11 +1003,12 @@ test "a joined recording gets no list and no copy" with scenarios {
     var twice = flat_file(1050, '0') + flat_file(2100, ' ')[36..]
     twice.store_le32(4, u32(twice.size - 8))
     write_file("twice.wav", twice)
+    before = folder_contents()
     for path in ["joined.wav", "twice.wav"] {
       expect_refusal("check {path}", 1, "unfinished")
       expect_refusal("level {path} out.wav", 1, "unfinished")
     }
 
-    expect io.list_names(".") == ["joined.wav", "twice.wav"]
+    expect folder_contents() == before
   })
 }

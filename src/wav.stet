@@ -54,27 +54,54 @@ fn parse_format(chunk: [u8]) -> Format {
 
 fn is_chunk_name(name: [u8]) -> Bool { name.all(byte => byte is ' '..='~') }
 
-// How many bytes are left after the chunk at `first` and each whole chunk that follows it. An ID3
-// tag there counts for none.
-fn uncounted_bytes<E>(
+// Whether a chunk of this name, after the samples, begins another recording or more samples.
+fn is_joined_name(name: [u8]) -> Bool { name == "RIFF".bytes or name == "data".bytes }
+
+// The last bytes of a file that nothing accounts for, and whether they begin with such a name.
+data Leftover { size: Size, is_joined: Bool = false }
+
+// What's left after the samples' chunk at `first` and each whole chunk that follows it, up to any
+// that's joined on. An ID3 tag there counts for nothing.
+fn leftover<E>(
   first: Size,
   is_padded: Bool,
   file_size: Size,
   read_at: fn(Size, Size) -> List<u8>? fails E | Problem,
-) -> Size {
+) -> Leftover {
   var at = first
   while at < file_size {
     left = file_size - at
     head = read_at(at, min(left, 8)) else fail Problem.cut_short
+    if at > first and is_joined_name(head.first_items(4)) {
+      return Leftover { size: left, is_joined: true }
+    }
+
     if head.le32(4) is some(size) and is_chunk_name(head[..4]) and size <= left - 8 {
       at += 8 + Int(size)
       if is_padded and size % 2 == 1 and at < file_size { at += 1 }
     } else {
-      return if head.starts_with("ID3") { 0 } else { left }
+      return Leftover { size: if head.starts_with("ID3") { 0 } else { left } }
     }
   }
 
-  0
+  Leftover { size: 0 }
+}
+
+// Whether a second's worth of bytes is left over after the samples' chunk at `first`.
+fn is_unfinished<E>(
+  first: Size,
+  format: Format,
+  file_size: Size,
+  read_at: fn(Size, Size) -> List<u8>? fails E | Problem,
+) -> Bool {
+  padded = leftover(first, is_padded: true, file_size, read_at)
+  if padded.size == 0 { return false }
+
+  // Some writers leave out pad bytes, so a file is also finished if it adds up without them. In
+  // such a file, only this walk finds where a joined recording begins.
+  unpadded = leftover(first, is_padded: false, file_size, read_at)
+  (unpadded.size > 0 and padded.size >= format.second_bytes())
+    or (unpadded.is_joined and unpadded.size >= format.second_bytes())
 }
 
 // Walks the file's chunks to find its samples. `read_at(at, size)` returns those bytes of the file,
@@ -104,12 +131,9 @@ pub fn find_samples<E>(
       format = found else fail Problem.damaged
       data_size = if size == unknown_size { left } else { size }
       if data_size > left { fail Problem.cut_short }
-
-      // Some writers leave out pad bytes, so a file is also finished if it adds up without them.
-      is_unfinished = size != unknown_size
-        and uncounted_bytes(at, is_padded: true, file_size, read_at) >= format.second_bytes()
-        and uncounted_bytes(at, is_padded: false, file_size, read_at) > 0
-      if is_unfinished { fail Problem.unfinished }
+      if size != unknown_size and is_unfinished(at, format, file_size, read_at) {
+        fail Problem.unfinished
+      }
 
       frames = data_size / format.frame_bytes()
       if frames == 0 { fail Problem.no_samples }

@@ -70,13 +70,14 @@ type DrawnRate = Int where 1000 <= it <= 1200
 type DrawnChannels = Int where 1 <= it <= 3
 type DrawnBytes = Int where 0 <= it <= 10_000
 type Printable = u8 where 32 <= it <= 126
+type OtherName = [Printable; 4] where it != "RIFF".bytes and it != "data".bytes
 
 // A finished file, with the name and size of each chunk that follows its samples.
 data Finished {
   rate: DrawnRate,
   channels: DrawnChannels,
   declared: DrawnBytes,
-  chunks: List<([Printable; 4], DrawnBytes)>,
+  chunks: List<(OtherName, DrawnBytes)>,
 }
 
 fn Finished.format(self) -> Format { Format { rate: @rate, channels: @channels } }
@@ -155,7 +156,7 @@ test "no finished file is refused for its chunks or its ID3 tag" (
 const one_second = 32_000
 
 test "a chunk needs four printable characters and a size that fits" {
-  for name in [" ~ ~", "ID3 ", "data"] {
+  for name in [" ~ ~", "ID3 ", "DATA", "riff"] {
     expect layout_of(small_file() + chunk(name, one_second + 1)).frames == 2
   }
 
@@ -165,6 +166,12 @@ test "a chunk needs four printable characters and a size that fits" {
 
   cut = chunk("LIST", one_second - 7)[..one_second]
   expect layout_of(concat([small_file(), cut])) fails Problem.unfinished
+}
+
+test "a joined recording is noticed where a missing pad byte makes its name look like another" {
+  // One byte on, this is a chunk of 125 bytes that's named "ata!".
+  file = concat([small_file(), chunk("iXML", 3), chunk("data", one_second + 33)])
+  expect layout_of(file) fails Problem.unfinished
 }
 
 test "a whole chunk that's named ID3 doesn't hide the sound after it" {
