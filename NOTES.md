@@ -8,7 +8,8 @@ None.
 2. The leveled copy is exactly as long as my recording, and only its volume differs.
 3. The fast measurements are exactly those of a plain loop that takes one sample at a time.
 4. Quiet and loud speech come out about equally loud, and the volume never jumps. Steady talk
-   keeps its boost, whether or not the room echoes, unless rule 9 takes it away.
+   keeps its boost at the pace, echo and noise that README.md gives, unless rule 9 takes it away.
+   Faster talk can lose it, from about 4.5 syllables a second with 1.25 s of echo.
 5. Pauses don't swell into hiss. Noise below -20 dBFS that stays within about 8 dB for five seconds
    gets no boost, except within 0.6 s of speech.
 6. Every long silence and every clipped passage is listed, at the right time.

@@ -146,12 +146,30 @@ a run to one core, and gives the same answers.
 
 ## Telling talk from noise
 
-Talk is leveled if it's at least 12 dB above the room's noise, with an echo of up to 1.5 s. A fan is
-told from it by being even. An *even stretch* is 250 blocks in a row (five seconds) whose loudest has at
-most six times the power of the quietest (about 8 dB). None of its blocks is speech, except those of
--20 dBFS or more.
+Talk at the demo's pace, 3.8 syllables a second, is leveled if it's at least 12 dB above the room's
+noise, with an echo of up to 1.5 s. A fan is told from it by being even. An *even stretch* is 250 blocks
+in a row (five seconds) whose loudest has at most six times the power of the quietest (about 8 dB). None
+of its blocks is speech, except those of -20 dBFS or more.
 
-The rules go only by how the volume moves, so they have limits:
+**Faster talk can lose all its boost in mid-sentence,** for seconds, even far above the noise. An echo
+fills the gaps between its syllables, and volume alone can't always tell that from noise. It begins at
+about 4.5 syllables a second with 1.25 s of echo, and the faster the talk, the less echo it takes. These
+are how many of 200 made-up passages, each of 14 s and 24 dB above the hiss, fell from a boost of about
+18 dB to 10 dB or less. Nearly all of those fell to 0 dB, but not the one at the demo's pace.
+
+| Syllables a second | No echo | 0.5 s | 0.75 s | 1 s | 1.25 s | 1.5 s |
+|-|-|-|-|-|-|-|
+| 3.8 | 0 | 0 | 0 | 0 | 0 | 1 |
+| 4.5 | 0 | 0 | 0 | 0 | 1 | 2 |
+| 5.0 | 0 | 0 | 0 | 0 | 2 | 1 |
+| 5.7 | 0 | 0 | 0 | 1 | 0 | 7 |
+| 6.7 | 0 | 0 | 3 | 5 | 8 | 28 |
+| 7.6 | 0 | 9 | 13 | 20 | 40 | 69 |
+
+At just 12 dB above the noise, fast talk can lose its boost with no echo too: 1 passage did at 5
+syllables a second, and 53 at 7.6.
+
+The rules go only by how the volume moves, so they have other limits:
 
 - A deeper throb, or one in a shorter pause, may still be boosted like talk, by up to 24 dB. So may
   one between clicks that are less than five seconds apart. The 8 dB is between single blocks, so the
@@ -229,8 +247,8 @@ the output is /dev/null, `level` goes another way, which is only tested, as is t
 
 - Telling speech from other noise, and how loud the speech is found to be. So it's only tested that
   speech ends up near the target. In the demo, a range of over 30 dB shrinks to under 5 dB.
-- Steady talk keeps its boost in drawn halls and noises. Hiss, hum, rumble, a click, tapping, a fan
-  that comes on, noise beside a muted stretch and noise that throbs by 0.5 dB get none.
+- Steady talk at the demo's pace keeps its boost in drawn halls and noises. Hiss, hum, rumble, a click,
+  tapping, a fan that comes on, noise beside a muted stretch and noise that throbs by 0.5 dB get none.
 - A single knock of up to 60 ms costs the talk under 5 dB of its boost, from half a second away.
 - The gain moves evenly across a block.
 - The silences and clipped passages are listed at the right times, and so are the room tone and a

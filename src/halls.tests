@@ -217,6 +217,27 @@ test "talk that's just 12 dB above the noise now and then loses its boost" {
   expect range(boosts(sound, second), 4s, 16s).0 < 6.0
 }
 
+// The lowest boost of talk that's due 18 dB, and is 24 dB above the hiss. Its pace is this
+// percentage of the voice's own, which is 3.8 syllables a second.
+fn lowest_boost_at_pace(seed: u32, percent: Size, echo_ms: EchoMs) -> F64 {
+  var rng = random.new(seed)
+  var sound = Noise.hiss.sound(edit rng, 20 * second, -62)
+  response = hall_response(edit rng, echo_ms * second / 1000, 10)
+  spoken = dry_talk(edit rng, 14 * second * percent / 100)
+  talk = List.filled_by(14 * second, at => spoken[at * percent / 100])
+  mix_in(edit sound, 3 * second, at_level(convolve(talk, response), -38))
+  range(boosts(sound, second), 4s, 16s).0
+}
+
+// Nor is this. README.md's table counts such passages, for the seeds 0 to 199.
+test "fast talk that echoes can lose all the boost that it keeps at the demo's pace" {
+  (seed, percent, echo_ms) =
+    each((u32(73), 118, 1250), (187, 150, 1500), (125, 150, 1000), (86, 175, 750), (171, 200, 500))
+
+  expect lowest_boost_at_pace(seed, percent, echo_ms) <= 0.0
+  expect lowest_boost_at_pace(seed, 100, echo_ms) > 10.0
+}
+
 type KnockMs = Int where 1 <= it <= 60
 
 fn knock(edit rng: Rng, length_ms: KnockMs, level: Int) -> List<F64> {
