@@ -1012,3 +1012,18 @@ test "a joined recording gets no list and no copy" with scenarios {
     expect folder_contents() == before
   })
 }
+
+test "a recording that's moved to the output's name during a run stays there" with scenarios {
+  with_tool(() => {
+    write_file("in.wav", long_file(4000))
+    (result, _) = sim.pause_at_file_operation(
+      15,
+      1m,
+      () => run_command("level in.wav out.wav"),
+      _ => io.rename("in.wav", "out.wav"),
+    )
+
+    expect result.exit_code == 1 and result.stdout.is_empty() and result.stderr.contains("out.wav")
+    expect folder_contents() == [("out.wav", long_file(4000))]
+  })
+}
