@@ -1027,3 +1027,52 @@ test "a recording that's moved to the output's name during a run stays there" wi
     expect folder_contents() == [("out.wav", long_file(4000))]
   })
 }
+
+// Runs the command again and again, and moves a file to the name that it saves, one file operation
+// later each time. Returns how many of those runs replaced the file.
+fn losses_to_move(command: Str, from: Str, to: Str) -> Int {
+  var losses = 0, refusals = 0, operation = 1
+  loop {
+    for (name, _) in folder_contents() { io.remove("./{name}") }
+    write_two_lectures()
+    moved = saved(from)
+    (result, move) = sim.pause_at_file_operation(
+      operation,
+      1m,
+      () => run_command(command),
+      _ => io.rename("./{from}", "./{to}"),
+    )
+
+    if move is none { break }
+    if saved(to) != moved { losses += 1 }
+    expect result.exit_code == 0 or result.stdout.is_empty()
+    expect io.list_names(".").all(name => not name.starts_with("."))
+    if result.exit_code == 1 and result.stderr.contains(to) {
+      refusals += 1
+      expect saved(to) == moved
+      if command.contains("copy.wav") { expect saved("copy.wav").size == 2144 }
+    }
+
+    operation += 1
+  }
+
+  expect refusals > 0 or losses > 0
+  losses
+}
+
+test "a lecture that's moved to an output's name is kept, until the save's last moment"
+    with scenarios {
+  (command, from) = each(
+    ("level one.wav out", "one.wav"),
+    ("level one.wav out", "two.wav"),
+    ("level one.wav out --replace", "one.wav"),
+    ("demo out --length 1s", "two.wav"),
+    ("check one.wav --labels out", "one.wav"),
+    ("check one.wav --labels out", "two.wav"),
+    ("level one.wav copy.wav --replace --labels out", "one.wav"),
+    ("level one.wav copy.wav --replace --labels out", "two.wav"),
+  )
+
+  // The save's last moment is its last two operations: a sync, and the rename.
+  with_tool(() => expect losses_to_move(command, from, "out") <= 2)
+}
