@@ -14,7 +14,8 @@ None.
    gets no boost, except within 0.6 s of speech.
 6. Every long silence and every clipped passage is listed, at the right time.
 7. My original is never changed or replaced, and another recording is replaced only if I say
-   `--replace`. I never get half a copy.
+   `--replace`. That holds for one that's moved during a run too, within README.md's limits. I never get
+   half a copy.
 8. I never get a list or a copy of a recording whose header is unfinished, or of half a joined one,
    within README.md's limit. A finished one isn't refused for its ID3 tag, or for chunks that aren't
    named `RIFF` or `data`.
@@ -66,6 +67,7 @@ None.
   or to an ID3 tag. A `RIFF` or `data` chunk never leads there, however short it is.
 - The recording and the copy have to be ordinary files, and not pipes.
 - An output that's the recording is refused as that, with no mention of `--replace`, which wouldn't help.
+- Of two runs that save one new output without `--replace`, the later to finish is refused, with 1.
 - The labels' file is replaced whole or not at all. It may also be a pipe or /dev/null.
 - Text in UTF-16 has zero bytes, so the labels don't replace it.
 - If it can't be told whether the labels' file exists, as in a folder that can't be entered, the labels

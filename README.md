@@ -106,6 +106,23 @@ replaced without asking, and a pipe or a device is never read.
 The labels are saved last, so a run that fails earlier leaves the file as it was. If they can't be
 saved, the run exits with 1 and prints no list, and a copy that's been saved stays.
 
+## Moving files during a run
+
+Once a copy, a demo or the labels are ready to save, their name is looked at again. They aren't saved if
+it now holds the recording that was opened, even with `--replace`, or a file that would have been refused
+at the start. The run then exits with 1, prints no list and leaves no unfinished file. A copy that's been
+saved stays.
+
+That doesn't cover:
+
+- **The moment between that look and the rename** that puts the new file in place. A file that's moved
+  there then is lost. The moment includes one sync, so it's usually a few milliseconds, and longer on a
+  busy disk. A copy or a demo is already on the disk by then, but the labels aren't.
+- **A folder or a link on the way to the name that's moved or changed** during the save. The new file
+  goes where the name led when the save began, and the look goes where it leads now.
+- **A move from another disk, with `--replace`.** That makes a new file, which isn't the one that was
+  opened, so the copy replaces it.
+
 ## How it works
 
 1. **Measure** (src/meter.stet). Vector code takes 32 samples at a time, and finds each 20 ms
@@ -226,11 +243,13 @@ About measuring:
 About files:
 
 - A command writes only its output and the file that `--labels` names.
-- `level` writes nothing until it has found that its output isn't the recording. It looks only at the
-  start, so don't move the recording to the output's name during a run.
+- `level` writes nothing until it has found that its output isn't the recording. Without `--replace`,
+  `level` and `demo` write nothing until they've found that it's missing, empty or not an ordinary file.
+- A copy or a demo is saved only if a second look finds the same, which for a copy comes after the
+  leveling. How close to the rename that look comes is only tested.
 - The labels are saved only after the recording has been read and any copy saved, and only once
-  they've been found to replace neither. If they can't be saved, no list is printed. What they say is
-  only tested.
+  they've been found to replace neither, nor an ordinary file with a zero among its first 1,024 bytes.
+  If they can't be saved, no list is printed. What they say is only tested.
 - No header can crash the WAV parser, and the samples that it finds are inside the file.
 
 Outside the parser, the proofs don't rule out a panic or a run that never ends. They rely on Stet's
@@ -265,6 +284,10 @@ the output is /dev/null, `level` goes another way, which is only tested, as is t
   `check`. Audacity itself wasn't tried.
 - A recording that's changed, shortened or lengthened during `level` or `check` is refused, at
   whichever file operation that happens, and nothing is saved.
+- A refusal to replace a file has the right exit code, and at the start it comes before any work. An
+  output that may be replaced isn't refused.
+- A lecture that's moved to the name of a copy, a demo or the labels is kept, at whichever file operation
+  that happens, apart from the save's last sync and its rename.
 - A kill, a power cut or a failing disk never leaves half a copy under the output's name. Ctrl-C
   leaves none under any name. The same goes for the labels.
 

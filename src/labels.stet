@@ -1,9 +1,6 @@
 // Saves the labels, but never over a sound: the recording, its leveled copy or any other.
 import io
-import ./outputs { Obstacle, Refusal }
-
-// Writing to a device, such as /dev/null, replaces nothing.
-fn is_device(path: Path) -> Bool { io.stat(path) is some(stat) and stat.kind is not :file }
+import ./outputs { Obstacle, Refusal, is_device }
 
 // Unlike `io.is_same_file`, this also knows two names for a file that doesn't exist yet.
 fn is_same_place(first: Path, second: Path) -> Bool {
@@ -51,7 +48,7 @@ pub fn refuse_clash(path: Path, sounds: [Path]) {
   }
 }
 
-pub fn save(path: Path, text: Str, sounds: [Path]) {
+pub fn save(path: Path, text: Str, sounds: [Path], recording: io.File) {
   // Only this path is written, and only once it's been found that this replaces no sound.
   claim never uses files except [files.read, io.save_or_print]
   claim before io.save_or_print(out, _) { out == path }
@@ -69,5 +66,20 @@ pub fn save(path: Path, text: Str, sounds: [Path]) {
     }
   }
 
-  io.save_or_print(path, add => add(text))
+  io.save_or_print(path, add => {
+    // The save goes ahead only if the name still holds nothing that's protected.
+    claim if succeeds { obstacle_in(path) returned none }
+    claim if succeeds {
+      any outputs.refuse_if_recording(seen, file) returned _ {
+        seen == path and file.name == recording.name
+      }
+    }
+
+    outputs.refuse_if_recording(path, recording)
+    if obstacle_in(path) is some(obstacle) {
+      fail Refusal { path: "{path}", obstacle, is_foreseen: false }
+    }
+
+    add(text)
+  })
 }

@@ -7,6 +7,7 @@ import ./blocks { Power }
 import ./curve { Ramp }
 import ./gain
 import ./meter { Measurement }
+import ./outputs { Output }
 import ./passages { Timeline }
 import ./pcm
 import ./pieces { Piece, are_leveled }
@@ -273,16 +274,17 @@ fn copy_on_several_cores(source: Recording, settings: Settings, edit writer: Wri
   Copied { timeline: sweep.timeline(), account: proof_only(account) }
 }
 
-pub fn save_copy(file: io.File, output: Path, settings: Settings) -> Timeline {
+pub fn save_copy(file: io.File, output: Output, settings: Settings) -> Timeline {
   // Only the output is written, by one save that's all or nothing, and it holds only the copy.
   claim never uses files except [
     files.read,
     io.save_with,
     file_changes.save_by_writer,
     copy_on_several_cores,
+    Writer.sync,
   ]
-  claim before io.save_with(path, _, _) { path == output }
-  claim before file_changes.save_by_writer(path, durable, _) { path == output and durable }
+  claim before io.save_with(path, _, _) { path == output.path }
+  claim before file_changes.save_by_writer(path, durable, _) { path == output.path and durable }
 
   // The copy is made with the settings that were asked for.
   claim before copy_on_several_cores(_, used, _) { used == settings }
@@ -294,21 +296,38 @@ pub fn save_copy(file: io.File, output: Path, settings: Settings) -> Timeline {
 
   claim if succeeds { io.File.fail_if_changed returned _ }
 
+  // The output's name is looked at again, once the copy is whole.
+  claim before Output.look_again(looked, recording) {
+    looked.path == output.path
+      and looked.may_replace == output.may_replace
+      and recording.name == file.name
+      and io.File.fail_if_changed returned _
+  }
+
   var timeline = Timeline { passages: [], length: 0s }
 
   // All the reading is inside the save, so that's abandoned if the recording changes meanwhile.
   // A Writer can't write to /dev/null, which `save_with` can.
-  if io.stat(output) is some(stat) and stat.kind is not :file {
-    io.save_with(output, add => {
+  if outputs.is_device(output.path) {
+    io.save_with(output.path, add => {
+      claim if succeeds { Output.look_again returned _ }
+
       timeline =
         room_tone.fail_if_changed(file, () => copy_on_one_core(Recording(file), settings, add))
+      output.look_again(file)
     })
   } else {
-    file_changes.save_by_writer(output, f: (edit writer) => {
+    file_changes.save_by_writer(output.path, f: (edit writer) => {
+      claim if succeeds { Output.look_again returned _ }
+
       timeline = room_tone.fail_if_changed(
         file,
         () => copy_on_several_cores(Recording(file), settings, edit writer).timeline,
       )
+
+      // The wait for the disk comes first, so that the rename follows the look closely.
+      writer.sync()
+      output.look_again(file)
     })
   }
 

@@ -1,4 +1,5 @@
 import cli
+import file_changes { Writer }
 import io
 import sockets
 import tasks
@@ -90,12 +91,12 @@ fn Listing.labels_path(self) -> Path? {
 }
 
 // Saves any labels, and then prints the list, or the labels in its place.
-fn deliver(timeline: Timeline, listing: Listing, sounds: [Path]) {
+fn deliver(timeline: Timeline, listing: Listing, sounds: [Path], recording: io.File) {
   // If there are labels to save, nothing is printed unless they were.
   claim before io.write_stdout(_) { listing.labels_path() is none or labels.save returned _ }
 
   if listing.labels_path() is some(path) {
-    labels.save(path, report.labels(timeline), sounds)
+    labels.save(path, report.labels(timeline), sounds, recording)
   } else if listing.labels is not none {
     return io.write_stdout(report.labels(timeline))
   }
@@ -106,8 +107,11 @@ fn deliver(timeline: Timeline, listing: Listing, sounds: [Path]) {
 fn check(path: Path, listing: Listing) {
   // Only the labels are written, after all the reading, and never over the recording.
   claim never uses files except [files.read, labels.save]
-  claim before labels.save(marks, _, sounds) {
-    listing.labels_path() == marks and sounds.has(path) and io.File.fail_if_changed returned _
+  claim before labels.save(marks, _, sounds, recording) {
+    listing.labels_path() == marks
+      and recording.name == path.display()
+      and sounds.has(path)
+      and io.File.fail_if_changed returned _
   }
 
   // The labels' file is opened too, but only the recording is measured.
@@ -120,26 +124,28 @@ fn check(path: Path, listing: Listing) {
     checking.check(Recording(file), listing.thresholds(), listing.min_silence, listing.room)
   })
 
-  deliver(timeline, listing, [path])
+  deliver(timeline, listing, [path], file)
 }
 
 fn level(input: Path, output: Path, options: Leveling) {
   // The copy is never saved over the recording.
   claim never uses files except [files.read, leveling.save_copy, labels.save]
-  claim before leveling.save_copy(_, path, _) {
-    path == output and io.is_same_file(input, path) returned false
+  claim before leveling.save_copy(_, saved, _) {
+    saved.path == output and io.is_same_file(input, output) returned false
   }
 
   // Without `--replace`, no work is done unless the output was found to hold nothing.
-  claim before leveling.save_copy(_, _, _) {
-    any Output.refuse_if_taken(looked) returned _ {
-      looked.path == output and looked.may_replace == options.replace
-    }
+  claim before leveling.save_copy(_, saved, _) {
+    saved.may_replace == options.replace
+      and any Output.refuse_if_taken(looked, _) returned _ {
+        looked.path == output and looked.may_replace == options.replace
+      }
   }
 
   // The labels are saved after the copy, and never over that or the recording.
-  claim before labels.save(marks, _, sounds) {
+  claim before labels.save(marks, _, sounds, recording) {
     options.listing.labels_path() == marks
+      and recording.name == input.display()
       and sounds.has(input)
       and sounds.has(output)
       and leveling.save_copy returned _
@@ -151,7 +157,8 @@ fn level(input: Path, output: Path, options: Leveling) {
 
   if io.is_same_file(input, output) { fail SameFile {} }
   if options.listing.labels_path() is some(marks) { labels.refuse_clash(marks, [input, output]) }
-  Output { path: output, may_replace: options.replace }.refuse_if_taken()
+  destination = Output { path: output, may_replace: options.replace }
+  destination.refuse_if_taken(is_foreseen: true)
   file = io.open(input)
   settings = survey.Settings {
     thresholds: options.listing.thresholds(),
@@ -160,27 +167,55 @@ fn level(input: Path, output: Path, options: Leveling) {
     room: options.listing.room,
   }
 
-  deliver(leveling.save_copy(file, output, settings), options.listing, [input, output])
+  deliver(leveling.save_copy(file, destination, settings), options.listing, [input, output], file)
+}
+
+fn generate_demo(path: Path, options: Demo, add: fn([u8]) fails io.Error) {
+  frames = options.length.ms() * demo_rate / 1000
+  demo.generate(demo_rate, frames, options.seed, bytes => {
+    // Nothing else here would notice Ctrl-C.
+    if not tasks.yield_now() { fail io.error(path, :canceled) }
+    add(bytes)
+  })
 }
 
 fn write_demo(path: Path, options: Demo) {
-  claim never uses files except [files.read, io.save_with]
-  claim before io.save_with(saved, _, _) {
-    saved == path
-      and any Output.refuse_if_taken(looked) returned _ {
-        looked.path == path and looked.may_replace == options.replace
-      }
+  claim never uses files except [
+    files.read,
+    io.save_with,
+    file_changes.save_by_writer,
+    Writer.add,
+    Writer.sync,
+  ]
+  claim before io.save_with(saved, _, _) { saved == path and Output.refuse_if_taken returned _ }
+  claim before file_changes.save_by_writer(saved, _, _) {
+    saved == path and Output.refuse_if_taken returned _
   }
 
-  Output { path, may_replace: options.replace }.refuse_if_taken()
-  frames = options.length.ms() * demo_rate / 1000
-  io.save_with(path, add => {
-    demo.generate(demo_rate, frames, options.seed, bytes => {
-      // Nothing else here would notice Ctrl-C.
-      if not tasks.yield_now() { fail io.error(path, :canceled) }
-      add(bytes)
+  claim before Output.refuse_if_taken(looked, _) {
+    looked.path == path and looked.may_replace == options.replace
+  }
+
+  output = Output { path, may_replace: options.replace }
+  output.refuse_if_taken(is_foreseen: true)
+
+  // It's saved in the same two ways as a copy is, and for the same reasons.
+  if outputs.is_device(path) {
+    io.save_with(path, add => {
+      claim if succeeds { Output.refuse_if_taken returned _ }
+
+      generate_demo(path, options, add)
+      output.refuse_if_taken(is_foreseen: false)
     })
-  })
+  } else {
+    file_changes.save_by_writer(path, f: (edit writer) => {
+      claim if succeeds { Output.refuse_if_taken returned _ }
+
+      generate_demo(path, options, bytes => writer.add(bytes))
+      writer.sync()
+      output.refuse_if_taken(is_foreseen: false)
+    })
+  }
 }
 
 fn run(command: Command) {

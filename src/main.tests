@@ -466,9 +466,10 @@ fn expect_change_refused(command: Str, edited: [u8]) {
   }
 
   with_tool(() => {
-    // An edit can also come before the first read, or while a finished copy is put in its place.
+    // An edit can also come before the first read, or once the copy is finished, while its name is
+    // looked at again and it's put in its place.
     var expected: List<Outcome> = [outcome(edited, command), refused]
-    if command.contains("out.wav") { expected.push(outcome(long_file(4000), command)) }
+    if command.starts_with("level") { expected.push(outcome(long_file(4000), command)) }
     expect outcomes_with_edit(command, edited) == expected
   })
 }
@@ -1056,7 +1057,7 @@ fn losses_to_move(command: Str, from: Str, to: Str) -> Int {
     operation += 1
   }
 
-  expect refusals > 0 or losses > 0
+  expect refusals > 0
   losses
 }
 
@@ -1075,4 +1076,19 @@ test "a lecture that's moved to an output's name is kept, until the save's last 
 
   // The save's last moment is its last two operations: a sync, and the rename.
   with_tool(() => expect losses_to_move(command, from, "out") <= 2)
+}
+
+test "of two runs that save one new copy without --replace, the later is refused" with scenarios {
+  with_tool(() => {
+    write_two_lectures()
+    (slow, quick) = sim.pause_at_file_operation(
+      10,
+      1m,
+      () => run_command("level one.wav out.wav"),
+      _ => run_command("level two.wav out.wav"),
+    )
+
+    expect slow == failure("out.wav: it already exists, and is replaced only with --replace")
+    expect quick?.exit_code == 0 and saved("out.wav").size == saved("two.wav").size
+  })
 }
