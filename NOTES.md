@@ -7,78 +7,73 @@ None.
 1. Leveling never makes my recording clip: no sample is pushed past full scale.
 2. The leveled copy is exactly as long as my recording, and only its volume differs.
 3. The fast measurements are exactly those of a plain loop that takes one sample at a time.
-4. Quiet and loud speech come out about equally loud, and the volume never jumps. Steady talk
-   keeps its boost at the pace, echo and noise that README.md gives, unless rule 9 takes it away.
-   Faster talk can lose it, from about 4.5 syllables a second with 1.25 s of echo.
+4. Quiet and loud speech come out about equally loud, and the volume never jumps. Steady talk keeps
+   its boost at the pace, echo and noise that README.md gives, unless rule 5 takes it away.
 5. Pauses don't swell into hiss. Noise below -20 dBFS that stays within about 8 dB for five seconds
-   gets no boost, except within 0.6 s of speech.
-6. Every long silence and every clipped passage is listed, at the right time.
+   gets no boost, except within 0.6 s of speech. With `--room`, nor does sound of at most four times
+   the room's power, except within 0.6 s of louder sound.
+6. Every long silence and every clipped passage is listed, at the right time. The labels name the same
+   passages at the same times, and are the same from `level` and `check` with the same options.
 7. My original is never changed or replaced, and another recording is replaced only if I say
-   `--replace`. That holds for one that's moved during a run too, within README.md's limits. I never get
-   half a copy.
-8. I never get a list or a copy of a recording whose header is unfinished, or of half a joined one,
-   within README.md's limit. A finished one isn't refused for its ID3 tag, or for chunks that aren't
+   `--replace`. That holds for one that's moved during a run too, within README.md's limits.
+8. I never get half a copy. The labels are saved last, so a run that fails earlier leaves their file as
+   it was, and a copy that's been saved stays, whatever becomes of them.
+9. I never get a list or a copy of a recording whose header is unfinished, or of half a joined one,
+   within README.md's limits. A finished one isn't refused for its ID3 tag, or for chunks that aren't
    named `RIFF` or `data`.
-9. With `--room`, sound of at most four times the room's power gets no boost, except within 0.6 s of
-   louder sound.
 10. Giving `--room` the start time that `auto` printed gives the same list and the same copy, at any
     sample rate.
-11. The rules for `--room` never change the list or the copy of a run without it, or slow it down.
-12. The memory that `--room auto` needs doesn't grow with the recording's length.
-13. The labels and the list name the same passages, at the same times.
-14. `level` and `check` give the same labels for the same recording and options.
-15. The labels are saved last, so a run that fails earlier leaves their file as it was. A copy that's
-    been saved stays, whatever becomes of the labels.
-16. The rules for `--labels` never change the list or the copy of a run without it, or slow it down.
+11. The memory that `--room auto` needs doesn't grow with the recording's length.
 
 ## Other rules that a user would notice
+The list:
+- The list describes the original. Its times are those of block edges.
 - Without `--room`, a block is silent if at most 1 in 50 of its samples is above the silence threshold,
   and one block that isn't silent, such as a click, splits a silence in two.
-- With `--room`, a shorter last block is silent or not by the mean of its own samples' squares, and
-  can be one of the ten silent blocks after a tick. Another tick can't be one of those ten.
-- With `--room` there's no silence threshold, so `--clipping` needn't be above one.
-- A `--room` time with colons has to be just as the list would print it, so `0:27`, `0:00:27` and
-  `00:00:27.00` are wrong command lines.
-- Powers are compared exactly for the room tone and for silence. The rules for speech round them down
-  to whole numbers, with or without `--room`, which matters only near -90 dBFS.
-- A room tone whose level rounds to zero is listed as `0.0 dBFS`, with no sign.
 - One clipped sample is enough to be listed, so a recording that was normalized to full scale lists
   its highest peak.
 - Clipping that comes back within half a second is one passage. Leveling doesn't repair it.
-- The list describes the original. Its times are those of block edges.
+
+The gain:
+- Loudness is plain RMS about zero, with no frequency weighting. All channels follow one gain curve.
 - A pause is wherever less than 0.1 s of speech lies within 0.6 s. A shorter gap between words keeps
-  the speech's gain, so its hiss is boosted with the speech. Knocks and taps aren't speech.
-- A pause is turned down as far as the louder speech on either side of it.
+  the speech's gain, so its hiss is boosted with the speech.
 - Steady sound below -20 dBFS, such as hum or a quiet test tone, counts as a pause. Louder steady
   sound is leveled like speech, so it's boosted only if the target is raised.
-- An even stretch needs all 250 of its blocks, so a recording with fewer has none. One block that's out
-  of range, such as a click or a dropout, ends it.
-- A knock is a sound of up to 60 ms that's 9 dB above what's around it. One that interrupts talk
-  doesn't count toward its loudness, so the gain dips only as far as the knock's peak needs. It does
-  count if there was more knocking than speech, by power, in the two seconds before it.
-- Loudness is plain RMS about zero, with no frequency weighting, so a DC offset counts as sound.
-- All channels are measured together, and follow one gain curve.
-- A file is refused if it's cut short, has no samples, or has a rate under 1,000 Hz. If its header
-  says that the size is unknown, its samples run to the end of the file.
-- A header is never repaired. One that declares too much is refused as cut short. One that declares
-  no samples is refused as unfinished if a second of sound follows, and else as having no samples.
+- A knock or a tap is a sound of up to 60 ms that's 9 dB above what's around it, and isn't speech. One
+  that interrupts talk doesn't count toward its loudness, so the gain dips only as far as its peak
+  needs. It does count if there was more knocking than speech, by power, in the two seconds before it.
+- Powers are compared exactly for the room tone and for silence. The rules for speech round them down
+  to whole numbers, which matters only near -90 dBFS.
+
+With `--room`:
+- A shorter last block is silent or not by the mean of its own samples' squares, and can be one of the
+  ten silent blocks after a tick. Another tick can't be one of those ten.
+- There's no silence threshold, so `--clipping` needn't be above one.
+- A time with colons has to be just as the list would print it, so `0:27`, `0:00:27` and `00:00:27.00`
+  are wrong command lines.
+- A room tone whose level rounds to zero is listed as `0.0 dBFS`, with no sign.
+
+Reading the recording:
+- A header is never repaired. A file is refused if its rate is under 1,000 Hz, and as cut short if its
+  header declares too much. One that declares no samples is refused as unfinished if a second of sound
+  follows, and else as having no samples.
+- If the header says that the size is unknown, the samples run to the end of the file.
 - The byte after samples or a chunk of an odd size is padding, whatever its value. A file whose writer
   left out those bytes after its samples is finished too, if its chunks then lead exactly to its end
   or to an ID3 tag. A `RIFF` or `data` chunk never leads there, however short it is.
-- The recording and the copy have to be ordinary files, and not pipes.
+- A recording that changes during a run is refused for that, even if its room tone can't be used either.
+- A change that keeps the recording's size and its time of modification is missed, unless it makes a
+  block louder between its measuring and its leveling.
+- If another file is renamed over the recording, the run goes on with the one that it opened.
+
+Saving:
+- The recording and the copy can't be pipes. The labels' file may be a pipe or /dev/null.
 - An output that's the recording is refused as that, with no mention of `--replace`, which wouldn't help.
-- Of two runs that save one new output without `--replace`, the later to finish is refused, with 1.
-- The labels' file is replaced whole or not at all. It may also be a pipe or /dev/null.
 - Text in UTF-16 has zero bytes, so the labels don't replace it.
-- If it can't be told whether the labels' file exists, as in a folder that can't be entered, the labels
-  can't be saved, and the run exits with 1.
-- If the labels' file turns out to be the copy only once that's saved, as a link to a new output does,
-  the labels can't be saved, and the run exits with 1.
+- The labels can't be saved, and the run exits with 1, if it can't be told whether their file exists, as
+  in a folder that can't be entered. So it is if their file turns out to be the copy only once that's
+  saved, as a link to a new output does.
 - The labels are saved before the list is printed, so they stay if it can't be printed.
 - Ctrl-C, SIGTERM and SIGHUP stop a run, and remove its unfinished file. After SIGKILL or a power
   cut, that file stays beside the output under a hidden name, until the output is next saved.
-- A recording that changes during a run is refused for that, even if its room tone can't be used either.
-- If the recording changes during a run, nothing is saved or listed. A change is seen by the file's
-  size and its time of modification, so one that keeps both is missed, unless it makes a block louder
-  between its measuring and its leveling. If another file is renamed over the recording, the run
-  goes on with the one that it opened.
