@@ -10,32 +10,12 @@ import unix
 import ./drawn
 import ./passages
 import ./plain { Sound }
-
-fn with_tool(scene: fn()) { scenarios.run(main, autostart: false, scene) }
-
-fn wav_file(rate: u16, channels: u8, samples: [i16]) -> List<u8> {
-  wav.header(rate, channels, u32(2 * samples.size)) + pcm.encode(samples)
+import ./end_to_end/helpers {
+  demo_passages, expect_refusal, failure, flat_file, folder_contents, long_file, samples_in, saved,
+  short_talk, short_talk_timeline, square_wave, wav_file, write_two_lectures,
 }
 
-fn square_wave(size: Size, height: i16) -> List<i16> {
-  List.filled_by(size, i => if i % 2 == 0 { height } else { -height })
-}
-
-// At 1,000 Hz: 1 s of sound, 2.5 s of faint hiss, 0.1 s of clipping and 0.41 s of sound.
-fn short_talk() -> List<i16> {
-  square_wave(1000, 4000) + square_wave(2500, 50) + square_wave(100, 32_767) + square_wave(410, 900)
-}
-
-const short_talk_timeline = """
-  0:00:01.00 - 0:00:03.50  silence   2.50 s
-  0:00:03.50 - 0:00:03.60  clipping  100 samples
-  1 silence and 1 clipped passage in 0:00:04.01
-
-  """
-
-fn failure(message: Str) -> CommandResult {
-  CommandResult { exit_code: 1, stderr: "leveler: {message}\n" }
-}
+pub fn with_tool(scene: fn()) { scenarios.run(main, autostart: false, scene) }
 
 test "check lists silences and clipping" with scenarios {
   with_tool(() => {
@@ -67,16 +47,6 @@ test "one clipped sample is enough to be listed" with scenarios {
   })
 }
 
-test "a file that can't be used is named as the cause" with scenarios {
-  with_tool(() => {
-    write_file("notes.txt", "Today we'll look at waves.")
-    write_file("cut.wav", wav_file(1000, 1, short_talk())[..100])
-    expect run_command("check x") == failure("\"x\": no such file or folder")
-    expect run_command("check notes.txt") == failure("can't use the recording: it isn't a WAV file")
-    expect run_command("check cut.wav") == failure("can't use the recording: it's cut short")
-  })
-}
-
 test "an option that's out of range is refused" with scenarios {
   with_tool(() => {
     for option in ["--silence 1", "--silence nan", "--clipping -50", "--min-silence -1s"] {
@@ -84,8 +54,6 @@ test "an option that's out of range is refused" with scenarios {
     }
   })
 }
-
-fn saved(path: Str) -> List<u8> { read_file_bytes(path) else panic("{path} wasn't saved") }
 
 test "a demo has the length that's asked for, and depends only on its seed" with scenarios {
   with_tool(() => {
@@ -99,8 +67,6 @@ test "a demo has the length that's asked for, and depends only on its seed" with
     expect run_command("demo d.wav --length 14h").exit_code == 2
   })
 }
-
-fn samples_in(file: [u8]) -> List<i16> { file[44..].load_le16s(bits => i16.wrap(bits)) }
 
 test "level brings sound to the target, keeps a pause down and prints the list" with scenarios {
   with_tool(() => {
@@ -167,78 +133,6 @@ test "ten seconds of a throbbing fan aren't boosted" with scenarios {
       == "0:00:00.00 - 0:00:10.00  silence   10.00 s\n"
         + "1 silence and 0 clipped passages in 0:00:10.00\n"
     expect saved("out.wav") == saved("in.wav")
-  })
-}
-
-test "only the samples differ, whatever surrounds them" (
-  samples: List<i16>,
-  is_stereo: Bool,
-  extra: List<u8>,
-) with scenarios {
-  channels: u8 = if is_stereo { 2 } else { 1 }
-
-  // A second's worth has to be in a tag, or the header is unfinished.
-  trailer = if extra.size < 2000 * Int(channels) { copy extra } else { concat(["ID3", [3], extra]) }
-  file = wav_file(1000, channels, samples + [1, 1])
-  head = concat([file[..36], "LIST", u32(2).le_bytes(), "hi", file[36..44]])
-  original = concat([head, file[44..], trailer])
-  with_tool(() => {
-    write_file("in.wav", original)
-    expect run_command("level in.wav out.wav").exit_code == 0
-    leveled = saved("out.wav")
-    expect leveled.size == original.size
-    expect leveled.starts_with(head) and leveled.ends_with(trailer)
-  })
-}
-
-test "so do they where what surrounds them is longer than a piece" with scenarios {
-  file = wav_file(1000, 1, square_wave(200, 4000))
-  notes = concat(["LIST", u32(150_000).le_bytes(), List.filled_by(150_000, at => u8(at % 251))])
-  with_tool(() => {
-    write_file("bare.wav", file)
-    write_file("in.wav", concat([file[..36], notes, file[36..], notes]))
-    expect run_command("level in.wav out.wav") == run_command("level bare.wav bare-out.wav")
-    expect saved("out.wav") == concat([file[..36], notes, saved("bare-out.wav")[36..], notes])
-  })
-}
-
-// A file at 1,050 Hz, where a second is 2,100 bytes. Its header counts `declared` bytes of sound.
-fn file_declaring(declared: u32, seconds: Size) -> List<u8> {
-  wav.header(1050, 1, declared) + pcm.encode(square_wave(1050 * seconds, 4000))
-}
-
-test "a recording whose header is unfinished gets no list and no copy" with scenarios {
-  refused =
-    failure("can't use the recording: it's unfinished, and holds more sound than its header counts")
-
-  with_tool(() => {
-    io.make_folders("saved")
-    write_file("saved/old.wav", "an earlier copy")
-    for file in [file_declaring(2100, 6), file_declaring(0, 1)] {
-      write_file("in.wav", file)
-      expect run_command("check in.wav") == refused
-      for output in ["saved/new.wav", "saved/old.wav", "/dev/null"] {
-        expect run_command("level in.wav {output} --replace") == refused
-      }
-
-      expect io.list_names("saved") == ["old.wav"]
-      expect saved("saved/old.wav") == "an earlier copy".bytes and saved("in.wav") == file
-    }
-  })
-}
-
-test "a long chunk, an ID3 tag or under a second of anything is copied as it is" with scenarios {
-  trailer = each(
-    concat(["iXML", u32(2305).le_bytes(), " ".repeat(2305), [0], List.filled(2099, u8(0))]),
-    concat(["ID3", [3, 0, 0, 0, 0, 17, 0], List.filled(2176, u8(0))]),
-  )
-
-  listed = CommandResult { stdout: "0 silences and 0 clipped passages in 0:00:01.00\n" }
-  with_tool(() => {
-    write_file("in.wav", file_declaring(2100, 1) + trailer)
-    expect run_command("check in.wav") == listed
-    expect run_command("level in.wav out.wav") == listed
-    expect saved("out.wav")[44 + 2100..] == trailer
   })
 }
 
@@ -412,11 +306,6 @@ test "two runs that write one file act as if one ran after the other" with scena
 // What another program may do to the recording.
 type Edit = quieter | louder | one_sample | shorter_samples | shorter_trailer | longer
 
-// 200 KB, so that it's read in several pieces, with a trailer after its samples.
-fn long_file(height: i16) -> List<u8> {
-  concat([wav_file(1000, 50, square_wave(100_000, height)), "the end"])
-}
-
 fn Edit.edited_file(self) -> List<u8> {
   var file = long_file(4000)
   match self {
@@ -490,19 +379,6 @@ test "so is one that changes while its room is measured, or after that" with sce
   set_time_limit(120s)
   edited = each(long_file(30), long_file(0), wav_file(1000, 50, square_wave(99_000, 30)))
   expect_change_refused("{each(reading_commands)} --room auto", edited)
-}
-
-const demo_passages = """
-  0:00:26.04 - 0:00:31.12  silence   5.08 s
-  0:00:42.04 - 0:00:44.44  clipping  7,288 samples
-  0:00:50.22 - 0:00:53.04  silence   2.82 s
-  2 silences and 1 clipped passage in 0:01:00.00
-
-  """
-
-fn expect_refusal(command: Str, exit_code: u8, word: Str) {
-  result = run_command(command)
-  expect result.exit_code == exit_code and result.stdout.is_empty() and result.stderr.contains(word)
 }
 
 test "the demo's room is measured where it's named, or where it's quietest" with scenarios {
@@ -633,15 +509,6 @@ test "talk at -56 dBFS in a quiet room isn't a silence, and gets its boost" with
 
     samples = samples_in(saved("out.wav"))
     expect samples[..2400] == square_wave(2400, 5) and samples[5000..5160] == square_wave(160, 832)
-  })
-}
-
-test "an unfinished header is refused before the room is measured" with scenarios {
-  with_tool(() => {
-    write_file("in.wav", file_declaring(each(0, 2100, 6300), 6))
-    expect_refusal("check in.wav --room auto", 1, "unfinished")
-    expect_refusal("level in.wav out.wav --room 0s", 1, "unfinished")
-    expect read_file_bytes("out.wav") is none
   })
 }
 
@@ -870,16 +737,6 @@ test "two runs that save one file of labels act as if one ran after the other" w
   })
 }
 
-// At 1,050 Hz, where a second is 2,100 bytes.
-fn flat_file(size: Size, byte: u8) -> List<u8> {
-  wav.header(1050, 1, u32(size)) + List.filled(size, byte)
-}
-
-fn write_two_lectures() {
-  write_file("one.wav", flat_file(2100, ' '))
-  write_file("two.wav", flat_file(1050, '0'))
-}
-
 test "a second lecture is replaced only with --replace" with scenarios {
   with_tool(() => {
     write_two_lectures()
@@ -917,11 +774,6 @@ fn fill_folder() {
   file_details.make_symlink("two.wav", "soft")
   file_details.make_symlink("empty", "hollow")
   file_details.make_symlink("new", "loose")
-}
-
-// What each name holds, unfinished files too. One that leads nowhere is left out.
-fn folder_contents() -> List<(Text, List<u8>)> {
-  io.list_names(".").filter_map(name => (copy name, try read_file_bytes(name)))
 }
 
 test "a copy or a demo takes the place of nothing without --replace" with scenarios {
@@ -996,22 +848,6 @@ test "that's so at either end of those bytes" with scenarios {
 
 test "labels don't replace a file that can't be read" with scenarios {
   expect_labels_over(each("", "earlier labels"), each(0o200, 0), is_refused: true)
-}
-
-test "a joined recording gets no list and no copy" with scenarios {
-  with_tool(() => {
-    write_file("joined.wav", flat_file(2100, ' ') + flat_file(2100, ' '))
-    var twice = flat_file(1050, '0') + flat_file(2100, ' ')[36..]
-    twice.store_le32(4, u32(twice.size - 8))
-    write_file("twice.wav", twice)
-    before = folder_contents()
-    for path in ["joined.wav", "twice.wav"] {
-      expect_refusal("check {path}", 1, "unfinished")
-      expect_refusal("level {path} out.wav", 1, "unfinished")
-    }
-
-    expect folder_contents() == before
-  })
 }
 
 test "a recording that's moved to the output's name during a run stays there" with scenarios {
