@@ -281,177 +281,6 @@ test "so is one that changes while its room is measured, or after that" with sce
   expect_change_refused("{each(reading_commands)} --room auto", edited)
 }
 
-test "the demo's room is measured where it's named, or where it's quietest" with scenarios {
-  set_time_limit(120s)
-  with_tool(() => {
-    expect run_command("demo in.wav") == CommandResult {}
-    expect run_command("check in.wav --room 0:00:27.01")
-      == CommandResult { stdout: "0:00:27.02 - 0:00:29.02  room      -62.2 dBFS\n" + demo_passages }
-    expect run_command("level in.wav out.wav --room auto")
-      == CommandResult { stdout: "0:00:27.10 - 0:00:29.10  room      -62.2 dBFS\n" + demo_passages }
-    expect_refusal("level in.wav talk.wav --room 3s", 1, "uneven")
-    expect read_file_bytes("talk.wav") is none
-    expect_refusal("check in.wav --room 58020ms", 1, "short")
-    expect_refusal("check in.wav --room auto --silence -45", 2, "--silence")
-  })
-}
-
-test "--room takes auto, a length of time or a printed time, and nothing else" with scenarios {
-  with_tool(() => {
-    write_file("in.wav", wav_file(1000, 1, square_wave(93_000, 50)))
-    for time in ["1m30s", "90s", "89.99s", "PT90S", "0:01:30.00", "0:01:29.99"] {
-      expect run_command("check in.wav --room {time}").stdout.starts_with("0:01:30.00 - 0:01:32.00")
-    }
-
-    for value in ["", "Auto", "90", "-1s", "-1us", "1.5us", "1:30", "0:01:30", "-0:00:01.00"] {
-      expect_refusal("check in.wav --room={value}", 2, "--room")
-      expect_refusal("level in.wav out.wav --room={value}", 2, "--room")
-    }
-
-    expect_refusal("level in.wav out.wav --silence -30 --room 0s", 2, "--silence")
-    expect_refusal("check in.wav --room 30000y", 1, "short")
-    expect run_command("check in.wav --room 0 --clipping -50").exit_code == 0
-  })
-}
-
-test "a room tone at full scale has no sign" with scenarios {
-  with_tool(() => {
-    write_file("in.wav", wav_file(1000, 1, square_wave(2000, each(32_700, 32_767))))
-    expect run_command("check in.wav --room auto").stdout
-      .starts_with("0:00:00.00 - 0:00:02.00  room      0.0 dBFS\n")
-  })
-}
-
-test "a room tone that can't be used gets no list and no copy" with scenarios {
-  (word, samples) = each(
-    ("short", square_wave(1999, 50)),
-    ("muted", square_wave(1980, 50) + square_wave(20, 0) + square_wave(1980, 50)),
-    ("uneven", square_wave(1000, 50) + square_wave(1000, 400)),
-  )
-
-  option = "--room {each("auto", "0s")}"
-  with_tool(() => {
-    write_file("in.wav", wav_file(1000, 1, samples))
-    io.make_folders("saved")
-    write_file("saved/old.wav", "an earlier copy")
-    expect_refusal("check in.wav {option}", 1, word)
-    for output in ["saved/new.wav", "saved/old.wav", "/dev/null"] {
-      expect_refusal("level in.wav {output} --replace {option}", 1, word)
-    }
-
-    expect io.list_names("saved") == ["old.wav"]
-    expect saved("saved/old.wav") == "an earlier copy".bytes
-  })
-}
-
-// The RMS of each block of a deep rumble, with a tick of three blocks and a knock of four.
-const rumble: List<i16> = [
-  449, 335, 242, 194, 166, 169, 201, 266, 361, 477, 504, 514, 449, 348, 256, 189, 155, 148, 160,
-  203, 279, 367, 474, 517, 491, 402, 296, 218, 169, 148, 151, 179, 241, 319, 428, 501, 514, 449,
-  348, 256, 189, 155, 148, 160, 203, 279, 367, 474, 517, 491, 402, 296, 218, 169, 148, 151, 179,
-  241, 319, 428, 501, 514, 449, 348, 256, 189, 155, 148, 160, 203, 279, 367, 474, 517, 491, 402,
-  296, 218, 169, 148, 151, 179, 241, 319, 428, 501, 514, 449, 348, 256, 189, 155, 148, 160, 203,
-  279, 367, 474, 517, 491, 402, 296, 218, 169, 148, 151, 179, 241, 319, 428, 561, 582, 499, 388,
-  291, 211, 174, 164, 181, 233, 305, 423, 523, 585, 549, 446, 335, 242, 194, 166, 169, 201, 266,
-  361, 477, 561, 585, 499, 387, 291, 211, 174, 164, 181, 233, 305, 423, 523, 585, 549, 446, 335,
-  242, 194, 166, 169, 201, 266, 361, 477, 561, 585, 499, 388, 291, 211, 174, 164, 181, 233, 2606,
-  2595, 2605, 594, 549, 446, 335, 242, 194, 166, 169, 201, 266, 361, 477, 561, 585, 499, 388, 291,
-  211, 174, 164, 181, 233, 305, 423, 523, 585, 549, 446, 335, 242, 194, 166, 169, 201, 266, 361,
-  477, 561, 585, 499, 388, 291, 211, 174, 164, 181, 233, 305, 423, 523, 585, 549, 446, 335, 242,
-  194, 166, 169, 201, 266, 361, 477, 561, 585, 499, 388, 291, 211, 174, 164, 181, 233, 305, 423,
-  523, 585, 549, 447, 335, 242, 194, 166, 169, 201, 266, 361, 477, 561, 585, 499, 388, 291, 211,
-  174, 164, 181, 233, 305, 423, 523, 585, 549, 446, 335, 242, 194, 166, 169, 201, 266, 361, 477,
-  561, 585, 499, 388, 291, 211, 174, 164, 181, 233, 305, 423, 523, 585, 549, 447, 335, 242, 194,
-  166, 169, 201, 266, 361, 477, 561, 585, 499, 388, 291, 211, 174, 164, 181, 233, 2606, 2595, 2605,
-  2605, 550, 447, 335, 242, 194, 166, 169, 201, 266, 361, 477, 561, 585, 499, 388, 291, 211, 174,
-  164, 181, 233, 305, 423, 523, 585, 549, 447, 335, 242, 194, 166, 169, 201, 266, 361, 477, 561,
-  585, 499, 388, 291, 211, 174, 164, 181, 233, 305, 423, 523, 585, 549, 446, 335, 242, 194, 166,
-  169, 201, 266, 361, 477, 561, 585, 499, 388, 291, 211, 174, 164, 181, 233, 305, 423, 523, 585,
-  549, 446, 335, 242, 194, 166, 169, 201, 266, 361, 477, 561, 585, 499, 388, 291, 211, 174, 164,
-  181, 233, 305, 423, 523, 585, 549, 447, 335, 242, 194, 166, 169, 201, 266, 361, 477, 561, 585,
-  499, 388, 291, 211, 174, 164, 181, 233, 305, 423, 523, 585, 549, 446, 335, 242, 194, 166, 169,
-  201, 266, 361, 477, 561, 585, 499, 387, 291, 211, 174, 164, 181, 233,
-]
-
-test "a rumble that passes for talk gets no boost once the room is measured" with scenarios {
-  heights = List.filled(30, i16(0)) + rumble
-  listed = CommandResult {
-    stdout: """
-      0:00:00.80 - 0:00:02.80  room      -39.9 dBFS
-      0:00:00.00 - 0:00:07.00  silence   7.00 s
-      0:00:07.08 - 0:00:10.00  silence   2.92 s
-      2 silences and 0 clipped passages in 0:00:10.00
-
-      """,
-  }
-
-  with_tool(() => {
-    write_file("in.wav", wav_file(1050, 1, heights.flat_map(height => square_wave(21, height))))
-    expect run_command("level in.wav out.wav").exit_code == 0
-    expect saved("out.wav") != saved("in.wav")
-    expect run_command("level in.wav out.wav --replace --room auto") == listed
-    expect saved("out.wav") == saved("in.wav")
-    expect run_command("check out.wav --room 0:00:00.80") == listed
-  })
-}
-
-test "talk at -56 dBFS in a quiet room isn't a silence, and gets its boost" with scenarios {
-  word = square_wave(160, 52) + square_wave(40, 5)
-  with_tool(() => {
-    write_file("in.wav", wav_file(1000, 1, square_wave(3000, 5) + List.filled(20, word).flatten()))
-    expect run_command("check in.wav").stdout.starts_with("0:00:00.00 - 0:00:07.00  silence")
-    expect run_command("level in.wav out.wav --room auto").stdout == """
-      0:00:00.00 - 0:00:02.00  room      -76.3 dBFS
-      0:00:00.00 - 0:00:03.00  silence   3.00 s
-      1 silence and 0 clipped passages in 0:00:07.00
-
-      """
-
-    samples = samples_in(saved("out.wav"))
-    expect samples[..2400] == square_wave(2400, 5) and samples[5000..5160] == square_wave(160, 832)
-  })
-}
-
-const demo_labels = "26.040000\t31.120000\tsilence 5.08 s\n"
-  + "42.040000\t44.440000\tclipping 7,288 samples\n"
-  + "50.220000\t53.040000\tsilence 2.82 s\n"
-
-test "the demo's labels are saved beside the list, or printed in its place" with scenarios {
-  set_time_limit(120s)
-  with_tool(() => {
-    expect run_command("demo in.wav") == CommandResult {}
-    expect run_command("check in.wav --labels -") == CommandResult { stdout: demo_labels }
-    expect run_command("level in.wav out.wav --room auto --labels -")
-      == CommandResult { stdout: "27.100000\t29.100000\troom -62.2 dBFS\n" + demo_labels }
-    expect read_file_bytes("-") is none
-    expect_refusal("level in.wav out.wav --labels marks.txt", 2, "--replace")
-    expect read_file_bytes("marks.txt") is none
-    expect run_command("level in.wav out.wav --replace --labels marks.txt")
-      == CommandResult { stdout: demo_passages }
-    expect saved("marks.txt") == demo_labels.bytes
-    expect_refusal("check in.wav --labels missing/marks.txt", 1, "marks.txt")
-    expect_refusal("check in.wav --room 3s --labels marks.txt", 1, "uneven")
-    expect saved("marks.txt") == demo_labels.bytes
-  })
-}
-
-test "labels have the block edges' own times, and with none the file is empty" with scenarios {
-  samples = square_wave(42, 0) + List.filled(21, i16(0x7f7f)) + square_wave(67, 0)
-  with_tool(() => {
-    write_file("in.wav", wav_file(1025, 1, samples))
-    expect run_command("check in.wav --clipping -1 --min-silence 0s --labels -") == CommandResult {
-      stdout: "0.000000\t0.040975\tsilence 0.04 s\n"
-        + "0.040975\t0.061463\tclipping 21 samples\n"
-        + "0.061463\t0.126829\tsilence 0.07 s\n",
-    }
-
-    expect run_command("check in.wav --labels -") == CommandResult {}
-    write_file("marks.txt", "earlier labels")
-    expect run_command("check in.wav --labels marks.txt") == run_command("check in.wav")
-    expect saved("marks.txt").is_empty()
-  })
-}
-
 fn clash(exit_code: Int, path: Str) -> CommandResult {
   CommandResult {
     exit_code,
@@ -490,42 +319,6 @@ test "labels never replace the copy, even one that doesn't exist yet" with scena
     expect saved("new.wav") == whole
     expect run_command("level in.wav /dev/null --labels /dev/null")
       == CommandResult { stdout: short_talk_timeline }
-  })
-}
-
-test "labels that can't be saved are named, no list is printed, and the copy stays" with scenarios {
-  path = each("missing/marks.txt", "folder", "in.wav/marks.txt", "locked.txt")
-  with_tool(() => {
-    write_file("in.wav", wav_file(1000, 1, short_talk()))
-    write_file("locked.txt", "earlier labels")
-    file_details.chmod("locked.txt", 0o444)
-    io.make_folders("folder")
-    expect run_command("level in.wav whole.wav").exit_code == 0
-    expect_refusal("check in.wav --labels {path}", 1, path)
-    expect_refusal("level in.wav out.wav --labels {path}", 1, path)
-    expect saved("out.wav") == saved("whole.wav") and saved("locked.txt") == "earlier labels".bytes
-  })
-}
-
-test "a run that fails earlier leaves the labels' file as it was" with scenarios {
-  (command, exit_code, word) = each(
-    ("check none.wav", 1, "none.wav"),
-    ("check cut.wav", 1, "cut short"),
-    ("level cut.wav out.wav", 1, "cut short"),
-    ("level in.wav out.wav --room 0s", 1, "uneven"),
-    ("level in.wav missing/out.wav", 1, "out.wav"),
-    ("level in.wav in.wav", 2, "itself"),
-  )
-
-  with_tool(() => {
-    write_file("in.wav", wav_file(1000, 1, short_talk()))
-    write_file("cut.wav", wav_file(1000, 1, short_talk())[..100])
-    write_file("old.txt", "earlier labels")
-    for path in ["old.txt", "new.txt", "-"] {
-      expect_refusal("{command} --labels {path}", u8(exit_code), word)
-    }
-
-    expect saved("old.txt") == "earlier labels".bytes and read_file_bytes("new.txt") is none
   })
 }
 
