@@ -1,0 +1,181 @@
+// What a run does when another program edits its recording, or takes the name that it saves.
+import io
+import sim
+import server/scenarios { CommandResult, check_concurrent, run_command, write_file }
+import /src/main { with_tool }
+import ./helpers {
+  failure, folder_contents, long_file, saved, short_talk, square_wave, wav_file, write_two_lectures,
+}
+
+// What another program may do to the recording.
+type Edit = quieter | louder | one_sample | shorter_samples | shorter_trailer | longer
+
+fn Edit.edited_file(self) -> List<u8> {
+  var file = long_file(4000)
+  match self {
+    :quieter => file = long_file(30)
+    :louder => file = long_file(32_767)
+    :one_sample => file.store_le16(150_044, 0)
+    :shorter_samples => file.truncate(150_044)
+    :shorter_trailer => file.truncate(file.size - 4)
+    :longer => file.extend(" at last")
+  }
+
+  file
+}
+
+data Outcome { result: CommandResult, output: List<u8> }
+
+fn outcome(recording: [u8], command: Str) -> Outcome {
+  write_file("in.wav", recording)
+  write_file("out.wav", "an earlier copy")
+  result = run_command(command)
+  Outcome { result, output: saved("out.wav") }
+}
+
+// Runs the command again and again, and makes the edit one file operation later each time. An
+// outcome is left out if it's the same as the one before.
+fn outcomes_with_edit(command: Str, edited: [u8]) -> List<Outcome> {
+  var outcomes = List<Outcome>(), operation = 1
+  original = long_file(4000)
+  loop {
+    (run, edit_made) = sim.pause_at_file_operation(
+      operation,
+      1m,
+      () => outcome(original, command),
+      _ => write_file("in.wav", edited),
+    )
+
+    if edit_made is none { return outcomes }
+    if outcomes.last() != run { outcomes.push(run) }
+    operation += 1
+  }
+}
+
+fn expect_change_refused(command: Str, edited: [u8]) {
+  refused = Outcome {
+    result: failure("\"in.wav\": it has changed since it was read"),
+    output: copy "an earlier copy".bytes,
+  }
+
+  with_tool(() => {
+    // An edit can also come before the first read, or once the copy is finished, while its name is
+    // looked at again and it's put in its place.
+    var expected: List<Outcome> = [outcome(edited, command), refused]
+    if command.starts_with("level") { expected.push(outcome(long_file(4000), command)) }
+    expect outcomes_with_edit(command, edited) == expected
+  })
+}
+
+const reading_commands: List<Text> = [
+  "level in.wav out.wav --replace",
+  "level in.wav /dev/null",
+  "check in.wav",
+]
+
+// Runs the command again and again, and moves a file to the name that it saves, one file operation
+// later each time. Returns how many of those runs replaced the file.
+fn losses_to_move(command: Str, from: Str, to: Str) -> Int {
+  var losses = 0, refusals = 0, operation = 1
+  loop {
+    for (name, _) in folder_contents() { io.remove("./{name}") }
+    write_two_lectures()
+    moved = saved(from)
+    (result, move) = sim.pause_at_file_operation(
+      operation,
+      1m,
+      () => run_command(command),
+      _ => io.rename("./{from}", "./{to}"),
+    )
+
+    if move is none { break }
+    if saved(to) != moved { losses += 1 }
+    expect result.exit_code == 0 or result.stdout.is_empty()
+    expect io.list_names(".").all(name => not name.starts_with("."))
+    if result.exit_code == 1 and result.stderr.contains(to) {
+      refusals += 1
+      expect saved(to) == moved
+      if command.contains("copy.wav") { expect saved("copy.wav").size == 2144 }
+    }
+
+    operation += 1
+  }
+
+  expect refusals > 0
+  losses
+}
+
+test "a recording that changes during a run is refused, and nothing is saved" with scenarios {
+  set_time_limit(120s)
+  expect_change_refused(each(reading_commands), each(Edit.all).edited_file())
+}
+
+// The room tone of the last two can't be used, but it's the change that has to be reported.
+test "so is one that changes while its room is measured, or after that" with scenarios {
+  set_time_limit(120s)
+  edited = each(long_file(30), long_file(0), wav_file(1000, 50, square_wave(99_000, 30)))
+  expect_change_refused("{each(reading_commands)} --room auto", edited)
+}
+
+test "a recording that's moved to the output's name during a run stays there" with scenarios {
+  with_tool(() => {
+    write_file("in.wav", long_file(4000))
+    (result, _) = sim.pause_at_file_operation(
+      15,
+      1m,
+      () => run_command("level in.wav out.wav"),
+      _ => io.rename("in.wav", "out.wav"),
+    )
+
+    expect result.exit_code == 1 and result.stdout.is_empty() and result.stderr.contains("out.wav")
+    expect folder_contents() == [("out.wav", long_file(4000))]
+  })
+}
+
+test "a lecture that's moved to an output's name is kept, until the save's last moment"
+    with scenarios {
+  (command, from) = each(
+    ("level one.wav out", "one.wav"),
+    ("level one.wav out", "two.wav"),
+    ("level one.wav out --replace", "one.wav"),
+    ("demo out --length 1s", "two.wav"),
+    ("check one.wav --labels out", "one.wav"),
+    ("check one.wav --labels out", "two.wav"),
+    ("level one.wav copy.wav --replace --labels out", "one.wav"),
+    ("level one.wav copy.wav --replace --labels out", "two.wav"),
+  )
+
+  // The save's last moment is its last two operations: a sync, and the rename.
+  with_tool(() => expect losses_to_move(command, from, "out") <= 2)
+}
+
+test "two runs that write one file act as if one ran after the other" with scenarios {
+  with_tool(() => {
+    write_file("in.wav", wav_file(1000, 1, square_wave(200, 4000)))
+    command = "level in.wav out.wav --replace"
+    check_concurrent(command, "{command} --target -30")
+  })
+}
+
+test "two runs that save one file of labels act as if one ran after the other" with scenarios {
+  with_tool(() => {
+    write_file("in.wav", wav_file(1000, 1, short_talk()))
+    command = "check in.wav --labels marks.txt"
+    check_concurrent(command, "{command} --min-silence 3s")
+  })
+}
+
+test "of two runs that save one new copy without --replace, the later is refused" with scenarios {
+  with_tool(() => {
+    write_two_lectures()
+    (slow, quick) = sim.pause_at_file_operation(
+      10,
+      1m,
+      () => run_command("level one.wav out.wav"),
+      _ => run_command("level two.wav out.wav"),
+    )
+
+    expect slow == failure("out.wav: it already exists, and is replaced only with --replace")
+    expect quick?.exit_code == 0 and saved("out.wav").size == saved("two.wav").size
+  })
+}
