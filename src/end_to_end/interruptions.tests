@@ -2,9 +2,10 @@
 import io
 import sim
 import unix
-import server/scenarios { check_all_or_nothing, run_command, start_command, write_file }
+import server/scenarios { check_all_or_nothing, run_command, write_file }
 import /src/main { with_tool }
 import ./helpers { long_file, saved, short_talk, square_wave, wav_file }
+import ./stepping { at_each_file_operation }
 
 test "whatever fails, the output is the old file or the whole copy" with scenarios {
   with_tool(() => {
@@ -40,28 +41,18 @@ test "whenever a run is interrupted, it leaves the whole output or nothing" with
     finished = run_command(command)
     whole = saved("saved/out.wav")
 
-    var operation = 1
-    loop {
-      io.remove("saved/out.wav")
-      process = start_command(command)
-      (exit_code, signaled) = sim.pause_at_file_operation(
-        operation,
-        1m,
-        () => process.wait_for_exit(1m),
-        _ => process.signal(signal),
-      )
-
-      expect process.stdout().is_empty() or process.stdout() == finished.stdout
-      left = io.list_names("saved")
-      if exit_code == 0 or not left.is_empty() {
-        expect left == ["out.wav"] and saved("saved/out.wav") == whole
-      }
-
-      if signaled is none { break }
-      operation += 1
-    }
-
-    expect operation > 1
+    at_each_file_operation(
+      command,
+      prepare: () => io.remove("saved/out.wav"),
+      disturb: process => process.signal(signal),
+      judge: (result, _) => {
+        expect result.stdout.is_empty() or result.stdout == finished.stdout
+        left = io.list_names("saved")
+        if result.exit_code == 0 or not left.is_empty() {
+          expect left == ["out.wav"] and saved("saved/out.wav") == whole
+        }
+      },
+    )
   })
 }
 
@@ -73,27 +64,21 @@ test "an interrupted run saves the copy, then the labels, and only then lists" w
     expect run_command(command).exit_code == 0
     (whole, marks) = (saved("saved/out.wav"), saved("saved/marks.txt"))
 
-    var operation = 1, counts = List<Int>()
-    loop {
-      for name in ["out.wav", "marks.txt"] { io.remove("saved/{name}") }
-      process = start_command(command)
-      (exit_code, signaled) = sim.pause_at_file_operation(
-        operation,
-        1m,
-        () => process.wait_for_exit(1m),
-        _ => process.signal(:int),
-      )
+    var counts = List<Int>()
+    at_each_file_operation(
+      command,
+      prepare: () => for name in ["out.wav", "marks.txt"] { io.remove("saved/{name}") },
+      disturb: process => process.signal(:int),
+      judge: (result, _) => {
+        left = io.list_names("saved")
+        if not left.is_empty() { expect saved("saved/out.wav") == whole }
+        if left.size > 1 or result.exit_code == 0 or not result.stdout.is_empty() {
+          expect left == ["marks.txt", "out.wav"] and saved("saved/marks.txt") == marks
+        }
 
-      left = io.list_names("saved")
-      if not left.is_empty() { expect saved("saved/out.wav") == whole }
-      if left.size > 1 or exit_code == 0 or not process.stdout().is_empty() {
-        expect left == ["marks.txt", "out.wav"] and saved("saved/marks.txt") == marks
-      }
-
-      counts.push_unique(left.size)
-      if signaled is none { break }
-      operation += 1
-    }
+        counts.push_unique(left.size)
+      },
+    )
 
     expect counts == [0, 1, 2]
   })

@@ -6,6 +6,7 @@ import /src/main { with_tool }
 import ./helpers {
   failure, folder_contents, long_file, saved, short_talk, square_wave, wav_file, write_two_lectures,
 }
+import ./stepping { at_each_file_operation }
 
 // What another program may do to the recording.
 type Edit = quieter | louder | one_sample | shorter_samples | shorter_trailer | longer
@@ -26,30 +27,33 @@ fn Edit.edited_file(self) -> List<u8> {
 
 data Outcome { result: CommandResult, output: List<u8> }
 
-fn outcome(recording: [u8], command: Str) -> Outcome {
+fn write_recording_and_output(recording: [u8]) {
   write_file("in.wav", recording)
   write_file("out.wav", "an earlier copy")
+}
+
+fn outcome(recording: [u8], command: Str) -> Outcome {
+  write_recording_and_output(recording)
   result = run_command(command)
   Outcome { result, output: saved("out.wav") }
 }
 
-// Runs the command again and again, and makes the edit one file operation later each time. An
-// outcome is left out if it's the same as the one before.
+// The outcomes of making the edit at each file operation. One is left out if it's the same as the
+// one before.
 fn outcomes_with_edit(command: Str, edited: [u8]) -> List<Outcome> {
-  var outcomes = List<Outcome>(), operation = 1
+  var outcomes = List<Outcome>()
   original = long_file(4000)
-  loop {
-    (run, edit_made) = sim.pause_at_file_operation(
-      operation,
-      1m,
-      () => outcome(original, command),
-      _ => write_file("in.wav", edited),
-    )
+  at_each_file_operation(
+    command,
+    prepare: () => write_recording_and_output(original),
+    disturb: _ => write_file("in.wav", edited),
+    judge: (result, edit_made) => {
+      if edit_made is not none { outcomes.push(Outcome { result, output: saved("out.wav") }) }
+    },
+  )
 
-    if edit_made is none { return outcomes }
-    if outcomes.last() != run { outcomes.push(run) }
-    operation += 1
-  }
+  outcomes.dedup()
+  outcomes
 }
 
 fn expect_change_refused(command: Str, edited: [u8]) {
@@ -73,33 +77,35 @@ const reading_commands: List<Text> = [
   "check in.wav",
 ]
 
-// Runs the command again and again, and moves a file to the name that it saves, one file operation
-// later each time. Returns how many of those runs replaced the file.
+fn empty_folder() {
+  for (name, _) in folder_contents() { io.remove("./{name}") }
+}
+
+// Moves a file to the name that the command saves, at each file operation. Returns how many of
+// those runs replaced the file.
 fn losses_to_move(command: Str, from: Str, to: Str) -> Int {
-  var losses = 0, refusals = 0, operation = 1
-  loop {
-    for (name, _) in folder_contents() { io.remove("./{name}") }
-    write_two_lectures()
-    moved = saved(from)
-    (result, move) = sim.pause_at_file_operation(
-      operation,
-      1m,
-      () => run_command(command),
-      _ => io.rename("./{from}", "./{to}"),
-    )
-
-    if move is none { break }
-    if saved(to) != moved { losses += 1 }
-    expect result.exit_code == 0 or result.stdout.is_empty()
-    expect io.list_names(".").all(name => not name.starts_with("."))
-    if result.exit_code == 1 and result.stderr.contains(to) {
-      refusals += 1
-      expect saved(to) == moved
-      if command.contains("copy.wav") { expect saved("copy.wav").size == 2144 }
-    }
-
-    operation += 1
-  }
+  write_two_lectures()
+  moved = saved(from)
+  var losses = 0, refusals = 0
+  at_each_file_operation(
+    command,
+    prepare: () => {
+      empty_folder()
+      write_two_lectures()
+    },
+    disturb: _ => io.rename("./{from}", "./{to}"),
+    judge: (result, move) => {
+      if move is none { return }
+      if saved(to) != moved { losses += 1 }
+      expect result.exit_code == 0 or result.stdout.is_empty()
+      expect io.list_names(".").all(name => not name.starts_with("."))
+      if result.exit_code == 1 and result.stderr.contains(to) {
+        refusals += 1
+        expect saved(to) == moved
+        if command.contains("copy.wav") { expect saved("copy.wav").size == 2144 }
+      }
+    },
+  )
 
   expect refusals > 0
   losses
