@@ -77,9 +77,14 @@ const reading_commands: List<Text> = [
   "check in.wav",
 ]
 
+// A save's last two file operations, a sync and the rename, come after the last look at its name.
+const last_moment = 2
+
 fn empty_folder() {
   for (name, _) in folder_contents() { io.remove("./{name}") }
 }
+
+fn has_unfinished_file() -> Bool { io.list_names(".").any(name => name.starts_with(".")) }
 
 // Moves a file to the name that the command saves, at each file operation. Returns how many of
 // those runs replaced the file.
@@ -98,7 +103,7 @@ fn losses_to_move(command: Str, from: Str, to: Str) -> Int {
       if move is none { return }
       if saved(to) != moved { losses += 1 }
       expect result.exit_code == 0 or result.stdout.is_empty()
-      expect io.list_names(".").all(name => not name.starts_with("."))
+      expect not has_unfinished_file()
       if result.exit_code == 1 and result.stderr.contains(to) {
         refusals += 1
         expect saved(to) == moved
@@ -109,6 +114,38 @@ fn losses_to_move(command: Str, from: Str, to: Str) -> Int {
 
   expect refusals > 0
   losses
+}
+
+// How a run ended, and what the folder then held.
+data Ending { result: CommandResult, files: List<(Text, List<u8>)> }
+
+// The endings of the runs that were disturbed at each file operation of the save, from when its
+// unfinished file appears until its last moment.
+fn endings_if_disturbed_while_saving(
+  command: Str,
+  prepare: fn(),
+  disturb: concurrent fn(),
+) -> List<Ending> {
+  var endings = List<Ending>()
+  at_each_file_operation(
+    command,
+    prepare: () => {
+      empty_folder()
+      prepare()
+    },
+    disturb: _ => {
+      is_saving = has_unfinished_file()
+      if is_saving { disturb() }
+      is_saving
+    },
+    judge: (result, was_saving) => {
+      if was_saving == true { endings.push(Ending { result, files: folder_contents() }) }
+    },
+  )
+
+  expect endings.size > last_moment
+  endings.truncate(endings.size - last_moment)
+  endings
 }
 
 test "a recording that changes during a run is refused, and nothing is saved" with scenarios {
@@ -125,16 +162,19 @@ test "so is one that changes while its room is measured, or after that" with sce
 
 test "a recording that's moved to the output's name during a run stays there" with scenarios {
   with_tool(() => {
-    write_file("in.wav", long_file(4000))
-    (result, _) = sim.pause_at_file_operation(
-      15,
-      1m,
-      () => run_command("level in.wav out.wav"),
-      _ => io.rename("in.wav", "out.wav"),
+    endings = endings_if_disturbed_while_saving(
+      "level in.wav out.wav",
+      prepare: () => write_file("in.wav", long_file(4000)),
+      disturb: () => io.rename("in.wav", "out.wav"),
     )
 
-    expect result.exit_code == 1 and result.stdout.is_empty() and result.stderr.contains("out.wav")
-    expect folder_contents() == [("out.wav", long_file(4000))]
+    for ending in endings {
+      result = ending.result
+      expect result.exit_code == 1
+        and result.stdout.is_empty()
+        and result.stderr.contains("out.wav")
+      expect ending.files == [("out.wav", long_file(4000))]
+    }
   })
 }
 
@@ -151,8 +191,7 @@ test "a lecture that's moved to an output's name is kept, until the save's last 
     ("level one.wav copy.wav --replace --labels out", "two.wav"),
   )
 
-  // The save's last moment is its last two operations: a sync, and the rename.
-  with_tool(() => expect losses_to_move(command, from, "out") <= 2)
+  with_tool(() => expect losses_to_move(command, from, "out") <= last_moment)
 }
 
 test "two runs that write one file act as if one ran after the other" with scenarios {
@@ -173,15 +212,16 @@ test "two runs that save one file of labels act as if one ran after the other" w
 
 test "of two runs that save one new copy without --replace, the later is refused" with scenarios {
   with_tool(() => {
-    write_two_lectures()
-    (slow, quick) = sim.pause_at_file_operation(
-      10,
-      1m,
-      () => run_command("level one.wav out.wav"),
-      _ => run_command("level two.wav out.wav"),
+    endings = endings_if_disturbed_while_saving(
+      "level one.wav out.wav",
+      prepare: write_two_lectures,
+      disturb: () => expect run_command("level two.wav out.wav").exit_code == 0,
     )
 
-    expect slow == failure("out.wav: it already exists, and is replaced only with --replace")
-    expect quick?.exit_code == 0 and saved("out.wav").size == saved("two.wav").size
+    for ending in endings {
+      expect ending.result
+        == failure("out.wav: it already exists, and is replaced only with --replace")
+      expect ending.files.any(((name, bytes)) => name == "out.wav" and bytes.size == 1094)
+    }
   })
 }
