@@ -36,7 +36,7 @@ test "a block is silent up to exactly four times the room's power, whatever its 
   expect not is_silent(Measurement { samples: 5, energy: 31, audible }, room)
 }
 
-test "that's exact for the largest blocks too" {
+test "silence is judged exactly against the room's power, even for the largest blocks" {
   samples = 1 << 26
   room = Power { energy: (1 << 54) - 1, samples }
   expect is_silent(Measurement { samples, energy: (1 << 56) - 4 }, room)

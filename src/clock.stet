@@ -27,7 +27,7 @@ test "a time that was printed reads back, rounded down" (ms: u32) {
   expect parse(text(Duration.from_ms(ms))) == Duration.from_ms(ms - ms % 10)
 }
 
-test "nothing else is read as a time" {
+test "text isn't read as a time unless the list could have printed it" {
   expect parse(each("", "27", "0:27.00", "0:00:27", "0:00:27.0", "0:00:27.000", "0:0:27.00"))
     is none
   expect parse(each("0:60:00.00", "0:00:60.00", "-0:00:01.00", "00:00:27.00", "0:00:27.00s"))

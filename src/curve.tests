@@ -88,7 +88,7 @@ fn planned_in_parts(peaks: [Magnitude], loudness: [F64?], target: Target, size: 
 type DrawnBlocks = Int where 1 <= it <= 1000
 type PartSize = Int where 1 <= it <= 300
 
-test "the parts make up the plain plan of the whole recording" (
+test "the planner's parts make up the plain plan of the whole recording" (
   seed: u32,
   blocks: DrawnBlocks,
   target: Target,

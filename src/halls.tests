@@ -279,7 +279,7 @@ test "talk keeps its boost half a second from any knock" (
   expect_boost_around_knocks(seed, echo_ms, level, length_ms)
 }
 
-test "so does faint talk at the longest echo" {
+test "faint talk at the longest echo keeps its boost half a second from any knock" {
   expect_boost_around_knocks(each(1, 2, 3), 1500, -42, each(1, 20, 60))
 }
 
@@ -441,7 +441,7 @@ test "hiss can throb by 1 dB unboosted, or by 5 dB if it lasts five seconds" {
 }
 
 // This isn't wanted. It keeps the limits in README.md true.
-test "a deeper or a shorter throb passes for talk" {
+test "hiss passes for talk if it throbs by 7 dB, or by 2 dB for under five seconds" {
   per_minute = each(240, 300)
   expect boost_of_throbbing(1, :hiss, 7.0, per_minute, 26s) > 15.0
   expect boost_of_throbbing(1, :hiss, 2.0, per_minute, too_short_to_be_even) > 10.0

@@ -11,7 +11,7 @@ test "a stretch is 100 blocks in a row, none of them muted" {
   expect best_of(List.filled(99, 5) + [0] + List.filled(100, 900))?.first == 100
 }
 
-test "the lowest total wins, and the earliest on a tie" {
+test "the stretch with the lowest total wins, and the earliest on a tie" {
   expect best_of([6] + List.filled(300, 5))?.first == 1
   expect best_of(List.filled(300, 5) + [4])?.first == 201
   expect best_of(List.filled(99, 1) + [1000] + List.filled(100, 9))?.first == 100
@@ -21,7 +21,7 @@ test "the lowest total wins, and the earliest on a tie" {
 type Energy = Int where 0 <= it <= 4
 type RunBlocks = Int where 1 <= it <= 120
 
-test "it's the stretch that trying every start finds" (runs: List<(Energy, RunBlocks)>) {
+test "the search finds the stretch that trying every start does" (runs: List<(Energy, RunBlocks)>) {
   energies = runs.flat_map(((energy, size)) => List.filled(size, Int(energy)))
   var stretches = List<Stretch>()
   for end in 100..=energies.size {

@@ -29,7 +29,7 @@ test "auto takes the quietest stretch that has no muted block" {
   expect measured(samples[20 * 249..], :auto).start == 20ms
 }
 
-test "a shorter last block is never part of it" {
+test "a shorter last block is never part of the room tone" {
   samples = steady(100, 10) + List.filled(19, i16(1))
   expect measured(samples, :auto).start == 0s
   expect measured(samples, :from(20ms)) fails Refusal { problem: :short, .. }
@@ -64,7 +64,7 @@ test "auto doesn't go on to an even stretch if the quietest is uneven" {
   expect measured(samples, :from(2s)).start == 2s
 }
 
-test "short comes before muted, and muted before uneven" {
+test "a room tone is refused as short before muted, and as muted before uneven" {
   samples = steady(1, 0) + steady(49, 1) + steady(50, 900)
   choice = each(Choice.auto, :from(0s))
   expect measured(samples[..1999], choice) fails Refusal { problem: :short, .. }

@@ -212,7 +212,7 @@ test "an even stretch has at least 250 blocks, within a factor of six" {
   expect not is_all_pause(noise)
 }
 
-test "its blocks of -20 dBFS or more are still leveled" {
+test "an even stretch's blocks of -20 dBFS or more are still leveled" {
   expect loudness(throbbing(40, 3277, 2000))[200] == 3277.0 * 3277.0
   expect is_all_pause(throbbing(40, 3276, 2000))
 }

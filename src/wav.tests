@@ -47,7 +47,7 @@ test "samples of unknown size run to the last whole frame" {
   expect layout_of(patched(40, [0xff; 4]) + [9, 9, 9]).frames == 2
 }
 
-test "each problem is named" {
+test "each problem with a header is named" {
   expect layout_of("") fails Problem.not_wav
   expect layout_of(patched(8, "AVI ")) fails Problem.not_wav
   expect layout_of(patched(20, [3])) fails Problem.not_16_bit

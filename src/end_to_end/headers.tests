@@ -83,7 +83,7 @@ test "a long chunk, an ID3 tag or under a second of anything is copied as it is"
   })
 }
 
-test "only the samples differ, whatever surrounds them" (
+test "only the samples differ in a copy, whatever surrounds them" (
   samples: List<i16>,
   is_stereo: Bool,
   extra: List<u8>,
@@ -104,7 +104,8 @@ test "only the samples differ, whatever surrounds them" (
   })
 }
 
-test "so do they where what surrounds them is longer than a piece" with scenarios {
+test "chunks that are longer than a piece are copied as they are, around the samples"
+    with scenarios {
   file = wav_file(1000, 1, square_wave(200, 4000))
   notes = concat(["LIST", u32(150_000).le_bytes(), List.filled_by(150_000, at => u8(at % 251))])
   with_tool(() => {

@@ -15,7 +15,8 @@ test "whatever fails, the output is the old file or the whole copy" with scenari
   })
 }
 
-test "that's so too when several cores are leveling pieces" with scenarios {
+test "whatever fails on several cores, the output is the old file or the whole copy"
+    with scenarios {
   set_time_limit(120s)
   with_tool(() => {
     write_file("in.wav", wav_file(8000, 255, square_wave(3 * 160 * 255, 4000)))

@@ -15,64 +15,64 @@ fn Sound.file(self, samples: [i16]) -> List<u8> {
   wav_file(u16(@format.rate), u8(@format.channels), samples)
 }
 
-// Some options for each command, and what they mean in the units of a sample.
-data Choice {
-  listing: Text = "",
-  leveling: Text = "",
+// Flags for both commands, flags for `level` alone, and what they mean in the units of a sample.
+data Options {
+  list_flags: Text = "",
+  level_flags: Text = "",
   thresholds: meter.Thresholds = meter.Thresholds { silence: 184, clipping: 32_730 },
   min_silence: Duration = 2s,
   target: Int = 3277,
   room: room_tone.Choice? = none,
 }
 
-const lists_more = Choice {
-  listing: "--silence -30 --clipping -15 --min-silence 0s",
-  leveling: "--target -40",
+const lists_more = Options {
+  list_flags: "--silence -30 --clipping -15 --min-silence 0s",
+  level_flags: "--target -40",
   thresholds: meter.Thresholds { silence: 1036, clipping: 5827 },
   min_silence: 0s,
   target: 328,
 }
 
-const lists_less = Choice {
-  listing: "--silence -96 --clipping 0 --min-silence 5s",
-  leveling: "--target -6",
+const lists_less = Options {
+  list_flags: "--silence -96 --clipping 0 --min-silence 5s",
+  level_flags: "--target -6",
   thresholds: meter.Thresholds { silence: 1, clipping: 32_767 },
   min_silence: 5s,
   target: 16_423,
 }
 
-fn in_room(room: room_tone.Choice) -> Choice {
-  Choice { listing: "--room {room} --min-silence 300ms", min_silence: 300ms, room }
+fn in_room(room: room_tone.Choice) -> Options {
+  Options { list_flags: "--room {room} --min-silence 300ms", min_silence: 300ms, room }
 }
 
-fn expect_plain_answers(sound: Sound, choice: Choice = Choice {}) {
-  thresholds = choice.thresholds
+fn expect_plain_answers(sound: Sound, options: Options = Options {}) {
+  thresholds = options.thresholds
   length = sound.samples.size / sound.format.channels * 1s / sound.format.rate
-  options = "{choice.listing} {choice.leveling}"
-  tone = choice.room.map(room => sound.room_tone(room)) catch problem {
+  all_flags = "{options.list_flags} {options.level_flags}"
+  tone = options.room.map(room => sound.room_tone(room)) catch problem {
     return with_tool(() => {
       write_file("in.wav", sound.file(sound.samples))
-      expect_refusal("check in.wav {choice.listing}", 1, problem.name)
-      expect_refusal("level in.wav out.wav {options}", 1, problem.name)
+      expect_refusal("check in.wav {options.list_flags}", 1, problem.name)
+      expect_refusal("level in.wav out.wav {all_flags}", 1, problem.name)
     })
   }
 
-  found = sound.passages(thresholds, choice.min_silence, tone?.power)
+  found = sound.passages(thresholds, options.min_silence, tone?.power)
   listed = CommandResult {
     stdout: report.text(passages.Timeline { passages: found, length, tone }),
   }
 
   with_tool(() => {
     write_file("in.wav", sound.file(sound.samples))
-    expect run_command("check in.wav {choice.listing}") == listed
-    expect run_command("level in.wav out.wav {options}") == listed
-    expect saved("out.wav") == sound.file(sound.leveled(thresholds, choice.target, tone?.power))
-    expect run_command("level in.wav /dev/null {options}") == listed
+    expect run_command("check in.wav {options.list_flags}") == listed
+    expect run_command("level in.wav out.wav {all_flags}") == listed
+    expect saved("out.wav") == sound.file(sound.leveled(thresholds, options.target, tone?.power))
+    expect run_command("level in.wav /dev/null {all_flags}") == listed
 
     marks = plain.labels(tone, found, listed.stdout)
-    expect run_command("check in.wav {choice.listing} --labels -")
+    expect run_command("check in.wav {options.list_flags} --labels -")
       == CommandResult { stdout: marks }
-    expect run_command("level in.wav marked.wav {options} --labels marks.txt") == listed
+    expect run_command("level in.wav marked.wav {all_flags} --labels marks.txt") == listed
     expect saved("marks.txt") == marks.bytes and saved("marked.wav") == saved("out.wav")
   })
 }
@@ -103,24 +103,26 @@ test "the list and the copy are those of the plain leveler" (
   expect_plain_answers(drawn.lecture(seed, wav.Format { rate, channels }, blocks))
 }
 
-test "so are they with other options" with scenarios {
+test "the answers are the plain leveler's with other thresholds and targets" with scenarios {
   sound = drawn.lecture(each(1, 2), wav.Format { rate: 1000, channels: 1 }, 1500)
   expect_plain_answers(sound, each(lists_more, lists_less))
 }
 
-test "so are those of a recording that's read in many pieces" with scenarios {
+test "the answers are the plain leveler's for a recording that's read in many pieces"
+    with scenarios {
   set_time_limit(120s)
   expect_plain_answers(drawn.lecture(1, wav.Format { rate: 11_025, channels: 2 }, 3000))
 }
 
-test "so are those of a recording whose pause outlasts the measuring's lead" with scenarios {
+test "the answers are the plain leveler's where a pause outlasts the measuring's lead"
+    with scenarios {
   format = wav.Format { rate: 1000, channels: 1 }
   (quiet, loud) = (square_wave(3000, 4000), square_wave(3000, 20_000))
   expect_plain_answers(Sound { format, samples: quiet + square_wave(80_000, 50) + loud })
   expect_plain_answers(Sound { format, samples: loud + square_wave(80_000, 50) })
 }
 
-test "so are those of a recording whose blocks are larger than a piece" with scenarios {
+test "the answers are the plain leveler's where a block is larger than a piece" with scenarios {
   expect_plain_answers(drawn.lecture(2, wav.Format { rate: 48_000, channels: 150 }, 3))
 }
 
@@ -135,12 +137,13 @@ test "with --room, the list, the copy and any refusal are those of the plain lev
   expect_plain_answers(drawn.lecture(seed, wav.Format { rate, channels }, blocks), in_room(room))
 }
 
-test "so are they where two ticks are one block apart" with scenarios {
+test "with --room, the answers are the plain leveler's for ticks one block apart" with scenarios {
   sound = drawn.lecture(300, wav.Format { rate: 1151, channels: 1 }, 1260)
   expect_plain_answers(sound, in_room(:auto))
 }
 
-test "so are they for a lecture that pauses, and is read in many pieces" with scenarios {
+test "with --room, the answers are the plain leveler's for a long lecture with a pause"
+    with scenarios {
   sound = lecture_with_pause(each(1, 2), wav.Format { rate: 2205, channels: 2 }, 2000, 500)
   expect sound.room_tone(:auto).start > 40s
   expect_plain_answers(sound, in_room(each(room_tone.Choice.auto, :from(40_900ms))))

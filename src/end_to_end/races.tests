@@ -154,7 +154,8 @@ test "a recording that changes during a run is refused, and nothing is saved" wi
 }
 
 // The room tone of the last two can't be used, but it's the change that has to be reported.
-test "so is one that changes while its room is measured, or after that" with scenarios {
+test "a recording that changes while its room is measured, or after that, is refused"
+    with scenarios {
   set_time_limit(120s)
   edited = each(long_file(30), long_file(0), wav_file(1000, 50, square_wave(99_000, 30)))
   expect_change_refused("{each(reading_commands)} --room auto", edited)

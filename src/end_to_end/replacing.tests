@@ -165,7 +165,7 @@ test "labels replace just the files with no zero among their first 1,024 bytes" 
   expect_labels_over(contents, 0o644, is_refused: contents.first_items(1024).has(0))
 }
 
-test "that's so at either end of those bytes" with scenarios {
+test "a zero keeps the labels off a file as its byte 1 or 1,024, but not 1,025" with scenarios {
   at = each(0, 1023, 1024)
   expect_labels_over(concat(["x".repeat(at), [0]]), 0o644, is_refused: at < 1024)
 }
