@@ -2,7 +2,7 @@
 // end_to_end/ do the same for one subject each.
 import server/scenarios { CommandResult, run_command, write_file }
 import ./end_to_end/helpers {
-  samples_in, saved, short_talk, short_talk_timeline, square_wave, wav_file,
+  flat_file, samples_in, saved, short_talk, short_talk_timeline, square_wave, wav_file,
 }
 
 pub fn with_tool(scene: fn()) { scenarios.run(main, autostart: false, scene) }
@@ -23,6 +23,29 @@ test "stereo is timed by its frames, and one channel is enough to clip" with sce
     samples = short_talk().flat_map(value => List.filled_by(2, k => if k == 0 { 0 } else { value }))
     write_file("in.wav", wav_file(1000, 2, samples))
     expect run_command("check in.wav") == CommandResult { stdout: short_talk_timeline }
+  })
+}
+
+test "clipping that comes back within half a second is one passage, and later it's two"
+    with scenarios {
+  samples = List.filled_by(2 * 55 * 21, at => {
+    (block, is_right) = (at / 42, at % 2 == 1)
+    if is_right and block is 0 | 26 | 53 { i16(0x7e7e) } else { 0x2020 }
+  })
+
+  listed = CommandResult {
+    stdout: """
+      0:00:00.00 - 0:00:00.54  clipping  42 samples
+      0:00:01.06 - 0:00:01.08  clipping  21 samples
+      0 silences and 2 clipped passages in 0:00:01.10
+
+      """,
+  }
+
+  with_tool(() => {
+    write_file("stereo.wav", wav_file(1050, 2, samples))
+    expect run_command("check stereo.wav --clipping -1") == listed
+    expect run_command("level stereo.wav /dev/null --clipping -1") == listed
   })
 }
 
@@ -72,6 +95,19 @@ test "level brings sound to the target, keeps a pause down and prints the list" 
 
     // The clipping after the pause comes down by 26 dB, and the hiss of 50 goes with it.
     expect samples[2200..2204] == [3, -3, 3, -3]
+  })
+}
+
+test "loud steady sound comes down to the lowest target" with scenarios {
+  with_tool(() => {
+    write_file("steady.wav", flat_file(2100, ' '))
+    write_file("empty.wav", "")
+    expect run_command("level steady.wav empty.wav --target -40")
+      == CommandResult { stdout: "0 silences and 0 clipped passages in 0:00:01.00\n" }
+    expect run_command("check empty.wav --silence -39 --min-silence 1s") == CommandResult {
+      stdout: "0:00:00.00 - 0:00:01.00  silence   1.00 s\n"
+        + "1 silence and 0 clipped passages in 0:00:01.00\n",
+    }
   })
 }
 

@@ -27,3 +27,18 @@ diff expected out
 diff expected-labels marks.txt
 "$PROGRAM" check in.wav --labels /dev/fd/3 3>&1 > out | diff expected-labels -
 diff expected out
+
+# Of the outputs that aren't ordinary files, only /dev/null is taken.
+"$PROGRAM" level in.wav /dev/null | diff expected -
+"$PROGRAM" demo /dev/./null --length 1s
+mkdir folder
+mkfifo pipe
+for command in 'level in.wav' 'demo --length 1s'; do
+  for output in folder pipe /dev/zero; do
+    status=0
+    "$PROGRAM" $command "$output" > out 2> error || status=$?
+    test "$status" -eq 1
+    test ! -s out
+    grep -q "$output" error
+  done
+done

@@ -23,6 +23,15 @@ test "a file that can't be used is named as the cause" with scenarios {
   })
 }
 
+test "a recording that's cut short gets no copy" with scenarios {
+  with_tool(() => {
+    write_file("cut.wav", flat_file(2100, ' ')[..100])
+    before = folder_contents()
+    expect_refusal("level cut.wav out.wav", 1, "cut short")
+    expect folder_contents() == before
+  })
+}
+
 test "a recording whose header is unfinished gets no list and no copy" with scenarios {
   refused =
     failure("can't use the recording: it's unfinished, and holds more sound than its header counts")

@@ -77,6 +77,17 @@ test "level won't replace the recording, or write a copy of one that it can't us
   })
 }
 
+test "--replace lets neither the copy replace the recording, nor the labels the copy"
+    with scenarios {
+  with_tool(() => {
+    write_two_lectures()
+    before = folder_contents()
+    expect_refusal("level one.wav ./one.wav --replace", 2, "itself")
+    expect_refusal("level one.wav new.wav --labels ./new.wav {each("", "--replace")}", 2, "new.wav")
+    expect folder_contents() == before
+  })
+}
+
 test "a second lecture is replaced only with --replace" with scenarios {
   with_tool(() => {
     write_two_lectures()

@@ -96,6 +96,15 @@ test "a room tone that can't be used gets no list and no copy" with scenarios {
   })
 }
 
+test "one muted block in the middle of a short recording leaves auto no room tone" with scenarios {
+  steady = i16(0x2020)
+  samples = List.filled(60 * 21, steady) + List.filled(21, i16(0)) + List.filled(61 * 21, steady)
+  with_tool(() => {
+    write_file("muted.wav", wav_file(1050, 1, samples))
+    expect_refusal("check muted.wav --room auto", 1, "muted")
+  })
+}
+
 test "a rumble that passes for talk gets no boost once the room is measured" with scenarios {
   heights = List.filled(30, i16(0)) + rumble
   listed = CommandResult {
