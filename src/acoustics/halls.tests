@@ -1,103 +1,14 @@
 // Levels made-up talk in halls that echo, from the samples to the planned gains.
 import math { pi }
 import random { Rng }
-import ./blocks
-import ./curve
-import ./dbfs
-import ./demo
-import ./gain
-import ./meter
-import ./pcm
-import ./speech
-import ./voice
-
-data Complex { re: F64, im: F64 = 0.0 }
-
-fn Complex.times(self, other: Complex) -> Complex {
-  Complex { re: @re * other.re - @im * other.im, im: @re * other.im + @im * other.re }
-}
-
-// The Fourier transform, in Stockham's form. The size has to be a power of two.
-fn fourier(take input: List<Complex>) -> List<Complex> {
-  var from = input, to = List.filled(from.size, Complex { re: 0.0 }), stride = 1
-  half = from.size / 2
-  while stride <= half {
-    for first in 0..half by stride {
-      angle = -pi * F64(first) / F64(half)
-      turn = Complex { re: angle.cos(), im: angle.sin() }
-      for at in first..first + stride {
-        (a, b) = (from[at], from[at + half])
-        to[first + at] = Complex { re: a.re + b.re, im: a.im + b.im }
-        to[first + at + stride] = Complex { re: a.re - b.re, im: a.im - b.im }.times(turn)
-      }
-    }
-
-    swap(edit from, edit to)
-    stride *= 2
-  }
-
-  from
-}
-
-fn spectrum(sound: [F64], size: Size) -> List<Complex> {
-  var padded = sound.map(re => Complex { re })
-  padded.grow_to(size, Complex { re: 0.0 })
-  fourier(padded)
-}
-
-fn convolve(sound: [F64], response: [F64]) -> List<F64> {
-  length = sound.size + response.size - 1
-  var size = 1
-  while size < length { size *= 2 }
-  var product = spectrum(sound, size)
-  for at, factor in spectrum(response, size) { product[at] = product[at].times(factor) }
-
-  // A second transform gives the sound back, but reversed.
-  reversed = fourier(product)
-  List.filled_by(length, at => reversed[(size - at) % size].re / F64(size))
-}
-
-expect convolve([1.0, 2.0, 3.0], [1.0, 0.0, -2.0]).map(x => x.round())
-  == [1.0, 2.0, 1.0, -4.0, -6.0]
-
-fn scaled(sound: [F64], factor: F64) -> List<F64> { sound.map(value => factor * value) }
-
-fn at_level(sound: [F64], level: Int) -> List<F64> {
-  scaled(sound, F64(dbfs.magnitude(F64(level))) / (math.dot(sound, sound) / F64(sound.size)).sqrt())
-}
-
-fn hiss(edit rng: Rng, size: Size) -> List<F64> { List.filled_by(size, _ => voice.noise(edit rng)) }
-
-// One click, and then white noise that has `energy` times the click's, and dies away by 60 dB in
-// `size` samples.
-fn hall_response(edit rng: Rng, size: Size, energy: Int) -> List<F64> {
-  var tail = hiss(edit rng, size)
-  for at in 0..size { tail[at] *= F64(10).pow(-3.0 * F64(at) / F64(size)) }
-  [1.0] + scaled(tail, (F64(energy) / math.dot(tail, tail)).sqrt())
-}
-
-fn mix_in(edit sound: [F64], start: Size, other: [F64]) {
-  for at, value in other { sound[start + at] += value }
-}
-
-// The gain at the start of each block, in dB, with the command's default options.
-fn boosts(sound: [F64], rate: u16) -> List<F64> {
-  bytes = pcm.encode(sound.map(value => i16(value.round().to_int_clamped(-32_768, 32_767))))
-  thresholds = meter.Thresholds { silence: dbfs.magnitude(-45.0), clipping: dbfs.magnitude(-0.01) }
-  measured = bytes.chunks(2 * Int(rate) / blocks.per_second)
-    .map(block => { meter.measure(block, thresholds) })
-
-  var planner = curve.Planner(dbfs.magnitude(-20.0))
-  for at, loudness in speech.loudness(measured) { planner.add(measured[at].peak, loudness) }
-  planner.finish()
-  plan = planner.next(measured.size) else panic("there are blocks")
-  plan.gains.map(each => 20.0 * (F64(each) / F64(gain.unity)).log10())
-}
-
-// The lowest and the highest boost from one time to another.
-fn range(boosts: [F64], from: Duration, to: Duration) -> (F64, F64) {
-  part = boosts[from.ms() * blocks.per_second / 1000..to.ms() * blocks.per_second / 1000]
-  (part.min() else panic("it's empty"), part.max() else panic("it's empty"))
+import /src/blocks
+import /src/demo
+import /src/pcm
+import ./fourier { convolve }
+import ./gains { boosts, range }
+import ./sounds {
+  EchoMs, Headroom, KnockMs, Noise, TalkDbfs, ThrobsPerMinute, at_level, dry_talk, hall_response,
+  hall_talk, hiss, knock, mix_in, second, throbbing,
 }
 
 test "the demo's talk keeps its boost from across a hall" {
@@ -122,56 +33,6 @@ test "the demo's talk keeps its boost from across a hall" {
     expect lowest > 10.0 and highest < 20.0
     expect range(gains, 0s, 9s).1 <= 0.0 and range(gains, 52s, 60s).1 <= 0.0
   }
-}
-
-// The drawn recordings have the lowest rate that the voice allows, to keep them quick.
-const second = 8000
-
-type EchoMs = Int where 1 <= it <= 1500
-type TalkDbfs = Int where -42 <= it <= -10
-type Headroom = Int where 12 <= it <= 30  // How many dB the talk is above the noise.
-
-// A deeper rumble can peak 9 dB above its floor and pass for speech, as README.md says.
-type RumbleHertz = Int where 300 <= it <= 500
-type Noise = hiss | hum(is_60_hertz: Bool) | rumble(RumbleHertz)
-
-// Passes white noise through a Butterworth low-pass filter with two poles.
-fn rumble(edit rng: Rng, size: Size, hertz: Int) -> List<F64> {
-  step = 2.0 * pi * F64(hertz) / F64(second)
-  var sound = hiss(edit rng, size), position = 0.0, speed = 0.0
-  for edit value in sound {
-    speed += step * (value - position - F64(2).sqrt() * speed)
-    position += step * speed
-    value = position
-  }
-
-  sound
-}
-
-fn Noise.sound(self, edit rng: Rng, size: Size, level: Int) -> List<F64> {
-  sound = match self {
-    :hiss => hiss(edit rng, size)
-    :hum(is_60_hertz) => {
-      step = 2.0 * pi * (if is_60_hertz { 60.0 } else { 50.0 }) / F64(second)
-      List.filled_by(size, at => (step * F64(at)).sin())
-    }
-    :rumble(hertz) => rumble(edit rng, size, hertz)
-  }
-
-  at_level(sound, level)
-}
-
-fn dry_talk(edit rng: Rng, size: Size) -> List<F64> {
-  var talk = List<F64>()
-  while talk.size < size { talk.append(voice.syllable(edit rng, second)) }
-  talk.truncate(size)
-  talk
-}
-
-// Its echo goes on after `size` samples.
-fn hall_talk(edit rng: Rng, size: Size, echo_ms: EchoMs, level: Int) -> List<F64> {
-  response = hall_response(edit rng, echo_ms * second / 1000, 10)
-  at_level(convolve(dry_talk(edit rng, size), response), level)
 }
 
 fn expect_boost(seed: u32, echo_ms: EchoMs, level: TalkDbfs, noise: Noise, headroom: Headroom) {
@@ -236,12 +97,6 @@ test "fast talk that echoes can lose all the boost that it keeps at the demo's p
 
   expect lowest_boost_at_pace(seed, percent, echo_ms) <= 0.0
   expect lowest_boost_at_pace(seed, 100, echo_ms) > 10.0
-}
-
-type KnockMs = Int where 1 <= it <= 60
-
-fn knock(edit rng: Rng, length_ms: KnockMs, level: Int) -> List<F64> {
-  at_level(hiss(edit rng, length_ms * second / 1000), level)
 }
 
 test "a knock on the microphone doesn't take the boost from the talk around it" {
@@ -397,16 +252,6 @@ test "an empty room gets no boost, whatever taps in it" (
   level: KnockDbfs,
 ) {
   expect boost_of_tapping(seed, noise, length_ms, gap_ms, level) <= 0.0
-}
-
-type ThrobsPerMinute = Int where 30 <= it <= 600
-
-// Switches the sound between its own level and one that's `depth` dB higher.
-fn throbbing(sound: [F64], depth: F64, per_minute: ThrobsPerMinute) -> List<F64> {
-  factor = F64(10).pow(depth / 20.0)
-  List.filled_by(sound.size, at => {
-    if 2 * at * per_minute / (60 * second) % 2 == 0 { sound[at] * factor } else { sound[at] }
-  })
 }
 
 // The highest boost for a recording of nothing but throbbing noise.
