@@ -5,8 +5,7 @@ import /src/pcm
 import ./fourier { convolve }
 import ./gains { boosts, range }
 import ./sounds {
-  EchoMs, Headroom, Noise, TalkDbfs, at_level, dry_talk, hall_response, hall_talk, hiss, mix_in,
-  second,
+  EchoMs, Headroom, Noise, TalkDbfs, at_level, hall_response, hall_talk, hiss, mix_in, second,
 }
 
 test "the demo's talk keeps its boost from across a hall" {
@@ -33,14 +32,26 @@ test "the demo's talk keeps its boost from across a hall" {
   }
 }
 
-fn expect_boost(seed: u32, echo_ms: EchoMs, level: TalkDbfs, noise: Noise, headroom: Headroom) {
+// The lowest and the highest boost in the midst of a passage: 14 s of talk, with 3 s of the noise
+// alone on each side.
+fn boosts_of_passage(
+  seed: u32,
+  echo_ms: EchoMs,
+  level: TalkDbfs,
+  noise: Noise,
+  headroom: Headroom,
+  pace: Size = 100,
+) -> (F64, F64) {
   var rng = random.new(seed)
   var sound = noise.sound(edit rng, 20 * second, level - headroom)
-  mix_in(edit sound, 3 * second, hall_talk(edit rng, 14 * second, echo_ms, level))
+  mix_in(edit sound, 3 * second, hall_talk(edit rng, 14 * second, echo_ms, level, pace))
+  range(boosts(sound, second), 4s, 16s)
+}
 
+fn expect_boost(seed: u32, echo_ms: EchoMs, level: TalkDbfs, noise: Noise, headroom: Headroom) {
   // That's what the talk needs on average. Its weaker stretches rightly get a few dB more.
   needed = F64(-20 - level)
-  (lowest, highest) = range(boosts(sound, second), 4s, 16s)
+  (lowest, highest) = boosts_of_passage(seed, echo_ms, level, noise, headroom)
   expect needed - 8.0 < lowest and highest < needed + 5.0
 }
 
@@ -70,29 +81,15 @@ test "a run of weak syllables among strong ones keeps its boost" {
 // This isn't wanted. It keeps the limits in README.md true.
 test "talk that's just 12 dB above the noise now and then loses its boost" {
   (seed, echo_ms, noise) = each((177, 5, Noise.hiss), (60, 1500, Noise.rumble(300)))
-  var rng = random.new(seed)
-  var sound = noise.sound(edit rng, 20 * second, -46)
-  mix_in(edit sound, 3 * second, hall_talk(edit rng, 14 * second, echo_ms, -34))
-  expect range(boosts(sound, second), 4s, 16s).0 < 6.0
+  expect boosts_of_passage(u32(seed), echo_ms, -34, noise, 12).0 < 6.0
 }
 
-// The lowest boost of talk that's due 18 dB, and is 24 dB above the hiss. Its pace is this
-// percentage of the voice's own, which is 3.8 syllables a second.
-fn lowest_boost_at_pace(seed: u32, percent: Size, echo_ms: EchoMs) -> F64 {
-  var rng = random.new(seed)
-  var sound = Noise.hiss.sound(edit rng, 20 * second, -62)
-  response = hall_response(edit rng, echo_ms * second / 1000, 10)
-  spoken = dry_talk(edit rng, 14 * second * percent / 100)
-  talk = List.filled_by(14 * second, at => spoken[at * percent / 100])
-  mix_in(edit sound, 3 * second, at_level(convolve(talk, response), -38))
-  range(boosts(sound, second), 4s, 16s).0
-}
-
-// Nor is this. README.md's table counts such passages, for the seeds 0 to 199.
+// This isn't wanted either. README.md's table counts such passages, for the seeds 0 to 199. The
+// talk is due 18 dB.
 test "fast talk that echoes can lose all the boost that it keeps at the demo's pace" {
-  (seed, percent, echo_ms) =
+  (seed, pace, echo_ms) =
     each((u32(73), 118, 1250), (187, 150, 1500), (125, 150, 1000), (86, 175, 750), (171, 200, 500))
 
-  expect lowest_boost_at_pace(seed, percent, echo_ms) <= 0.0
-  expect lowest_boost_at_pace(seed, 100, echo_ms) > 10.0
+  expect boosts_of_passage(seed, echo_ms, -38, :hiss, 24, pace).0 <= 0.0
+  expect boosts_of_passage(seed, echo_ms, -38, :hiss, 24).0 > 10.0
 }

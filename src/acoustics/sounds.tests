@@ -72,10 +72,18 @@ pub fn hall_response(edit rng: Rng, size: Size, energy: Int) -> List<F64> {
   [1.0] + scaled(tail, (F64(energy) / math.dot(tail, tail)).sqrt())
 }
 
-// Its echo goes on after `size` samples.
-pub fn hall_talk(edit rng: Rng, size: Size, echo_ms: EchoMs, level: Int) -> List<F64> {
+// Its echo goes on after `size` samples. `pace` is a percentage of the voice's own, which is 3.8
+// syllables a second.
+pub fn hall_talk(
+  edit rng: Rng,
+  size: Size,
+  echo_ms: EchoMs,
+  level: Int,
+  pace: Size = 100,
+) -> List<F64> {
   response = hall_response(edit rng, echo_ms * second / 1000, 10)
-  at_level(convolve(dry_talk(edit rng, size), response), level)
+  spoken = dry_talk(edit rng, size * pace / 100)
+  at_level(convolve(List.filled_by(size, at => spoken[at * pace / 100]), response), level)
 }
 
 pub type KnockMs = Int where 1 <= it <= 60
