@@ -6,6 +6,7 @@ part proofs/speech
 import ./blocks { Power }
 import ./meter { Measurement }
 import ./pcm
+import ./windows
 
 // The noise floor is the quietest block within this reach, since speech dips between its words.
 const floor_reach = blocks.per_second
@@ -56,63 +57,13 @@ const smoothing_reach = 40
 // The mean of the samples' squares, which is at most 2^30.
 fn power(block: Measurement) -> i32 { i32(block.energy / block.samples) }
 
-spec fn window_of(items: [Int], from: Int, to: Int) -> [Int] {
-  require from <= to
-
-  items[from.clamp(0, items.size)..to.clamp(0, items.size)]
-}
-
-// For each item, the sum of those from `before` places before it to `after` places after it.
-fn window_sums(items: [Int], before: Size, after: Size) -> List<Int> {
-  claim result.size == items.size
-  claim every at, total in result { total == window_of(items, at - before, at + after + 1).sum() }
-
-  var sums = List.filled(items.size, 0), sum = items.first_items(after).sum()
-  for at in 0..items.size {
-    invariant sum == window_of(items, at - before - 1, at + after).sum()
-    invariant every i in 0..at { sums[i] == window_of(items, i - before, i + after + 1).sum() }
-
-    if at + after < items.size { sum += items[at + after] }
-    if at > before { sum -= items[at - before - 1] }
-    sums[at] = sum
-  }
-
-  sums
-}
-
-fn nearby_sums(items: [Int], reach: Size) -> List<Int> { window_sums(items, reach, reach) }
-
-spec fn is_least(least: Int, items: [i32], from: Int, to: Int) -> Bool {
-  0 <= from
-    and to <= items.size
-    and (every at in from..to { least <= items[at] })
-    and (any at in from..to { least == items[at] })
-}
-
-// The least item of each `width` in a row.
-simd fn window_minimums(take items: List<i32>, width: Size) -> List<i32> {
-  require 1 <= width <= items.size + 1
-  claim result.size == (old items).size - width + 1
-  claim every at, each in result { is_least(each, old items, at, at + width) }
-
-  // Each is the least of `covered` items, and two such windows make a wider one.
-  var least = items, covered = 1
-  while covered < width {
-    step = min(covered, width - covered)
-    least = List.filled_by(least.size - step, at => min(least[at], least[at + step]))
-    covered += step
-  }
-
-  least
-}
-
 // Takes the higher of the floors before and after each block. Otherwise the hiss next to a muted
 // stretch would stand out from it, and pass for speech.
 simd fn noise_floors(powers: [i32]) -> List<i32> {
   margin = floor_reach - 1
   var padded = List.filled(powers.size + 2 * margin, i32.max_value())
   padded[margin..margin + powers.size].copy_from(powers)
-  least = window_minimums(padded, floor_reach)
+  least = windows.minimums(padded, floor_reach)
   List.filled_by(powers.size, at => max(least[at], least[at + margin]))
 }
 
@@ -148,8 +99,8 @@ simd fn find_even(powers: [i32]) -> List<Bool> {
 
   var is_even = List.filled(powers.size, false)
   if powers.size < even_blocks { return is_even }
-  quietest = window_minimums(copy powers, even_blocks)
-  minus_loudest = window_minimums(powers.map(each => -each), even_blocks)
+  quietest = windows.minimums(copy powers, even_blocks)
+  minus_loudest = windows.minimums(powers.map(each => -each), even_blocks)
 
   var end = 0  // Where the latest even stretch ends.
   for at in 0..powers.size {
@@ -262,10 +213,10 @@ fn find_sounds(measured: [Measurement], room: Power?, powers: [i32], held: [i32]
     Int(if is_knock(powers[at], held[at]) { held[at] } else { powers[at] })
   })
 
-  around = window_sums(without_knocks, syllable_reach, syllable_reach - 1)
+  around = windows.sums(without_knocks, syllable_reach, syllable_reach - 1)
   with_knocks = powers.map(each => Int(each))
-  before = window_sums(with_knocks, syllable_reach - 1, 0)
-  after = window_sums(with_knocks, 0, syllable_reach - 1)
+  before = windows.sums(with_knocks, syllable_reach - 1, 0)
+  after = windows.sums(with_knocks, 0, syllable_reach - 1)
   List.filled_by(measured.size, at => {
     (own, floor) = (Int(powers[at]), Int(floors[at]))
     neighbors = min(at + syllable_reach, measured.size) - max(at - syllable_reach, 0)
@@ -285,15 +236,15 @@ fn find_sounds(measured: [Measurement], room: Power?, powers: [i32], held: [i32]
 // 1 for each sound that counts toward loudness. A knock that interrupts talk doesn't. Any other
 // does, or its faint echo would be boosted by itself.
 fn counted_blocks(sounds: [Int], speech_blocks: [Int], powers: [i32], held: [i32]) -> List<Int> {
-  talk = window_sums(speech_blocks, talk_reach, 0)
+  talk = windows.sums(speech_blocks, talk_reach, 0)
 
   // The power of speech, less that of knocks. The nearest blocks may be part of the same knock.
   balance = List.filled_by(powers.size, at => {
     (if is_knock(powers[at], held[at]) { -1 } else { speech_blocks[at] }) * powers[at]
   })
 
-  recent = window_sums(balance, knocking_reach, 0)
-  nearest = window_sums(balance, hold_blocks - 1, 0)
+  recent = windows.sums(balance, knocking_reach, 0)
+  nearest = windows.sums(balance, hold_blocks - 1, 0)
   List.filled_by(powers.size, at => {
     follows_talk = talk[at] >= min_speech_blocks and recent[at] > nearest[at]
     if follows_talk { speech_blocks[at] } else { sounds[at] }
@@ -318,11 +269,11 @@ pub fn loudness(measured: [Measurement], room: Power? = none) -> List<F64?> {
     if is_knock(powers[at], held[at]) { 0 } else { sounds[at] }
   })
 
-  nearby = nearby_sums(speech_blocks, pause_reach)
+  nearby = windows.nearby_sums(speech_blocks, pause_reach)
   prove every at in 0..measured.size { nearby[at] == 0 or has_sound_near(measured, room, at) } by {
     if not has_sound_near(measured, room, at) {
       sum_bounds(
-        window_of(speech_blocks, at - pause_reach, at + pause_reach + 1),
+        windows.window_of(speech_blocks, at - pause_reach, at + pause_reach + 1),
         each => each,
         0,
         0,
@@ -332,8 +283,9 @@ pub fn loudness(measured: [Measurement], room: Power? = none) -> List<F64?> {
 
   counted = counted_blocks(sounds, speech_blocks, powers, held)
   counted_powers = List.filled_by(powers.size, at => counted[at] * powers[at])
-  weights = nearby_sums(nearby_sums(counted, smoothing_reach), smoothing_reach)
-  totals = nearby_sums(nearby_sums(counted_powers, smoothing_reach), smoothing_reach)
+  weights = windows.nearby_sums(windows.nearby_sums(counted, smoothing_reach), smoothing_reach)
+  totals =
+    windows.nearby_sums(windows.nearby_sums(counted_powers, smoothing_reach), smoothing_reach)
   List.filled_by(measured.size, at => {
     if nearby[at] < min_speech_blocks { none } else { F64(totals[at]) / F64(weights[at]) }
   })

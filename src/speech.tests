@@ -15,13 +15,6 @@ fn words(count: Size, rms: pcm.Magnitude, noise: pcm.Magnitude) -> List<Measurem
 
 fn is_all_pause(measured: [Measurement]) -> Bool { loudness(measured).all(each => each is none) }
 
-test "nearby sums are those of each window" (items: List<i32>, reach: u8) {
-  wide = items.map(item => Int(item))
-  expect nearby_sums(wide, reach) == List.filled_by(wide.size, at => {
-    wide[max(at - reach, 0)..min(at + reach + 1, wide.size)].sum()
-  })
-}
-
 test "the gaps between words don't lower the loudness of speech" {
   expect loudness(words(20, 500, each(0, 20, 150)))[100] == 250_000.0
 }
