@@ -3,6 +3,7 @@
 import cores
 import file_changes { Writer }
 import io
+import ./batches { Judged }
 import ./blocks { Power }
 import ./curve { Ramp }
 import ./gain
@@ -13,7 +14,7 @@ import ./pcm
 import ./pieces { Piece, are_leveled }
 import ./recording { Recording }
 import ./room_tone
-import ./speech { Judged }
+import ./speech
 import ./survey { Settings, Survey, piece_bytes }
 import ./wav { Layout }
 import ./writing
@@ -195,7 +196,7 @@ spec fn Account.is_right_for(self, file: [u8], layout: Layout, settings: Setting
     and @ramps.size == blocks.total(layout)
     and survey.are_measured(file, layout, settings.thresholds, @measured)
     and (@room is none) == (settings.room is none)
-    and speech.are_judged(@measured, @room, @judged)
+    and batches.are_judged(@measured, @room, @judged)
     and curve.is_plan(survey.heard_of(@judged, settings.target), @ramps)
     and are_leveled(file, layout, 0, @ramps, @bytes[layout.start..layout.end()])
 }

@@ -1,4 +1,5 @@
 // Measures a recording and plans its gain, a little ahead of the pieces that it hands out.
+import ./batches { Follower, Judged }
 import ./blocks
 import ./curve { Curve, Heard, Ramp }
 import ./meter { Measurement, Thresholds }
@@ -7,7 +8,6 @@ import ./pcm
 import ./pieces { Piece }
 import ./recording { Recording }
 import ./room_tone { RoomTone }
-import ./speech { Judged }
 import ./wav { Layout }
 
 pub data Settings {
@@ -54,7 +54,7 @@ pub spec fn heard_of(judged: [Judged], target: curve.Target) -> [Heard] {
 pub type Survey {
   pub readonly thresholds: Thresholds,
   finder: passages.Finder,
-  pub readonly follower: speech.Follower,
+  pub readonly follower: Follower,
   pub readonly planner: curve.Planner,
   buffer: List<u8> = [],
   measured: Size = 0,
@@ -96,7 +96,7 @@ pub fn Survey.new(source: Recording, settings: Settings, tone: RoomTone? = none)
   Survey {
     thresholds: settings.thresholds,
     finder: passages.Finder(source.layout, settings.min_silence, tone),
-    follower: speech.Follower(batch, tone?.power),
+    follower: Follower(batch, tone?.power),
     planner: curve.Planner(settings.target),
   }
 }

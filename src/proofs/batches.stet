@@ -1,5 +1,5 @@
 // Why a batch finds no speech where the whole recording has an even stretch.
-part of speech
+part of batches
 
 // `window` is the part of `whole` that begins at `start`. It has all of the blocks that could be in
 // an even stretch with one that's within 0.6 s of its block `at`.
