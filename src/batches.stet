@@ -4,7 +4,8 @@ part proofs/batches
 import ./blocks { Power }
 import ./meter { Measurement }
 import ./pcm
-import ./speech { has_sound_near, is_even_from, loudness, loudness_reach, powers_of }
+import ./smoothing { loudness, loudness_reach }
+import ./speech { has_sound_near, is_even_from, powers_of }
 
 // A block's peak, and the power of the speech around it, or none if it's in a pause.
 pub data Judged { peak: pcm.Magnitude, loudness: F64? }

@@ -1,6 +1,5 @@
-// Tells speech from the noise of the room, and works out how loud it is around each block. Each
-// step is one pass over all the blocks, so that it can use vectors. plain.tests has the same rule,
-// a block at a time.
+// Tells speech from knocks and from the noise of the room. Each step is one pass over all the
+// blocks, so that it can use vectors. plain.tests has the same rules, a block at a time.
 import ./blocks { Power }
 import ./meter { Measurement }
 import ./pcm
@@ -47,10 +46,6 @@ const hold_blocks = blocks.per_second / 10
 // in the two seconds before it.
 const talk_reach = blocks.per_second
 const knocking_reach = 2 * blocks.per_second
-
-// Loudness is averaged twice over this reach. That weighs the nearest speech most, and gives no
-// weight to what's more than 1.6 s away.
-const smoothing_reach = 40
 
 // The mean of the samples' squares, which is at most 2^30.
 fn power(block: Measurement) -> i32 { i32(block.energy / block.samples) }
@@ -254,11 +249,21 @@ pub spec fn has_sound_near(measured: [Measurement], room: Power?, at: Int) -> Bo
   any other in at - 30..at + 31 { may_be_speech(measured, room, other) }
 }
 
-// For each block, the mean power of the speech around it, or none if it's in a pause. `room` is the
-// room's power, if that was measured.
-pub fn loudness(measured: [Measurement], room: Power? = none) -> List<F64?> {
-  claim result.size == measured.size
-  claim every at, level in result { level is none or has_sound_near(measured, room, at) }
+// What the rules find about each block. `nearby_speech` counts the blocks of speech within
+// `pause_reach`, and `in_average` is 1 if the block's power counts toward loudness, and else 0.
+pub data Findings { powers: List<i32>, nearby_speech: List<Int>, in_average: List<Int> }
+
+pub inline fn Findings.is_in_pause(self, at: Size) -> Bool {
+  @nearby_speech[at] < min_speech_blocks
+}
+
+// What's found about a block depends only on the blocks within this reach.
+pub const reach = knocking_reach + max(syllable_reach + syllable_slope, even_blocks - 1)
+
+// `room` is the room's power, if that was measured.
+pub fn find(measured: [Measurement], room: Power?) -> Findings {
+  claim result.nearby_speech.size == measured.size
+  claim every at, count in result.nearby_speech { count == 0 or has_sound_near(measured, room, at) }
 
   powers = measured.map(power)
   held = held_powers(powers)
@@ -279,16 +284,6 @@ pub fn loudness(measured: [Measurement], room: Power? = none) -> List<F64?> {
     }
   }
 
-  counted = counted_blocks(sounds, speech_blocks, powers, held)
-  counted_powers = List.filled_by(powers.size, at => counted[at] * powers[at])
-  weights = windows.nearby_sums(windows.nearby_sums(counted, smoothing_reach), smoothing_reach)
-  totals =
-    windows.nearby_sums(windows.nearby_sums(counted_powers, smoothing_reach), smoothing_reach)
-  List.filled_by(measured.size, at => {
-    if nearby[at] < min_speech_blocks { none } else { F64(totals[at]) / F64(weights[at]) }
-  })
+  in_average = counted_blocks(sounds, speech_blocks, powers, held)
+  Findings { powers, nearby_speech: nearby, in_average }
 }
-
-// Whether a block is a sound, and its loudness, depend only on the blocks within these reaches.
-const sound_reach = max(syllable_reach + syllable_slope, even_blocks - 1)
-pub const loudness_reach = 2 * smoothing_reach + knocking_reach + sound_reach

@@ -1,17 +1,8 @@
 import ./plain
 import ./sketches { room_of, steady, throbbing, words }
+import ./smoothing { loudness }
 
 fn is_all_pause(measured: [Measurement]) -> Bool { loudness(measured).all(each => each is none) }
-
-test "the gaps between words don't lower the loudness of speech" {
-  expect loudness(words(20, 500, each(0, 20, 150)))[100] == 250_000.0
-}
-
-test "loudness follows a change within two seconds" {
-  levels = loudness(words(20, 300, 0) + words(20, 3000, 0))
-  expect levels[100] == 90_000.0
-  expect levels[300] == 9_000_000.0
-}
 
 test "hiss is a pause, even above the silence threshold or next to a muted stretch" {
   expect is_all_pause(steady(200, each(0, 50, 500)))

@@ -5,7 +5,7 @@ import /src/dbfs
 import /src/gain
 import /src/meter
 import /src/pcm
-import /src/speech
+import /src/smoothing
 
 // The gain at the start of each block, in dB, with the command's default options.
 pub fn boosts(sound: [F64], rate: u16) -> List<F64> {
@@ -15,7 +15,7 @@ pub fn boosts(sound: [F64], rate: u16) -> List<F64> {
     .map(block => { meter.measure(block, thresholds) })
 
   var planner = curve.Planner(dbfs.magnitude(-20.0))
-  for at, loudness in speech.loudness(measured) { planner.add(measured[at].peak, loudness) }
+  for at, loudness in smoothing.loudness(measured) { planner.add(measured[at].peak, loudness) }
   planner.finish()
   plan = planner.next(measured.size) else panic("there are blocks")
   plan.gains.map(each => 20.0 * (F64(each) / F64(gain.unity)).log10())
