@@ -24,6 +24,10 @@ const syllable_reach = 2 * blocks.per_second
 const min_swing = 1.4
 const max_change = 0.3
 
+// A short pause has syllables on both sides too, but it's far quieter than they are. So a block is
+// among them only if the mean power around it is less than this many times its own, about 5 dB.
+const dip_margin = 3
+
 // A fan may throb like syllables, but over five seconds talk moves further, even with an echo. That
 // many blocks are an even stretch if none has more than six times another's power, about 8 dB.
 const even_blocks = 5 * blocks.per_second
@@ -190,21 +194,31 @@ simd fn held_powers(powers: [i32]) -> List<i32> {
   held
 }
 
-inline fn is_knock(own: Int, held: Int) -> Bool { own > knock_margin * held }
+// Each block's power, the highest that's held around it, and whether it's a knock.
+data Levels { powers: List<i32>, held: List<i32>, is_knock: List<Bool> }
+
+fn levels_of(measured: [Measurement]) -> Levels {
+  claim result.powers.map(each => Int(each)) == powers_of(measured)
+
+  powers = measured.map(power)
+  held = held_powers(powers)
+  is_knock = List.filled_by(powers.size, at => Int(powers[at]) > knock_margin * Int(held[at]))
+  Levels { powers, held, is_knock }
+}
 
 // 1 for each block that stands out from the noise, and 0 for the others. Every test is made for
 // every block, since branches on them would be hard to predict.
-fn find_sounds(measured: [Measurement], room: Power?, powers: [i32], held: [i32]) -> List<Int> {
-  proved require powers.map(each => Int(each)) == powers_of(measured)
+fn find_speech_or_knocks(measured: [Measurement], room: Power?, levels: Levels) -> List<Int> {
+  proved require levels.powers.map(each => Int(each)) == powers_of(measured)
   claim result.size == measured.size
-  claim every at, sound in result { sound == 0 or may_be_speech(measured, room, at) }
+  claim every at, mark in result { mark == 0 or may_be_speech(measured, room, at) }
 
+  Levels { powers, held, is_knock } = levels
   floors = noise_floors(powers)
   is_even = find_even(powers)
   totals = swing_totals(swings(powers))
-  without_knocks = List.filled_by(powers.size, at => {
-    Int(if is_knock(powers[at], held[at]) { held[at] } else { powers[at] })
-  })
+  without_knocks =
+    List.filled_by(powers.size, at => Int(if is_knock[at] { held[at] } else { powers[at] }))
 
   around = windows.sums(without_knocks, syllable_reach, syllable_reach - 1)
   with_knocks = powers.map(each => Int(each))
@@ -214,33 +228,34 @@ fn find_sounds(measured: [Measurement], room: Power?, powers: [i32], held: [i32]
     (own, floor) = (Int(powers[at]), Int(floors[at]))
     neighbors = min(at + syllable_reach, measured.size) - max(at - syllable_reach, 0)
 
-    // A short pause has syllables on both sides too, but it's far quieter than they are. The same
-    // goes for one between taps, though a knock on just one side says nothing about it.
-    is_among_syllables = (3 * own * neighbors > around[at])
-      & (3 * own * syllable_reach > min(before[at], after[at]))
+    // The mean of both sides leaves out knocks, since one on just one side says nothing about the
+    // block. That of the quieter side has them, so a pause between taps isn't taken for talk.
+    is_among_syllables = (dip_margin * own * neighbors > around[at])
+      & (dip_margin * own * syllable_reach > min(before[at], after[at]))
       & totals.has_syllables_around(at)
     stands_out = ((own > floor_margin * floor) & (held[at] > held_margin * floor))
       | ((own > echo_margin * floor) & is_among_syllables)
-    is_sound = (own >= loud_power) | (stands_out & (not is_even[at]))
-    Int(is_sound & (not blocks.is_silent(measured[at], room)))
+    is_above_noise = (own >= loud_power) | (stands_out & (not is_even[at]))
+    Int(is_above_noise & (not blocks.is_silent(measured[at], room)))
   })
 }
 
-// 1 for each sound that counts toward loudness. A knock that interrupts talk doesn't. Any other
-// does, or its faint echo would be boosted by itself.
-fn counted_blocks(sounds: [Int], speech_blocks: [Int], powers: [i32], held: [i32]) -> List<Int> {
-  talk = windows.sums(speech_blocks, talk_reach, 0)
+// 1 for each block that counts toward loudness. Speech does, and a knock that interrupts talk
+// doesn't. Any other knock does, or its faint echo would be boosted by itself.
+fn find_in_average(speech_or_knocks: [Int], speech_only: [Int], levels: Levels) -> List<Int> {
+  Levels { powers, is_knock, .. } = levels
+  talk = windows.sums(speech_only, talk_reach, 0)
 
   // The power of speech, less that of knocks. The nearest blocks may be part of the same knock.
   balance = List.filled_by(powers.size, at => {
-    (if is_knock(powers[at], held[at]) { -1 } else { speech_blocks[at] }) * powers[at]
+    (if is_knock[at] { -1 } else { speech_only[at] }) * powers[at]
   })
 
   recent = windows.sums(balance, knocking_reach, 0)
   nearest = windows.sums(balance, hold_blocks - 1, 0)
   List.filled_by(powers.size, at => {
     follows_talk = talk[at] >= min_speech_blocks and recent[at] > nearest[at]
-    if follows_talk { speech_blocks[at] } else { sounds[at] }
+    if follows_talk { speech_only[at] } else { speech_or_knocks[at] }
   })
 }
 
@@ -265,18 +280,16 @@ pub fn find(measured: [Measurement], room: Power?) -> Findings {
   claim result.nearby_speech.size == measured.size
   claim every at, count in result.nearby_speech { count == 0 or has_sound_near(measured, room, at) }
 
-  powers = measured.map(power)
-  held = held_powers(powers)
-  sounds = find_sounds(measured, room, powers, held)
-  speech_blocks = List.filled_by(powers.size, at => {
-    if is_knock(powers[at], held[at]) { 0 } else { sounds[at] }
-  })
+  levels = levels_of(measured)
+  speech_or_knocks = find_speech_or_knocks(measured, room, levels)
+  speech_only =
+    List.filled_by(measured.size, at => if levels.is_knock[at] { 0 } else { speech_or_knocks[at] })
 
-  nearby = windows.nearby_sums(speech_blocks, pause_reach)
+  nearby = windows.nearby_sums(speech_only, pause_reach)
   prove every at in 0..measured.size { nearby[at] == 0 or has_sound_near(measured, room, at) } by {
     if not has_sound_near(measured, room, at) {
       sum_bounds(
-        windows.window_of(speech_blocks, at - pause_reach, at + pause_reach + 1),
+        windows.window_of(speech_only, at - pause_reach, at + pause_reach + 1),
         each => each,
         0,
         0,
@@ -284,6 +297,6 @@ pub fn find(measured: [Measurement], room: Power?) -> Findings {
     }
   }
 
-  in_average = counted_blocks(sounds, speech_blocks, powers, held)
-  Findings { powers, nearby_speech: nearby, in_average }
+  in_average = find_in_average(speech_or_knocks, speech_only, levels)
+  Findings { powers: take levels.powers, nearby_speech: nearby, in_average }
 }
