@@ -7,9 +7,9 @@ test "a recording that's been moved is known by its identity, whatever it holds"
   io.save("in.wav", "RIFF")
   recording = io.open("in.wav")
   io.rename("in.wav", "marks.txt")
-  expect save("marks.txt", "labels", ["in.wav"], recording) fails Refusal {
-    obstacle: :recording,
-    is_foreseen: false,
+  expect save("marks.txt", "labels", ["in.wav"], recording) fails outputs.Refusal {
+    obstacle: :moved_recording,
+    look: :before_save,
     ..,
   }
 

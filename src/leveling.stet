@@ -298,10 +298,10 @@ pub fn save_copy(file: io.File, output: Output, settings: Settings) -> Timeline 
   claim if succeeds { io.File.fail_if_changed returned _ }
 
   // The output's name is looked at again, once the copy is whole.
-  claim before Output.look_again(looked, recording) {
+  claim before outputs.look_before_saving(looked, recording) {
     looked.path == output.path
       and looked.may_replace == output.may_replace
-      and recording.name == file.name
+      and recording?.name == file.name
       and io.File.fail_if_changed returned _
   }
 
@@ -309,17 +309,17 @@ pub fn save_copy(file: io.File, output: Output, settings: Settings) -> Timeline 
 
   // All the reading is inside the save, so that's abandoned if the recording changes meanwhile.
   // A Writer can't write to /dev/null, which `save_with` can.
-  if outputs.is_device(output.path) {
+  if outputs.is_special(output.path) {
     io.save_with(output.path, add => {
-      claim if succeeds { Output.look_again returned _ }
+      claim if succeeds { outputs.look_before_saving returned _ }
 
       timeline =
         room_tone.fail_if_changed(file, () => copy_on_one_core(Recording(file), settings, add))
-      output.look_again(file)
+      outputs.look_before_saving(output, file)
     })
   } else {
     file_changes.save_by_writer(output.path, f: (edit writer) => {
-      claim if succeeds { Output.look_again returned _ }
+      claim if succeeds { outputs.look_before_saving returned _ }
 
       timeline = room_tone.fail_if_changed(
         file,
@@ -328,7 +328,7 @@ pub fn save_copy(file: io.File, output: Output, settings: Settings) -> Timeline 
 
       // The wait for the disk comes first, so that the rename follows the look closely.
       writer.sync()
-      output.look_again(file)
+      outputs.look_before_saving(output, file)
     })
   }
 

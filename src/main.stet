@@ -9,7 +9,7 @@ import ./demo
 import ./labels
 import ./leveling
 import ./meter
-import ./outputs { Output }
+import ./outputs { Look, Output }
 import ./passages { Timeline }
 import ./pcm
 import ./recording { Recording }
@@ -52,9 +52,6 @@ data Leveling {
   replace: Bool,           // replace the output if it exists, unless it's the recording
   listing: Listing,
 }
-
-// Saving the copy would replace the original.
-data SameFile {}
 
 const demo_rate = 44_100
 
@@ -118,7 +115,7 @@ fn check(path: Path, listing: Listing) {
   claim before io.open(opened) { opened == path or listing.labels_path() == opened }
   claim before Recording.new(source) { source.name == path.display() }
 
-  if listing.labels_path() is some(marks) { labels.refuse_clash(marks, [path]) }
+  outputs.look_before_work(recording: path, output: none, labels: listing.labels_path())
   file = io.open(path)
   timeline = room_tone.fail_if_changed(file, () => {
     checking.check(Recording(file), listing.thresholds(), listing.min_silence, listing.room)
@@ -137,7 +134,7 @@ fn level(input: Path, output: Path, options: Leveling) {
   // Without `--replace`, no work is done unless the output was found to hold nothing.
   claim before leveling.save_copy(_, saved, _) {
     saved.may_replace == options.replace
-      and any Output.refuse_if_taken(looked, _) returned _ {
+      and any Look.refuse_if_taken(_, looked) returned _ {
         looked.path == output and looked.may_replace == options.replace
       }
   }
@@ -155,10 +152,8 @@ fn level(input: Path, output: Path, options: Leveling) {
   claim before io.open(path) { path == input or options.listing.labels_path() == path }
   claim before leveling.save_copy(source, _, _) { source.name == input.display() }
 
-  if io.is_same_file(input, output) { fail SameFile {} }
-  if options.listing.labels_path() is some(marks) { labels.refuse_clash(marks, [input, output]) }
   destination = Output { path: output, may_replace: options.replace }
-  destination.refuse_if_taken(is_foreseen: true)
+  outputs.look_before_work(input, destination, options.listing.labels_path())
   file = io.open(input)
   settings = survey.Settings {
     thresholds: options.listing.thresholds(),
@@ -187,33 +182,33 @@ fn write_demo(path: Path, options: Demo) {
     Writer.add,
     Writer.sync,
   ]
-  claim before io.save_with(saved, _, _) { saved == path and Output.refuse_if_taken returned _ }
+  claim before io.save_with(saved, _, _) { saved == path and Look.refuse_if_taken returned _ }
   claim before file_changes.save_by_writer(saved, _, _) {
-    saved == path and Output.refuse_if_taken returned _
+    saved == path and Look.refuse_if_taken returned _
   }
 
-  claim before Output.refuse_if_taken(looked, _) {
+  claim before Look.refuse_if_taken(_, looked) {
     looked.path == path and looked.may_replace == options.replace
   }
 
   output = Output { path, may_replace: options.replace }
-  output.refuse_if_taken(is_foreseen: true)
+  outputs.look_before_work(recording: none, output, labels: none)
 
   // It's saved in the same two ways as a copy is, and for the same reasons.
-  if outputs.is_device(path) {
+  if outputs.is_special(path) {
     io.save_with(path, add => {
-      claim if succeeds { Output.refuse_if_taken returned _ }
+      claim if succeeds { Look.refuse_if_taken returned _ }
 
       generate_demo(path, options, add)
-      output.refuse_if_taken(is_foreseen: false)
+      outputs.look_before_saving(output, recording: none)
     })
   } else {
     file_changes.save_by_writer(path, f: (edit writer) => {
-      claim if succeeds { Output.refuse_if_taken returned _ }
+      claim if succeeds { Look.refuse_if_taken returned _ }
 
       generate_demo(path, options, bytes => writer.add(bytes))
       writer.sync()
-      output.refuse_if_taken(is_foreseen: false)
+      outputs.look_before_saving(output, recording: none)
     })
   }
 }
@@ -246,6 +241,12 @@ fn run(command: Command) {
   }
 }
 
+fn report_refusal(refusal: outputs.Refusal) -> u8 {
+  (exit_code, message) = (refusal.look.exit_code, refusal.obstacle.message)
+  if refusal.obstacle is :named_recording { return io.report(exit_code, "leveler: {message}") }
+  io.report(exit_code, "leveler: {refusal.path}: {message}")
+}
+
 fn run_and_report(command: Command) -> u8 {
   run(command) catch e {
     return match e {
@@ -254,11 +255,7 @@ fn run_and_report(command: Command) -> u8 {
         1,
         "leveler: can't measure the room: {room_tone.explanation(refusal.problem, refusal.choice)}",
       )
-      SameFile(_) => io.report(2, "leveler: the output is the recording itself")
-      outputs.Refusal(refusal) => io.report(
-        if refusal.is_foreseen { 2 } else { 1 },
-        "leveler: {refusal.path}: {refusal.obstacle.message}",
-      )
+      outputs.Refusal(refusal) => report_refusal(refusal)
       io.Error(error) if error.reason is :canceled => 1
       io.Error(error) => io.report(1, "leveler: {error}")
     }
