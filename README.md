@@ -253,8 +253,7 @@ About files:
 - No header can crash the WAV parser, and the samples that it finds are inside the file.
 
 Outside the parser, the proofs don't rule out a panic or a run that never ends. They rely on Stet's
-library to save the bytes that it's given, and to give the same result on several cores as on one. If
-the output is /dev/null, `level` goes another way, which is only tested, as is the choice of that way.
+library to save the bytes that it's given, and to give the same result on several cores as on one.
 
 ## What's checked on every run
 

@@ -14,10 +14,11 @@ import ./pcm
 import ./pieces { Piece, are_leveled }
 import ./recording { Recording }
 import ./room_tone
+import ./saving
 import ./speech
 import ./survey { Settings, Survey, piece_bytes }
 import ./wav { Layout }
-import ./writing
+import ./writing { Sink }
 
 // Everything but the samples, such as a title or chapter marks, is copied as it is.
 fn copy_bytes(source: Recording, from: Size, to: Size, add: fn([u8]) fails io.Error) {
@@ -31,23 +32,6 @@ fn copy_bytes(source: Recording, from: Size, to: Size, add: fn([u8]) fails io.Er
 
 fn tail_start(layout: Layout) -> Size { blocks.offset_of(layout, blocks.count(layout)) }
 
-fn copy_on_one_core(
-  source: Recording,
-  settings: Settings,
-  add: fn([u8]) fails io.Error,
-) -> Timeline {
-  tone = settings.room.map(choice => room_tone.measure(source, choice))
-  copy_bytes(source, 0, source.layout.start, add)
-  var sweep = Survey(source, settings, tone), bytes = List<u8>()
-  while sweep.next(source) is some(piece) {
-    piece.level(source, edit bytes)
-    add(bytes)
-  }
-
-  copy_bytes(source, tail_start(source.layout), source.size, add)
-  sweep.timeline()
-}
-
 // The buffers of pieces that have been written, for any core to fill again.
 locked port Spares = Buffers { take_one, put_back }
 type Buffers { lists: List<List<u8>> = [] }
@@ -58,23 +42,31 @@ fn Buffers.put_back(edit self, take bytes: List<u8>) { @lists.push(bytes) }
 // One core can measure while another scales and a third writes. More would only wait for the disk.
 const stages = 3
 
+// Each core holds several pieces, so only one is used if a block is huge. One is also quickest if
+// there's nothing to write.
+fn useful_cores(source: Recording, sink: Sink) -> Size {
+  claim result >= 1
+
+  if sink is :nowhere(_) { 1 } else { min(stages, source.blocks_in(16 << 20)) }
+}
+
 // The copy so far. For the proofs, `bytes` is all that was written, and `ramps` has each block's.
 type Draft {
-  writer: Writer,
+  sink: Sink,
   bytes: ProofOnly<List<u8>> = proof_only([]),
   ramps: ProofOnly<List<Ramp>> = proof_only([]),
 }
 
 fn Draft.add(edit self, bytes: [u8]) {
-  spec start = (old @writer).position()
+  spec start = (old @sink).position()
   claim if succeeds { @bytes == old @bytes + bytes and @ramps == old @ramps }
 
   // The writer gets just those bytes, in order.
-  claim if succeeds { @writer.position() == start + bytes.size }
+  claim if succeeds { @sink.position() == start + bytes.size }
   claim never uses Writer.add except [writing.append]
   claim before writing.append(writer, part) { appears_at(bytes, part, writer.position() - start) }
 
-  writing.write(edit @writer, bytes)
+  @sink.add(bytes)
   @bytes = proof_only(@bytes + bytes)
 }
 
@@ -82,7 +74,7 @@ fn Draft.add_unchanged(edit self, source: Recording, from: Size, to: Size) {
   require from <= to
   claim if succeeds { @ramps == old @ramps and (old @bytes).is_prefix_of(@bytes) }
   claim if succeeds { @bytes.size == old @bytes.size + to - from }
-  claim if succeeds { @writer.position() == (old @writer).position() + to - from }
+  claim if succeeds { @sink.position() == (old @sink).position() + to - from }
   claim every file: List<u8> {
     if succeeds and source.holds(file) and to <= file.size { @bytes == old @bytes + file[from..to] }
   }
@@ -92,7 +84,7 @@ fn Draft.add_unchanged(edit self, source: Recording, from: Size, to: Size) {
 
 // Whether the draft ends where the last of its blocks does.
 spec fn Draft.is_in_step(self, layout: Layout) -> Bool {
-  @bytes.size == blocks.start_of(layout, @ramps.size) and @writer.position() == @bytes.size
+  @bytes.size == blocks.start_of(layout, @ramps.size) and @sink.position() == @bytes.size
 }
 
 // Whether it has the file's head, and then its first blocks, leveled.
@@ -113,7 +105,7 @@ fn Draft.add_piece(edit self, leveled: Leveled, layout: Layout) {
   }
 
   claim if succeeds {
-    @writer.position() == (old @writer).position() + leveled.bytes.size
+    @sink.position() == (old @sink).position() + leveled.bytes.size
   }
 
   claim every file: List<u8> {
@@ -230,15 +222,15 @@ pub proof fn the_rooms_noise_is_not_boosted(
 
 data Copied { timeline: Timeline, account: ProofOnly<Account> }
 
-fn copy_on_several_cores(source: Recording, settings: Settings, edit writer: Writer) -> Copied {
-  require writer.position() == 0
+fn write_copy(source: Recording, settings: Settings, edit sink: Sink) -> Copied {
+  require sink.position() == 0
 
   // Every byte goes through the draft, and none is written twice.
   claim never uses files except [files.read, Writer.add, Writer.flush, Writer.sync]
   claim never uses Writer.add except [Draft.add]
 
   // The copy is exactly as long as the recording.
-  claim if succeeds { writer.position() == source.size }
+  claim if succeeds { sink.position() == source.size }
   claim every file: List<u8> {
     if succeeds and source.holds(file) {
       result.account.is_right_for(file, source.layout, settings)
@@ -253,11 +245,9 @@ fn copy_on_several_cores(source: Recording, settings: Settings, edit writer: Wri
   }
 
   tone = settings.room.map(choice => room_tone.measure(source, choice))
-  var head = Draft { writer: writer.take() }
+  cores.at_most(useful_cores(source, sink))
+  var head = Draft { sink: replace(edit sink, :nowhere(0)) }
   head.add_unchanged(source, 0, source.layout.start)
-
-  // Each core holds several pieces, so only one is used if a block is huge.
-  cores.at_most(min(stages, source.blocks_in(16 << 20)))
   var (draft, sweep) = add_pieces(source, settings, head, Survey(source, settings, tone))
   proof survey.pieces_make_up_the_plan(sweep, source.layout, settings)
   spec body = draft.bytes
@@ -271,29 +261,23 @@ fn copy_on_several_cores(source: Recording, settings: Settings, edit writer: Wri
     bytes: draft.bytes,
   }
 
-  writer = take draft.writer
+  sink = take draft.sink
   Copied { timeline: sweep.timeline(), account: proof_only(account) }
 }
 
 pub fn save_copy(file: io.File, output: Output, settings: Settings) -> Timeline {
   // Only the output is written, by one save that's all or nothing, and it holds only the copy.
-  claim never uses files except [
-    files.read,
-    io.save_with,
-    file_changes.save_by_writer,
-    copy_on_several_cores,
-    Writer.sync,
-  ]
-  claim before io.save_with(path, _, _) { path == output.path }
+  claim never uses files except [files.read, file_changes.save_by_writer, write_copy, Writer.sync]
   claim before file_changes.save_by_writer(path, durable, _) { path == output.path and durable }
 
+  // The copy is dropped only if it's for /dev/null.
+  claim before write_copy(_, _, sink) { sink is :file(_) or output.path.display() == "/dev/null" }
+
   // The copy is made with the settings that were asked for.
-  claim before copy_on_several_cores(_, used, _) { used == settings }
+  claim before write_copy(_, used, _) { used == settings }
 
   // It succeeds only if a whole copy was made, and the recording wasn't seen to change.
-  claim if succeeds {
-    copy_on_several_cores returned _ or copy_on_one_core returned _
-  }
+  claim if succeeds { write_copy returned _ }
 
   claim if succeeds { io.File.fail_if_changed returned _ }
 
@@ -308,29 +292,12 @@ pub fn save_copy(file: io.File, output: Output, settings: Settings) -> Timeline 
   var timeline = Timeline { passages: [], length: 0s }
 
   // All the reading is inside the save, so that's abandoned if the recording changes meanwhile.
-  // A Writer can't write to /dev/null, which `save_with` can.
-  if outputs.is_special(output.path) {
-    io.save_with(output.path, add => {
-      claim if succeeds { outputs.look_before_saving returned _ }
-
-      timeline =
-        room_tone.fail_if_changed(file, () => copy_on_one_core(Recording(file), settings, add))
-      outputs.look_before_saving(output, file)
-    })
-  } else {
-    file_changes.save_by_writer(output.path, f: (edit writer) => {
-      claim if succeeds { outputs.look_before_saving returned _ }
-
-      timeline = room_tone.fail_if_changed(
-        file,
-        () => copy_on_several_cores(Recording(file), settings, edit writer).timeline,
-      )
-
-      // The wait for the disk comes first, so that the rename follows the look closely.
-      writer.sync()
-      outputs.look_before_saving(output, file)
-    })
-  }
+  saving.save(output, file, (edit sink) => {
+    timeline = room_tone.fail_if_changed(
+      file,
+      () => write_copy(Recording(file), settings, edit sink).timeline,
+    )
+  })
 
   timeline
 }

@@ -15,8 +15,10 @@ import ./pcm
 import ./recording { Recording }
 import ./report
 import ./room_tone
+import ./saving
 import ./survey
 import ./wav
+import ./writing { Sink }
 
 // Nothing is written but what the claims of `run` allow.
 claim never uses files except [files.read, run]
@@ -165,24 +167,8 @@ fn level(input: Path, output: Path, options: Leveling) {
   deliver(leveling.save_copy(file, destination, settings), options.listing, [input, output], file)
 }
 
-fn generate_demo(path: Path, options: Demo, add: fn([u8]) fails io.Error) {
-  frames = options.length.ms() * demo_rate / 1000
-  demo.generate(demo_rate, frames, options.seed, bytes => {
-    // Nothing else here would notice Ctrl-C.
-    if not tasks.yield_now() { fail io.error(path, :canceled) }
-    add(bytes)
-  })
-}
-
 fn write_demo(path: Path, options: Demo) {
-  claim never uses files except [
-    files.read,
-    io.save_with,
-    file_changes.save_by_writer,
-    Writer.add,
-    Writer.sync,
-  ]
-  claim before io.save_with(saved, _, _) { saved == path and Look.refuse_if_taken returned _ }
+  claim never uses files except [files.read, file_changes.save_by_writer, Sink.add, Writer.sync]
   claim before file_changes.save_by_writer(saved, _, _) {
     saved == path and Look.refuse_if_taken returned _
   }
@@ -193,24 +179,14 @@ fn write_demo(path: Path, options: Demo) {
 
   output = Output { path, may_replace: options.replace }
   outputs.look_before_work(recording: none, output, labels: none)
-
-  // It's saved in the same two ways as a copy is, and for the same reasons.
-  if outputs.is_special(path) {
-    io.save_with(path, add => {
-      claim if succeeds { Look.refuse_if_taken returned _ }
-
-      generate_demo(path, options, add)
-      outputs.look_before_saving(output, recording: none)
+  frames = options.length.ms() * demo_rate / 1000
+  saving.save(output, recording: none, (edit sink) => {
+    demo.generate(demo_rate, frames, options.seed, bytes => {
+      // Nothing else here would notice Ctrl-C.
+      if not tasks.yield_now() { fail io.error(path, :canceled) }
+      sink.add(bytes)
     })
-  } else {
-    file_changes.save_by_writer(path, f: (edit writer) => {
-      claim if succeeds { Look.refuse_if_taken returned _ }
-
-      generate_demo(path, options, bytes => writer.add(bytes))
-      writer.sync()
-      outputs.look_before_saving(output, recording: none)
-    })
-  }
+  })
 }
 
 fn run(command: Command) {

@@ -51,3 +51,23 @@ pub fn write(edit writer: Writer, bytes: [u8]) {
     if writer.position() % sync_interval == 0 { start_sync(edit writer) }
   }
 }
+
+// Where a new file's bytes go. Those that go nowhere are only counted.
+pub type Sink = file(Writer) | nowhere(position: Size)
+
+pub fn Sink.position(self) -> Size {
+  match self {
+    :file(writer) => writer.position()
+    :nowhere(position) => position
+  }
+}
+
+pub fn Sink.add(edit self, bytes: [u8]) {
+  claim if succeeds { @position() == (old self).position() + bytes.size }
+  claim (self is :file(_)) == (old self is :file(_))
+
+  match edit self {
+    :file(writer) => write(edit writer, bytes)
+    :nowhere(position) => position += bytes.size
+  }
+}
