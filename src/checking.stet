@@ -2,8 +2,8 @@
 import ./blocks { Power }
 import ./meter { Thresholds }
 import ./passages { Finder, Mark, Timeline }
+import ./reading { Reading }
 import ./recording { Recording }
-import ./room_tone { Choice }
 import ./scanning
 
 // Only a comparison with the room needs the block's energy.
@@ -28,19 +28,14 @@ fn marks_of(
   marks
 }
 
-pub fn check(
-  source: Recording,
-  thresholds: Thresholds,
-  min_silence: Duration,
-  choice: Choice?,
-) -> Timeline {
-  tone = choice.map(each => room_tone.measure(source, each))
+pub fn check(reading: Reading) -> Timeline {
+  Reading { source, settings, tone } = reading
   var finder = scanning.fold(
     source,
     0,
     blocks.count(source.layout),
-    Finder(source.layout, min_silence, tone),
-    (first, end) => marks_of(source, first, end, thresholds, tone?.power),
+    Finder(source.layout, settings.min_silence, tone),
+    (first, end) => marks_of(source, first, end, settings.thresholds, tone?.power),
     (edit so_far, marks) => for each in marks { so_far.add(each) },
   )
 

@@ -5,18 +5,19 @@ import file_changes { Writer }
 import io
 import ./batches { Judged }
 import ./blocks { Power }
-import ./curve { Ramp }
+import ./curve { Ramp, Target }
 import ./gain
 import ./meter { Measurement }
 import ./outputs { Output }
 import ./passages { Timeline }
 import ./pcm
 import ./pieces { Piece, are_leveled }
+import ./reading { Reading, Settings, with_recording }
 import ./recording { Recording }
 import ./room_tone
 import ./saving
 import ./speech
-import ./survey { Settings, Survey, piece_bytes }
+import ./survey { Survey, piece_bytes }
 import ./wav { Layout }
 import ./writing { Sink }
 
@@ -121,20 +122,15 @@ fn Draft.add_piece(edit self, leveled: Leveled, layout: Layout) {
 }
 
 // A fold can't have invariants, so these claims also say what holds after each piece.
-fn add_pieces(
-  source: Recording,
-  settings: Settings,
-  take start: Draft,
-  take fresh: Survey,
-) -> (Draft, Survey) {
-  proved require fresh.ramps.size == 0 and fresh.is_for(source.layout, settings)
+fn add_pieces(source: Recording, take start: Draft, take fresh: Survey) -> (Draft, Survey) {
+  proved require fresh.ramps.size == 0 and fresh.is_for(source.layout)
   proved require start.ramps.size == 0 and start.is_in_step(source.layout)
   claim if succeeds {
     (draft, sweep) = result
     draft.ramps == sweep.ramps
       and draft.is_in_step(source.layout)
-      and sweep.is_for(source.layout, settings)
-      and sweep.follower.room == (old fresh).follower.room
+      and sweep.is_for(source.layout)
+      and sweep.goes_as(old fresh)
   }
 
   claim if succeeds { result.1.ramps.size == blocks.total(source.layout) }
@@ -179,7 +175,13 @@ pub spec data Account {
 }
 
 // Every block is measured and planned, and then leveled, once and in order. Nothing else changes.
-spec fn Account.is_right_for(self, file: [u8], layout: Layout, settings: Settings) -> Bool {
+spec fn Account.is_right_for(
+  self,
+  file: [u8],
+  layout: Layout,
+  settings: Settings,
+  target: Target,
+) -> Bool {
   @bytes.size == file.size
     and layout.end() <= file.size
     and @bytes[..layout.start] == file[..layout.start]
@@ -189,7 +191,7 @@ spec fn Account.is_right_for(self, file: [u8], layout: Layout, settings: Setting
     and survey.are_measured(file, layout, settings.thresholds, @measured)
     and (@room is none) == (settings.room is none)
     and batches.are_judged(@measured, @room, @judged)
-    and curve.is_plan(survey.heard_of(@judged, settings.target), @ramps)
+    and curve.is_plan(survey.heard_of(@judged, target), @ramps)
     and are_leveled(file, layout, 0, @ramps, @bytes[layout.start..layout.end()])
 }
 
@@ -199,10 +201,11 @@ pub proof fn the_rooms_noise_is_not_boosted(
   file: [u8],
   layout: Layout,
   settings: Settings,
+  target: Target,
   room: Power,
   at: Size,
 ) {
-  require account.is_right_for(file, layout, settings), account.room == room
+  require account.is_right_for(file, layout, settings, target), account.room == room
   require at < account.ramps.size
   require every near in max(at - 30, 0)..min(at + 31, blocks.total(layout)) {
     samples = pcm.values(blocks.bytes_of(file, layout, near))
@@ -222,7 +225,7 @@ pub proof fn the_rooms_noise_is_not_boosted(
 
 data Copied { timeline: Timeline, account: ProofOnly<Account> }
 
-fn write_copy(source: Recording, settings: Settings, edit sink: Sink) -> Copied {
+fn write_copy(reading: Reading, target: Target, edit sink: Sink) -> Copied {
   require sink.position() == 0
 
   // Every byte goes through the draft, and none is written twice.
@@ -230,26 +233,21 @@ fn write_copy(source: Recording, settings: Settings, edit sink: Sink) -> Copied 
   claim never uses Writer.add except [Draft.add]
 
   // The copy is exactly as long as the recording.
-  claim if succeeds { sink.position() == source.size }
+  claim if succeeds { sink.position() == reading.source.size }
   claim every file: List<u8> {
-    if succeeds and source.holds(file) {
-      result.account.is_right_for(file, source.layout, settings)
+    if succeeds and reading.source.holds(file) {
+      result.account.is_right_for(file, reading.source.layout, reading.settings, target)
     }
   }
 
-  // The room's power is the one that was measured where the settings ask.
-  claim if succeeds and settings.room is some(asked) {
-    any room_tone.measure(_, choice) returned found {
-      choice == asked and result.account.room == found.power
-    }
-  }
+  claim if succeeds { result.account.room == reading.tone?.power }
 
-  tone = settings.room.map(choice => room_tone.measure(source, choice))
+  source = reading.source
   cores.at_most(useful_cores(source, sink))
   var head = Draft { sink: replace(edit sink, :nowhere(0)) }
   head.add_unchanged(source, 0, source.layout.start)
-  var (draft, sweep) = add_pieces(source, settings, head, Survey(source, settings, tone))
-  proof survey.pieces_make_up_the_plan(sweep, source.layout, settings)
+  var (draft, sweep) = add_pieces(source, head, Survey(reading, target))
+  proof survey.pieces_make_up_the_plan(sweep, source.layout)
   spec body = draft.bytes
   draft.add_unchanged(source, tail_start(source.layout), source.size)
   prove draft.bytes[source.layout.start..source.layout.end()] == body[source.layout.start..]
@@ -265,7 +263,7 @@ fn write_copy(source: Recording, settings: Settings, edit sink: Sink) -> Copied 
   Copied { timeline: sweep.timeline(), account: proof_only(account) }
 }
 
-pub fn save_copy(file: io.File, output: Output, settings: Settings) -> Timeline {
+pub fn save_copy(file: io.File, output: Output, settings: Settings, target: Target) -> Timeline {
   // Only the output is written, by one save that's all or nothing, and it holds only the copy.
   claim never uses files except [files.read, file_changes.save_by_writer, write_copy, Writer.sync]
   claim before file_changes.save_by_writer(path, durable, _) { path == output.path and durable }
@@ -273,12 +271,16 @@ pub fn save_copy(file: io.File, output: Output, settings: Settings) -> Timeline 
   // The copy is dropped only if it's for /dev/null.
   claim before write_copy(_, _, sink) { sink is :file(_) or output.path.display() == "/dev/null" }
 
-  // The copy is made with the settings that were asked for.
-  claim before write_copy(_, used, _) { used == settings }
+  // The copy is made with the settings that were asked for, and the room tone that they name.
+  claim before write_copy(used, aim, _) { used.settings == settings and aim == target }
+  claim before write_copy(used, _, _) {
+    if settings.room is some(asked) {
+      any room_tone.measure(_, choice) returned found { choice == asked and used.tone == found }
+    }
+  }
 
   // It succeeds only if a whole copy was made, and the recording wasn't seen to change.
   claim if succeeds { write_copy returned _ }
-
   claim if succeeds { io.File.fail_if_changed returned _ }
 
   // The output's name is looked at again, once the copy is whole.
@@ -293,10 +295,8 @@ pub fn save_copy(file: io.File, output: Output, settings: Settings) -> Timeline 
 
   // All the reading is inside the save, so that's abandoned if the recording changes meanwhile.
   saving.save(output, file, (edit sink) => {
-    timeline = room_tone.fail_if_changed(
-      file,
-      () => write_copy(Recording(file), settings, edit sink).timeline,
-    )
+    timeline =
+      with_recording(file, settings, reading => write_copy(reading, target, edit sink).timeline)
   })
 
   timeline

@@ -12,11 +12,11 @@ import ./meter
 import ./outputs { Look, Output }
 import ./passages { Timeline }
 import ./pcm
+import ./reading
 import ./recording { Recording }
 import ./report
 import ./room_tone
 import ./saving
-import ./survey
 import ./wav
 import ./writing { Sink }
 
@@ -76,10 +76,11 @@ Listing is cli.Cli {
   labels as "--labels FILE"
 }
 
-fn Listing.thresholds(self) -> meter.Thresholds {
+fn Listing.settings(self) -> reading.Settings {
   // The highest sample is one short of full scale, and has to count as clipped even at 0 dBFS.
   clipping = min(dbfs.magnitude(@clipping), pcm.full_scale - 1)
-  meter.Thresholds { silence: dbfs.magnitude(@silence else default_silence), clipping }
+  thresholds = meter.Thresholds { silence: dbfs.magnitude(@silence else default_silence), clipping }
+  reading.Settings { thresholds, min_silence: @min_silence, room: @room }
 }
 
 // Where to save the labels, if anywhere.
@@ -119,22 +120,19 @@ fn check(path: Path, listing: Listing) {
 
   outputs.look_before_work(recording: path, output: none, labels: listing.labels_path())
   file = io.open(path)
-  timeline = room_tone.fail_if_changed(file, () => {
-    checking.check(Recording(file), listing.thresholds(), listing.min_silence, listing.room)
-  })
-
+  timeline = reading.with_recording(file, listing.settings(), checking.check)
   deliver(timeline, listing, [path], file)
 }
 
 fn level(input: Path, output: Path, options: Leveling) {
   // The copy is never saved over the recording.
   claim never uses files except [files.read, leveling.save_copy, labels.save]
-  claim before leveling.save_copy(_, saved, _) {
+  claim before leveling.save_copy(_, saved, _, _) {
     saved.path == output and io.is_same_file(input, output) returned false
   }
 
   // Without `--replace`, no work is done unless the output was found to hold nothing.
-  claim before leveling.save_copy(_, saved, _) {
+  claim before leveling.save_copy(_, saved, _, _) {
     saved.may_replace == options.replace
       and any Look.refuse_if_taken(_, looked) returned _ {
         looked.path == output and looked.may_replace == options.replace
@@ -152,19 +150,14 @@ fn level(input: Path, output: Path, options: Leveling) {
 
   // The labels' file is opened too, but only the recording is leveled.
   claim before io.open(path) { path == input or options.listing.labels_path() == path }
-  claim before leveling.save_copy(source, _, _) { source.name == input.display() }
+  claim before leveling.save_copy(source, _, _, _) { source.name == input.display() }
 
   destination = Output { path: output, may_replace: options.replace }
   outputs.look_before_work(input, destination, options.listing.labels_path())
   file = io.open(input)
-  settings = survey.Settings {
-    thresholds: options.listing.thresholds(),
-    min_silence: options.listing.min_silence,
-    target: dbfs.magnitude(options.target),
-    room: options.listing.room,
-  }
-
-  deliver(leveling.save_copy(file, destination, settings), options.listing, [input, output], file)
+  target = dbfs.magnitude(options.target)
+  timeline = leveling.save_copy(file, destination, options.listing.settings(), target)
+  deliver(timeline, options.listing, [input, output], file)
 }
 
 fn write_demo(path: Path, options: Demo) {

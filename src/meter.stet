@@ -215,7 +215,7 @@ pub simd fn measure(bytes: [u8], thresholds: Thresholds) -> Measurement {
   measure_stretches(bytes, thresholds, true)
 }
 
-// Leaves the energy at 0, which saves time. The list of passages doesn't need it.
+// Leaves the energy at 0, which saves time. The list of passages needs it only with `--room`.
 pub simd fn measure_without_energy(bytes: [u8], thresholds: Thresholds) -> Measurement {
   claim result.is_of(pcm.values(bytes), thresholds)
 

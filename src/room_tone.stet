@@ -144,22 +144,3 @@ pub fn measure(source: Recording, choice: Choice) -> RoomTone {
     mean: Power { energy: stretch.energies.sum(), samples: quietest.length * samples },
   }
 }
-
-type Outcome<T> = done(T) | refused(Refusal)
-
-// Like the file's own method, which doesn't look for a change if `f` fails. A change can be what
-// spoiled the room tone, so here it comes before a refusal.
-pub fn fail_if_changed<T: Owned>(
-  file: io.File,
-  f: fn() -> T fails Refusal | wav.Problem | io.Error,
-) -> T {
-  outcome: Outcome<T> = file.fail_if_changed(() => {
-    result = f() catch Refusal(refusal) { return :refused(refusal) }
-    :done(result)
-  })
-
-  match take outcome {
-    :done(result) => result
-    :refused(refusal) => fail refusal
-  }
-}

@@ -1,21 +1,14 @@
 // Measures a recording and plans its gain, a little ahead of the pieces that it hands out.
 import ./batches { Follower, Judged }
-import ./blocks
+import ./blocks { Power }
 import ./curve { Curve, Heard, Ramp }
 import ./meter { Measurement, Thresholds }
 import ./passages { Timeline }
 import ./pcm
 import ./pieces { Piece }
+import ./reading { Reading }
 import ./recording { Recording }
-import ./room_tone { RoomTone }
 import ./wav { Layout }
-
-pub data Settings {
-  thresholds: Thresholds,
-  min_silence: Duration,
-  target: curve.Target,
-  room: room_tone.Choice? = none,
-}
 
 // Up to a dozen pieces are under way at once. Larger ones are no quicker.
 pub const piece_bytes = 64 * 1024
@@ -73,12 +66,23 @@ pub type Survey {
     @planner.ramps == @ramps
   }
 
-// Whether this could be a survey of a recording with this layout, and these settings.
-pub spec fn Survey.is_for(self, layout: Layout, settings: Settings) -> Bool {
-  @thresholds == settings.thresholds
-    and @planner.target == settings.target
-    and @measured <= blocks.total(layout)
-    and @planner.has_ended == (@measured == blocks.total(layout))
+// Whether this could be a survey of a recording with this layout.
+pub spec fn Survey.is_for(self, layout: Layout) -> Bool {
+  @measured <= blocks.total(layout) and @planner.has_ended == (@measured == blocks.total(layout))
+}
+
+// Whether it measures by these thresholds, judges by this room's power and plans for this target.
+pub spec fn Survey.goes_by(
+  self,
+  thresholds: Thresholds,
+  room: Power?,
+  target: curve.Target,
+) -> Bool {
+  @thresholds == thresholds and @follower.room == room and @planner.target == target
+}
+
+pub spec fn Survey.goes_as(self, other: Survey) -> Bool {
+  @goes_by(other.thresholds, other.follower.room, other.planner.target)
 }
 
 pub spec fn Survey.agrees_with(self, file: [u8], layout: Layout) -> Bool {
@@ -87,17 +91,18 @@ pub spec fn Survey.agrees_with(self, file: [u8], layout: Layout) -> Bool {
   are_measured(file, layout, @thresholds, @follower.measured)
 }
 
-// `tone` is what was measured for `settings.room`.
-pub fn Survey.new(source: Recording, settings: Settings, tone: RoomTone? = none) -> Survey {
-  claim result.is_for(source.layout, settings) and result.follower.room == tone?.power
+pub fn Survey.new(reading: Reading, target: curve.Target) -> Survey {
+  claim result.is_for(reading.source.layout)
+  claim result.goes_by(reading.settings.thresholds, reading.tone?.power, target)
   claim result.ramps.size == 0 and result.follower.measured.size == 0
-  claim every file: List<u8> { result.agrees_with(file, source.layout) }
+  claim every file: List<u8> { result.agrees_with(file, reading.source.layout) }
 
+  Reading { source, settings, tone } = reading
   Survey {
     thresholds: settings.thresholds,
     finder: passages.Finder(source.layout, settings.min_silence, tone),
     follower: Follower(batch, tone?.power),
-    planner: curve.Planner(settings.target),
+    planner: curve.Planner(target),
   }
 }
 
@@ -111,11 +116,8 @@ inline fn add_all(edit planner: curve.Planner, judged: [Judged]) {
 
 fn Survey.measure_more(edit self, source: Recording) {
   require @measured < blocks.count(source.layout), not @planner.has_ended
-  claim @ramps == old @ramps and @follower.room == old @follower.room
-  claim every settings: Settings {
-    if succeeds and (old self).is_for(source.layout, settings) { @is_for(source.layout, settings) }
-  }
-
+  claim @ramps == old @ramps and @goes_as(old self)
+  claim if succeeds and (old self).is_for(source.layout) { @is_for(source.layout) }
   claim every file: List<u8> {
     if succeeds and source.holds(file) and (old self).agrees_with(file, source.layout) {
       @agrees_with(file, source.layout)
@@ -149,7 +151,7 @@ fn Survey.measure_more(edit self, source: Recording) {
 }
 
 pub fn Survey.next(edit self, source: Recording) -> Piece? {
-  claim @follower.room == old @follower.room
+  claim @goes_as(old self)
 
   // Each piece begins with the block after the last one's, and has those blocks' part of the plan.
   claim if succeeds and result is some(piece) {
@@ -160,10 +162,7 @@ pub fn Survey.next(edit self, source: Recording) -> Piece? {
     @ramps == old @ramps and @ramps.size == blocks.total(source.layout)
   }
 
-  claim every settings: Settings {
-    if succeeds and (old self).is_for(source.layout, settings) { @is_for(source.layout, settings) }
-  }
-
+  claim if succeeds and (old self).is_for(source.layout) { @is_for(source.layout) }
   claim every file: List<u8> {
     if succeeds and source.holds(file) and (old self).agrees_with(file, source.layout) {
       @agrees_with(file, source.layout)
@@ -209,8 +208,8 @@ pub fn Survey.next(edit self, source: Recording) -> Piece? {
 pub fn Survey.timeline(edit self) -> Timeline { @finder.finish() }
 
 // Once every block has been handed out, the pieces' gains make up the whole recording's plan.
-pub proof fn pieces_make_up_the_plan(survey: Survey, layout: Layout, settings: Settings) {
-  require survey.is_for(layout, settings), survey.ramps.size == blocks.total(layout)
+pub proof fn pieces_make_up_the_plan(survey: Survey, layout: Layout) {
+  require survey.is_for(layout), survey.ramps.size == blocks.total(layout)
   claim survey.follower.measured.size == blocks.total(layout)
-  claim curve.is_plan(heard_of(survey.follower.judged, settings.target), survey.ramps)
+  claim curve.is_plan(heard_of(survey.follower.judged, survey.planner.target), survey.ramps)
 }
