@@ -63,6 +63,7 @@ fn Draft.add(edit self, bytes: [u8]) {
   claim if succeeds { @bytes == old @bytes + bytes and @ramps == old @ramps }
 
   // The writer gets just those bytes, in order.
+  claim @sink.is_file() == (old @sink).is_file()
   claim if succeeds { @sink.position() == start + bytes.size }
   claim never uses Writer.add except [writing.append]
   claim before writing.append(writer, part) { appears_at(bytes, part, writer.position() - start) }
@@ -76,6 +77,7 @@ fn Draft.add_unchanged(edit self, source: Recording, from: Size, to: Size) {
   claim if succeeds { @ramps == old @ramps and (old @bytes).is_prefix_of(@bytes) }
   claim if succeeds { @bytes.size == old @bytes.size + to - from }
   claim if succeeds { @sink.position() == (old @sink).position() + to - from }
+  claim @sink.is_file() == (old @sink).is_file()
   claim every file: List<u8> {
     if succeeds and source.holds(file) and to <= file.size { @bytes == old @bytes + file[from..to] }
   }
@@ -105,6 +107,7 @@ fn Draft.add_piece(edit self, leveled: Leveled, layout: Layout) {
     @bytes == old @bytes + leveled.bytes and @ramps == old @ramps + ramps
   }
 
+  claim @sink.is_file() == (old @sink).is_file()
   claim if succeeds {
     @sink.position() == (old @sink).position() + leveled.bytes.size
   }
@@ -129,6 +132,7 @@ fn add_pieces(source: Recording, take start: Draft, take fresh: Survey) -> (Draf
     (draft, sweep) = result
     draft.ramps == sweep.ramps
       and draft.is_in_step(source.layout)
+      and draft.sink.is_file() == (old start).sink.is_file()
       and sweep.is_for(source.layout)
       and sweep.goes_as(old fresh)
   }
@@ -231,6 +235,7 @@ fn write_copy(reading: Reading, target: Target, edit sink: Sink) -> Copied {
   // Every byte goes through the draft, and none is written twice.
   claim never uses files except [files.read, Writer.add, Writer.flush, Writer.sync]
   claim never uses Writer.add except [Draft.add]
+  claim if succeeds { sink.is_file() == (old sink).is_file() }
 
   // The copy is exactly as long as the recording.
   claim if succeeds { sink.position() == reading.source.size }
@@ -269,7 +274,7 @@ pub fn save_copy(file: io.File, output: Output, settings: Settings, target: Targ
   claim before file_changes.save_by_writer(path, durable, _) { path == output.path and durable }
 
   // The copy is dropped only if it's for /dev/null.
-  claim before write_copy(_, _, sink) { sink is :file(_) or output.path.display() == "/dev/null" }
+  claim before write_copy(_, _, sink) { sink.is_file() or output.path.display() == "/dev/null" }
 
   // The copy is made with the settings that were asked for, and the room tone that they name.
   claim before write_copy(used, aim, _) { used.settings == settings and aim == target }

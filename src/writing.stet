@@ -55,6 +55,8 @@ pub fn write(edit writer: Writer, bytes: [u8]) {
 // Where a new file's bytes go. Those that go nowhere are only counted.
 pub type Sink = file(Writer) | nowhere(position: Size)
 
+pub spec fn Sink.is_file(self) -> Bool { self is :file(_) }
+
 pub fn Sink.position(self) -> Size {
   match self {
     :file(writer) => writer.position()
@@ -64,7 +66,7 @@ pub fn Sink.position(self) -> Size {
 
 pub fn Sink.add(edit self, bytes: [u8]) {
   claim if succeeds { @position() == (old self).position() + bytes.size }
-  claim (self is :file(_)) == (old self is :file(_))
+  claim @is_file() == (old self).is_file()
 
   match edit self {
     :file(writer) => write(edit writer, bytes)
