@@ -1,6 +1,5 @@
 // What a run leaves behind after a signal, a kill, a power cut or a failing disk.
 import io
-import sim
 import unix
 import server/scenarios { check_all_or_nothing, run_command, write_file }
 import /src/main { with_tool }

@@ -1,6 +1,5 @@
 // What a run does when another program edits its recording, or takes the name that it saves.
 import io
-import sim
 import server/scenarios { CommandResult, check_concurrent, run_command, write_file }
 import /src/main { with_tool }
 import ./helpers {
